@@ -1,0 +1,6 @@
+import test_tabs { css, open_tab }
+
+test "the page opens" with test_tabs {
+  tab = open_tab("/")
+  expect tab.texts(css("h1")) == ["Words Knit the Cut"]
+}

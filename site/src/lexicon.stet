@@ -1,0 +1,33 @@
+// The built-in list of words.
+//
+// Each line of words.txt is a family: a headword, and then the endings that make its other forms.
+// A dash in an ending drops a letter first, so "carry -ies ing" is carry, carries and carrying.
+
+const families: Str = embed "words.txt"
+
+// Every word that a join may make, in alphabetical order.
+pub const words: List<Text> = families.lines().flat_map(line => forms_of(line)).sorted()
+
+// The words that a dictionary would have an entry for, in alphabetical order.
+pub const headwords: List<Text> = families.lines().map(line => Text(line.cut(' ').0)).sorted()
+
+fn forms_of(family: Str) -> List<Text> {
+  (headword, endings) = family.cut(' ')
+  var forms: List<Text> = [headword]
+  for ending in (endings else "").words() {
+    dropped = ending.bytes.count(letter => letter == '-')
+    forms.push(headword[..headword.size - dropped] + ending[dropped..])
+  }
+
+  forms
+}
+
+// The run of `sorted` whose words start with `prefix`.
+pub fn starting_with(sorted: [Text], prefix: Str) -> [Text] {
+  rest = sorted[sorted.partition_point(word => word < prefix)..]
+  rest[..rest.partition_point(word => word.starts_with(prefix))]
+}
+
+pub fn is_in(sorted: [Text], word: Str) -> Bool {
+  starting_with(sorted, word).first() is some(first) and first == word
+}
