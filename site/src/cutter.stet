@@ -1,0 +1,139 @@
+// Makes puzzles. Each row is a real word with some letters cut out of it, so going straight across
+// always closes the cut. The rows are then swapped one at a time for ones that make it more
+// interesting. Nothing here has to be right for the puzzle to be fair, since `Cut.through` has the
+// last word on what can be joined and on the finest scar.
+import random { Rng }
+import ./cut { Cut, Row, are_near, bridge }
+import ./finest
+import ./joins { Gap, Join, count_letters }
+import ./lexicon { headwords, is_in, starting_with, words }
+
+const shortest_half = 2
+pub const longest_half = 4
+const most_letters_lost = 3
+const tries_per_row = 100
+
+// Innocent words can be cut into these, and nobody wants them knitted in large letters.
+const rude_halves =
+  "anal anus arse ass cock coon crap cum cunt dick fag fart gook homo jap jew nazi nig "
+    + "paki piss poo porn rape sex shit slut spic tit turd twat wank wog"
+
+type Cutter { rng: Rng, bridges: Map<(Text, Text), Text?> = Map() }
+
+// The same seed always gives the same cut.
+pub fn make(row_count: Size, seed: Int) -> Cut {
+  var cutter = Cutter { rng: random.new(seed) }
+  Cut.through(cutter.rows(row_count), words) else panic("a cut closes straight across")
+}
+
+fn Cutter.rows(edit self, count: Size) -> List<Row> {
+  var rows = List<Row>()
+  while rows.size < count {
+    row = @cut_a_word() else continue
+    if is_fresh(row, rows) { rows.push(row) }
+  }
+
+  var interest = @interest_of(rows)
+  for _ in 0..count * tries_per_row {
+    at = @rng.below(count)
+    row = @row_near(rows, at) else continue
+    if not is_fresh(row, rows[..at] + rows[at + 1..]) { continue }
+
+    former = replace(edit rows[at], row)
+    new_interest = @interest_of(rows)
+    if new_interest >= interest { interest = new_interest } else { rows[at] = former }
+  }
+
+  rows
+}
+
+fn is_fresh(row: Row, others: [Row]) -> Bool {
+  not rude_halves.words().any(rude => rude == row.beginning or rude == row.ending)
+    and others.all(other => other.beginning != row.beginning and other.ending != row.ending)
+}
+
+fn Cutter.half_size(edit self) -> Int { @rng.between(shortest_half, longest_half) }
+
+fn Cutter.cut_a_word(edit self) -> Row? {
+  cut_up(try @rng.choice(headwords), @half_size(), @half_size())
+}
+
+fn cut_up(word: Str, beginning_size: Int, ending_size: Int) -> Row? {
+  if not 1 <= word.size - beginning_size - ending_size <= most_letters_lost { return none }
+  Row { beginning: word[..beginning_size], ending: word[word.size - ending_size..] }
+}
+
+// Two rows taken at random can seldom be joined, so this looks for one with a half that fits a
+// neighbor of row `at`.
+fn Cutter.row_near(edit self, rows: [Row], at: Int) -> Row? {
+  neighbor = try rows.get(at + try @rng.choice([-2, -1, -1, 1, 1, 2]))
+  if @rng.chance(0.5) {
+    link = try @rng.choice(starting_with(headwords, neighbor.beginning))
+    ending = (try cut_up(link, neighbor.beginning.size, @half_size())).ending
+    cut_up(try @headword_ending_with(ending), @half_size(), ending.size)
+  } else {
+    link = try @headword_ending_with(neighbor.ending)
+    beginning = (try cut_up(link, @half_size(), neighbor.ending.size)).beginning
+    cut_up(try @rng.choice(starting_with(headwords, beginning)), beginning.size, @half_size())
+  }
+}
+
+fn Cutter.headword_ending_with(edit self, ending: Str) -> Text? {
+  @rng.choice(headwords.filter(word => word.ends_with(ending)))
+}
+
+// The fewest letters that bridge two halves. Of several that tie, a headword's are preferred.
+fn Cutter.shortest_bridge(edit self, beginning: Str, ending: Str) -> Text? {
+  key = (Text(beginning), Text(ending))
+  if not @bridges.has(key) {
+    @bridges[key] = starting_with(words, beginning)
+      .filter_map(word => bridge(beginning, ending, word))
+      .min_by(letters => (letters.size, not is_in(headwords, beginning + letters + ending)))
+  }
+
+  @bridges[key]
+}
+
+// A good cut has many pairs to choose among, and rewards sliding its edges in both directions. Its
+// finest scar needs no strained forms such as "directest".
+fn Cutter.interest_of(edit self, rows: [Row]) -> Int {
+  gap = @gap_of(rows)
+  best = finest.closing(gap) else panic("a cut closes straight across")
+  straight = Gap { ..gap, choices: gap.choices.filter(join => join.left == join.right) }
+  saving = count_letters(finest.closing(straight) else best) - count_letters(best)
+
+  slides_up = best.count(join => join.right > join.left)
+  slides_down = best.count(join => join.right < join.left)
+  whole_halves = (gap.broken_left + gap.broken_right).count(is_broken => not is_broken)
+  strained = best.count(join => {
+    not is_in(headwords, rows[join.left].beginning + join.letters + rows[join.right].ending)
+  })
+
+  20 * min(saving, 1)
+    + 6 * min(saving, rows.size / 2)
+    + 8 * min(slides_up + slides_down, rows.size / 2)
+    + 6 * min(min(slides_up, slides_down), 1)
+    + 2 * gap.choices.size
+    + rows.sum(row => min(row.beginning.size, 3) + min(row.ending.size, 3)) * 2
+    - 5 * (whole_halves - rows.size * 3 / 4).abs()
+    - 24 * strained
+    - 10 * max(best.count(join => join.letters.is_empty()) - 1, 0)
+}
+
+// The gap with only the shortest bridge for each pair, which is all that the finest scar can use.
+fn Cutter.gap_of(edit self, rows: [Row]) -> Gap {
+  var choices = List<Join>()
+  for left, row in rows {
+    for right, other in rows {
+      if are_near(left, right) and @shortest_bridge(row.beginning, other.ending) is some(letters) {
+        choices.push(Join { left, right, letters })
+      }
+    }
+  }
+
+  Gap {
+    broken_left: rows.map(row => not is_in(words, row.beginning)),
+    broken_right: rows.map(row => not is_in(words, row.ending)),
+    choices,
+  }
+}

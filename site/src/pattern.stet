@@ -1,0 +1,59 @@
+// Names for cuts. A name is enough to make the same cut again, so it can go in a link.
+import time
+import ./cut { Cut, Row }
+import ./cutter
+import ./lexicon
+
+pub table Length | label: Str | rows: Size {
+  nick           | "Nick"     | 5
+  gash           | "Gash"     | 7
+  rent           | "Rent"     | 9
+}
+
+pub const seed_count = 1_000_000
+pub type Seed = Int where 0 <= it < seed_count
+
+pub type Pattern = practice | daily(time.Date) | numbered(Length, Seed)
+
+// Going straight across takes six letters, and sliding down to "thread" takes three.
+const practice_rows: List<Row> = [
+  Row { beginning: "nee", ending: "le" },
+  Row { beginning: "thr", ending: "led" },
+  Row { beginning: "over", ending: "ad" },
+  Row { beginning: "sti", ending: "ch" },
+]
+
+pub fn Pattern.cut(self) -> Cut {
+  match self {
+    :practice => Cut.through(practice_rows, lexicon.words) else panic("the practice cut closes")
+    :daily(day) => cutter.make(Length.gash.rows, day.year * 10_000 + day.month * 100 + day.day)
+    :numbered(length, seed) => cutter.make(length.rows, seed * Length.all.size + Int(length))
+  }
+}
+
+// Such as "practice", "2027-03-01" or "gash-4821".
+pub fn Pattern.code(self) -> Text {
+  match self {
+    :practice => "practice"
+    :daily(day) => "{day}"
+    :numbered(length, seed) => "{length.name}-{seed}"
+  }
+}
+
+pub fn Pattern.from_code(code: Str) -> Pattern? {
+  if code == "practice" { return :practice }
+  if time.Date.parse(code) is some(day) { return :daily(day) }
+  (name, number) = code.cut('-')
+  :numbered(try Length.from_name(name), try Seed.of(try (try number).to_int()))
+}
+
+const months =
+  "January February March April May June July August September October November December"
+
+pub fn Pattern.title(self) -> Text {
+  match self {
+    :practice => "A practice patch"
+    :daily(day) => "The cut of {day.day} {months.words().list()[day.month - 1]} {day.year}"
+    :numbered(length, seed) => "{length.label} no. {seed}"
+  }
+}
