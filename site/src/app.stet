@@ -1,8 +1,12 @@
-import ./lexicon
+import ./mending { Mending }
+import ./patch { Patch }
+import ./pattern { Pattern }
+
+var mending = Mending(Pattern.practice.cut())
 
 view Page() {
-  <main class="flow narrow">
+  <main class="dark">
     <h1>"Words Knit the Cut"</h1>
-    <p>"{lexicon.words.size.with_commas()} words to knit with"</p>
+    <Patch mending={@mending}/>
   </main>
 }

@@ -10,7 +10,9 @@ pub fn Join.is_clear_of(self, other: Join) -> Bool { @is_above(other) or other.i
 
 // Joins that are all clear of each other can be listed from the top down, and we always do so.
 pub spec fn are_in_order(joins: [Join]) -> Bool {
-  every lower in 0..joins.size { every upper in 0..lower { joins[upper].is_above(joins[lower]) } }
+  every lower in 0..joins.size {
+    every upper in 0..lower { joins[upper].is_above(joins[lower]) }
+  }
 }
 
 pub spec fn letters_in(joins: [Join]) -> Int { joins.sum(join => join.letters.size) }
@@ -37,9 +39,13 @@ pub spec fn Gap.is_closed_from(self, left: Int, right: Int, joins: [Join]) -> Bo
         and right <= join.right < @broken_right.size
     }
     and every row, is_broken in @broken_left {
-      if is_broken and row >= left { any join in joins { join.left == row } }
+      if is_broken and row >= left {
+        any join in joins { join.left == row }
+      }
     }
     and every row, is_broken in @broken_right {
-      if is_broken and row >= right { any join in joins { join.right == row } }
+      if is_broken and row >= right {
+        any join in joins { join.right == row }
+      }
     }
 }

@@ -1,10 +1,9 @@
 // Where the cloth lies. Distances are in stitches, from the middle of the top row of words.
+import ./alphabet { letter_pitch }
 import ./joins { Join }
 import ./mending { Half, Mending, Side }
 
 // A row of words is five courses of letters, and three more that part it from the next.
-pub const letter_size = 5
-pub const letter_pitch = 6
 pub const row_pitch = 8.0
 
 pub const half_width = 43.0

@@ -1,7 +1,6 @@
 import ./cut { Cut, Row }
-import ./pattern { Pattern }
+import ./helpers { practice }
 
-fn practice() -> Mending { Mending(Pattern.practice.cut()) }
 fn heights(places: [Place]) -> List<F64> { places.map(place => place.y) }
 fn gap(pose: Pose, left: Size, right: Size) -> F64 { pose.right[right].x - pose.left[left].x }
 

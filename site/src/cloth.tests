@@ -1,0 +1,38 @@
+import ./helpers { chart_of, practice }
+import ./joins { Join }
+
+fn knitted(mending: Mending) -> List<Stitch> { stitches(mending, Pose.at_rest(mending, none)) }
+
+test "a beginning reads forward on the left, and an ending on the right" {
+  all = knitted(practice())
+  expect chart_of(all.filter(stitch => stitch.x < 0.0), :marigold, 24.0) == """
+    .####.#####.#####
+    #.......#.....#..
+    .###....#.....#..
+    ....#...#.....#..
+    ####....#...#####
+    """
+  expect chart_of(all.filter(stitch => stitch.x > 0.0), :marigold, 24.0) == """
+    .####.#...#
+    #.....#...#
+    #.....#####
+    #.....#...#
+    .####.#...#
+    """
+}
+
+test "a whole half is gray, and one that's stranded is coral" {
+  var mending = practice()
+  expect knitted(mending).all(stitch => stitch.yarn != :coral)
+  expect chart_of(knitted(mending), :oatmeal, 8.0).starts_with("#.....#####.####.\n")
+
+  mending.sew(Join { left: 0, right: 1, letters: "d" })
+  coral = knitted(mending).filter(stitch => stitch.yarn == :coral)
+  expect not coral.is_empty() and coral.all(stitch => stitch.x > 0.0 and stitch.y < 2.5)
+}
+
+test "the cut is open between the rows of words, and the ribbing is whole" {
+  middle = knitted(practice()).filter(stitch => stitch.x.abs() < 1.0)
+  expect middle.all(stitch => not -2.5 < stitch.y < 26.5)
+  expect middle.any(stitch => stitch.y == -8.0) and middle.any(stitch => stitch.y == 32.0)
+}

@@ -1,0 +1,35 @@
+// The colors of wool.
+
+pub table Yarn | red: Int | green: Int | blue: Int {
+  madder       | 150      | 44         | 54
+  indigo       | 46       | 66         | 122
+  moss         | 62       | 98         | 58
+  plum         | 104      | 48         | 102
+  teal         | 24       | 98         | 108
+  rust         | 146      | 68         | 34
+  slate        | 62       | 58         | 84
+  charcoal     | 40       | 37         | 56
+  marigold     | 255      | 200        | 72
+  oatmeal      | 186      | 190        | 196
+  coral        | 255      | 128        | 132
+  scar         | 250      | 232        | 220
+  rosewood     | 176      | 84         | 88
+}
+
+const stripes: List<Yarn> = [:madder, :indigo, :moss, :plum, :teal, :rust]
+
+// Both halves of a row have the same color, so a join that has slid shows in the stripes.
+pub fn stripe(row: Size) -> Yarn { stripes[row % stripes.size] }
+
+// A CSS color for this yarn, where a `light` of 1 is the yarn as it is.
+pub fn Yarn.color(self, light: F64 = 1.0, opacity: F64 = 1.0) -> Text {
+  "rgb({F64(@red) * light} {F64(@green) * light} {F64(@blue) * light} / {opacity})"
+}
+
+// Wool is never quite even, so each yarn comes in three plain shades. A fourth is for patterns.
+pub table Shade | light: F64 {
+  dark          | 0.95
+  middle        | 1.0
+  pale          | 1.05
+  pattern       | 1.3
+}
