@@ -1,8 +1,8 @@
 // The canvas that shows the patch.
 import browser
-import ./cloth
 import ./frame { Frame }
 import ./mending { Mending }
+import ./picture
 import ./pose { Pose }
 import ./skeins { Skeins }
 
@@ -31,7 +31,7 @@ pub view Patch(mending: Mending) {
     element.width = width
     element.height = height
     skeins = Skeins(Frame.fitting(mending.cut.rows.size, width, height))
-    skeins.knit(pen, cloth.stitches(mending, Pose.at_rest(mending, none)))
+    picture.paint(pen, skeins, mending, Pose.at_rest(mending, none))
   }
 
   <canvas role="img" aria-label="The knitted patch" on.mount={attach(element)}></canvas>

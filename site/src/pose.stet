@@ -13,6 +13,9 @@ const widest_opening = 10.0
 const opening_beside_a_join = 4.0
 const opening_per_row = 3.0
 
+// What's left of the cut beside a whole half, once it has closed.
+const seam_width = 3.0
+
 // Where a half meets the cut. `sewn` goes from 0 to 1 as its bridge is knitted.
 pub data Place { x: F64 = 0.0, y: F64 = 0.0, sewn: F64 = 0.0 }
 pub Place is vector
@@ -61,7 +64,7 @@ fn place(mending: Mending, sewn: [Tie], holding: Tie?, half: Half) -> Place {
   width = if ties.first_where(tie => tie.row(half.side) == F64(half.row)) is some(tie) {
     bridge_width(tie.letters)
   } else if mending.is_closed() {
-    bridge_width(0)
+    seam_width
   } else {
     2.0 * opening_at(sewn, level) + 1.0
   }

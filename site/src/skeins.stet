@@ -12,10 +12,15 @@ const picture_height = 2.0
 
 // Stitches of this shape fit together with no holes.
 const outline = [
-  (-0.53, -0.75), (0.0, -0.35), (0.53, -0.75), (0.53, 0.35), (0.0, 0.75), (-0.53, 0.35),
+  (-0.53, -0.75), (0.0, -0.55), (0.53, -0.75), (0.53, 0.35), (0.0, 0.75), (-0.53, 0.35),
 ]
 
-pub type Skeins { sheet: OffscreenCanvas, frame: Frame, cell_width: F64, cell_height: F64 }
+pub type Skeins {
+  sheet: OffscreenCanvas,
+  pub readonly frame: Frame,
+  cell_width: F64,
+  cell_height: F64,
+}
 
 pub fn Skeins.new(frame: Frame) -> Skeins {
   cell_width = (frame.stitch_width * picture_width).ceil() + 2.0

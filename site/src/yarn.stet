@@ -12,8 +12,8 @@ pub table Yarn | red: Int | green: Int | blue: Int {
   marigold     | 255      | 200        | 72
   oatmeal      | 186      | 190        | 196
   coral        | 255      | 128        | 132
-  scar         | 250      | 232        | 220
-  rosewood     | 176      | 84         | 88
+  blush        | 186      | 128        | 126
+  pearl        | 255      | 250        | 244
 }
 
 const stripes: List<Yarn> = [:madder, :indigo, :moss, :plum, :teal, :rust]

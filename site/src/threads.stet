@@ -1,0 +1,58 @@
+// The loose yarn in the cut: a strand for each pair that can still be joined, and the frayed ends
+// of the broken halves.
+import ./cloth { noise, outward }
+import ./mending { Half, Mending }
+import ./pose { Pose }
+import ./yarn { Yarn, stripe }
+
+pub data Point { x: F64, y: F64 }
+
+// A curve from `from` to `to`, which is drawn toward the two `bends`.
+pub data Thread { from: Point, bends: (Point, Point), to: Point, yarn: Yarn, is_taut: Bool = false }
+
+const ends_per_half = 3
+
+// The strand of the `held` pair is pulled taut.
+pub fn strands(mending: Mending, pose: Pose, held: (Size, Size)?) -> List<Thread> {
+  var threads = List<Thread>()
+  for (left, right) in Set.of(mending.open_choices().map(join => (join.left, join.right))) {
+    // Strands fan out from their half, and begin under the cloth.
+    lean = F64(right - left)
+    from = Point { x: pose.left[left].x - 1.0, y: pose.left[left].y + lean * 0.8 }
+    to = Point { x: pose.right[right].x + 1.0, y: pose.right[right].y - lean * 0.8 }
+    is_taut = held == (left, right)
+    sag = if is_taut { 0.0 } else { 0.8 + F64(noise(left, right) % 10) * 0.1 }
+    middle = (from.x + to.x) / 2.0
+    bends = (Point { x: middle, y: from.y + sag }, Point { x: middle, y: to.y + sag })
+    threads.push(Thread { from, bends, to, yarn: stripe(left), is_taut })
+  }
+
+  threads
+}
+
+pub fn frayed_ends(mending: Mending, pose: Pose) -> List<Thread> {
+  var threads = List<Thread>()
+  for half in mending.loose_halves() {
+    for number in 0..ends_per_half { threads.push(frayed_end(pose, half, number)) }
+  }
+
+  threads
+}
+
+fn frayed_end(pose: Pose, half: Half, number: Int) -> Thread {
+  place = pose.place(half)
+  inward = -outward(half.side)
+  chance = noise(half.row * 2 + Int(half.side), number + 11)
+  length = 2.6 + F64(chance % 7) * 0.3
+  curl = F64(chance % 5) * 0.5 - 1.4
+  y = place.y + F64(number - 1) * 1.8
+  Thread {
+    from: Point { x: place.x - inward, y },
+    bends: (
+      Point { x: place.x + inward * length * 0.7, y: y + curl },
+      Point { x: place.x + inward * length, y: y - curl * 0.5 },
+    ),
+    to: Point { x: place.x + inward * length * 0.9, y: y + 1.5 },
+    yarn: if number == 1 { :marigold } else { stripe(half.row) },
+  }
+}

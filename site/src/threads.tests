@@ -1,0 +1,27 @@
+import ./helpers { practice }
+import ./joins { Join }
+
+// The pairs of rows that the strands link, going by where their ends are drawn.
+fn linked_rows(mending: Mending) -> List<(Size?, Size?)> {
+  pose = Pose.at_rest(mending, none)
+  strands(mending, pose, none).map(strand => {
+    (pose.half_at(strand.from.x, strand.from.y)?.row, pose.half_at(strand.to.x, strand.to.y)?.row)
+  })
+}
+
+test "a join takes away the strands that it uses or crosses" {
+  var mending = practice()
+  before = linked_rows(mending)
+  expect before.has((1, 1)) and before.has((1, 2)) and before.has((2, 1))
+  expect not before.has((0, 2)) and not before.has((3, 0))
+
+  mending.sew(Join { left: 1, right: 2, letters: "e" })
+  expect linked_rows(mending) == [(0, 0), (0, 1), (3, 3)]
+}
+
+test "only the broken halves that aren't joined are frayed" {
+  var mending = practice()
+  expect frayed_ends(mending, Pose.at_rest(mending, none)).size == 6 * ends_per_half
+  mending.sew(Join { left: 0, right: 0, letters: "d" })
+  expect frayed_ends(mending, Pose.at_rest(mending, none)).size == 4 * ends_per_half
+}
