@@ -7,6 +7,10 @@ part proofs/mending
 
 pub type Side = left | right
 
+pub fn Side.opposite(self) -> Side {
+  if self == :left { :right } else { :left }
+}
+
 // The beginning or the ending of a row.
 pub data Half { side: Side, row: Size }
 
@@ -48,15 +52,13 @@ fn Mending.refusal(self, join: Join) -> Refusal {
   if @has_room_for(join) { :not_a_word } else { :crosses }
 }
 
-// Whether the joins so far let these two rows come together, whatever they would spell.
-pub fn Mending.can_meet(self, left: Size, right: Size) -> Bool {
-  max(left, right) < @cut.rows.size
-    and are_near(left, right)
-    and @has_room_for(Join { left, right })
-}
-
 // The joins that could be sewn next.
 pub fn Mending.open_choices(self) -> List<Join> {
+  claim every join: Join {
+    result.has(join)
+      == (@cut.gap.choices.has(join) and every other in @joins { other.is_clear_of(join) })
+  }
+
   @cut.gap.choices.filter(join => @has_room_for(join))
 }
 

@@ -84,6 +84,5 @@ test "what's reported stays consistent, whatever is sewn and unpicked" (steps: L
 
     expect mending.is_closed() == mending.loose_halves().is_empty()
     expect mending.stranded_halves().is_empty() or mending.best_finish() is none
-    expect mending.open_choices().all(each => mending.can_meet(each.left, each.right))
   }
 }

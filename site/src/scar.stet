@@ -67,9 +67,10 @@ fn stitch_between(
 fn seam(pose: Pose) -> List<Stitch> {
   first = whole(-row_pitch) + letter_size / 2 + 1
   length = F64(pose.left.size + 1) * row_pitch - F64(letter_size)
+  places = pose.left + pose.right
   var knitted = List<Stitch>()
   for course in first..first + whole(length * pose.healed.clamp(0.0, 1.0)) {
-    edges = (pose.left + pose.right)
+    edges = places
       .filter(place => (place.y - F64(course)).abs() <= 2.0 * row_pitch)
       .map(place => whole(place.x))
 
