@@ -1,12 +1,27 @@
-import ./mending { Mending }
+// The page as a whole, and its keys.
+import ./game
+import ./needle { Needle }
 import ./patch { Patch }
-import ./pattern { Pattern }
-
-var mending = Mending(Pattern.practice.cut())
+import ./tally { Score, SewnWords }
 
 view Page() {
-  <main class="dark">
-    <h1>"Words Knit the Cut"</h1>
-    <Patch mending={@mending}/>
+  <main class="dark" on.keydown={press(event)}>
+    <header>
+      <h1>"Words Knit the Cut"</h1>
+      <p class="pattern">{game.pattern.title()}</p>
+    </header>
+    <Score/>
+    <div class="stage"><Patch mending={game.mending}/></div>
+    <div class="bench">
+      <p role="status" class="message {game.message.tone.name}">{game.message.text}</p>
+      if game.held is some(pair) { <Needle pair={pair}/> }
+    </div>
+    <aside><SewnWords/></aside>
   </main>
+}
+
+// Letters go to the needle wherever the focus is, unless that's a field, which has its own keys.
+fn press(event: KeyEvent) {
+  if event.in_text_field { return }
+  needle.press(event)
 }

@@ -1,6 +1,83 @@
-import test_tabs { css, open_tab }
+import test_tabs { css }
+import ./helpers {
+  held_rows, message, open_practice, score, sew, sew_finest, sew_straight_across, sewn_words,
+}
 
-test "the page opens" with test_tabs {
-  tab = open_tab("/")
-  expect tab.texts(css("h1")) == ["Words Knit the Cut"]
+with test_tabs
+
+test "the finest scar can be sewn with the keyboard alone" {
+  tab = open_practice()
+  expect score(tab) == ["0", "3", "6"] and sewn_words(tab).is_empty()
+  for key in ["d", "enter", "right", "e", "enter"] { tab.press(key) }
+  expect score(tab) == ["2", "3", "2"]
+  for key in ["t", "enter"] { tab.press(key) }
+  expect score(tab) == ["3", "3", "0"] and sewn_words(tab) == ["needle", "thread", "stitch"]
+  expect message(tab) == "Closed with 3 letters. There is no finer scar."
+}
+
+test "going straight across closes the cut with a wider scar" {
+  tab = open_practice()
+  sew_straight_across(tab)
+  expect score(tab) == ["6", "3", "0"]
+  expect tab.texts(css(".sewn .cost")) == ["+1", "+2", "+2", "+1"]
+  expect message(tab) == "Closed with 6 letters. Unpick a word, and you could save 3."
+}
+
+test "a word that isn't listed is refused, and its letters stay to be corrected" {
+  tab = open_practice()
+  sew(tab, "NEE", "x", "LE")
+  expect message(tab) == "NEEXLE isn't in the list." and score(tab) == ["0", "3", "6"]
+  expect tab.value("Bridging letters") == "x"
+  sew(tab, "NEE", "", "LE")
+  expect message(tab) == "NEELE isn't in the list."
+}
+
+test "the field takes up to five letters, and nothing else" {
+  tab = open_practice()
+  tab.type("Bridging letters", "D 1é-")
+  expect tab.value("Bridging letters") == "d"
+  tab.type("Bridging letters", "abcdefg")
+  expect tab.value("Bridging letters") == "abcde"
+}
+
+test "letters that were typed for one pair don't follow to the next" {
+  tab = open_practice()
+  tab.press("d")
+  tab.press("down")
+  expect held_rows(tab) == "1-1" and tab.value("Bridging letters") == ""
+}
+
+test "a join takes the halves that it uses or crosses out of the choices" {
+  tab = open_practice()
+  tab.type("Beginning", "OVER")
+  expect tab.texts(css("select.right option")).has("LED")
+  sew(tab, "THR", "e", "AD")
+  expect tab.texts(css("select.left option")) == ["NEE", "STI"]
+}
+
+test "a dead end is pointed out, and unpicking gets out of it" {
+  tab = open_practice()
+  sew(tab, "NEE", "d", "LED")
+  expect message(tab) == "Nothing can reach LE now. Unpick a word to make room."
+  tab.click("Unpick NEEDLED")
+  expect score(tab) == ["0", "3", "6"]
+  sew_finest(tab)
+  expect score(tab) == ["3", "3", "0"]
+}
+
+test "a word that's unpicked by mistake is sewn again with one key" {
+  tab = open_practice()
+  sew_finest(tab)
+  tab.click("Unpick THREAD")
+  expect score(tab) == ["2", "3", "2"] and held_rows(tab) == "1-2"
+  tab.press("enter")
+  expect sewn_words(tab) == ["needle", "thread", "stitch"]
+}
+
+test "letters reach the needle when the focus is elsewhere" {
+  tab = open_practice()
+  sew(tab, "STI", "t", "CH")
+  tab.focus("Unpick STITCH")
+  for key in ["x", "backspace", "d", "enter"] { tab.press(key) }
+  expect sewn_words(tab) == ["needle", "stitch"]
 }

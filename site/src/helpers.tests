@@ -1,3 +1,4 @@
+import test_tabs { BrowserTab, css, open_tab }
 import ./cloth { Stitch, whole }
 import ./mending { Mending }
 import ./pattern { Pattern }
@@ -24,4 +25,37 @@ pub fn chart_of(stitches: [Stitch], yarn: Yarn, y: F64) -> Text {
   }
 
   lines.join("\n")
+}
+
+pub fn open_practice() -> BrowserTab { open_tab("/") }
+
+// The size of the scar, the finest possible, and the number of loose halves.
+pub fn score(tab: BrowserTab) -> List<Text> { tab.texts(css(".score dd")) }
+pub fn message(tab: BrowserTab) -> Text { tab.texts(css(".message")).join("") }
+
+pub fn sewn_words(tab: BrowserTab) -> List<Text> {
+  tab.texts(css(".sewn .spelling")).map(word => word.lower_ascii())
+}
+
+// The rows of the beginning and the ending that are held.
+pub fn held_rows(tab: BrowserTab) -> Text { "{tab.value("Beginning")}-{tab.value("Ending")}" }
+
+pub fn sew(tab: BrowserTab, beginning: Str, letters: Str, ending: Str) {
+  tab.type("Beginning", beginning)
+  tab.type("Ending", ending)
+  tab.type("Bridging letters", letters)
+  tab.click("Sew")
+}
+
+pub fn sew_finest(tab: BrowserTab) {
+  sew(tab, "NEE", "d", "LE")
+  sew(tab, "THR", "e", "AD")
+  sew(tab, "STI", "t", "CH")
+}
+
+pub fn sew_straight_across(tab: BrowserTab) {
+  sew(tab, "NEE", "d", "LE")
+  sew(tab, "THR", "il", "LED")
+  sew(tab, "OVER", "he", "AD")
+  sew(tab, "STI", "t", "CH")
 }

@@ -1,0 +1,58 @@
+// What the page says to the player.
+import ./aim { Aim }
+import ./joins { Join, count_letters }
+import ./mending { Half, Mending }
+
+pub type Tone = plain | good | trouble
+pub data Message { text: Text, tone: Tone = :plain }
+
+pub fn letters(count: Int) -> Text { count.with_noun("letter", "letters") }
+
+// Words are knitted in capitals, so they're quoted in capitals too.
+pub fn name_of(mending: Mending, half: Half) -> Text { mending.text(half).upper_ascii() }
+pub fn word_of(mending: Mending, join: Join) -> Text { mending.cut.word(join).upper_ascii() }
+
+// How things stand, for when there's nothing more pressing to say.
+pub fn overview(mending: Mending, aim: Aim?) -> Message {
+  if mending.is_closed() { return verdict(mending) }
+  if mending.best_finish() is none { return dead_end(mending) }
+  pair = aim else return Message { text: "Choose a beginning and an ending." }
+  (beginning, ending) = (name_of(mending, pair.half(:left)), name_of(mending, pair.half(:right)))
+  Message { text: "Type the letters that join {beginning} to {ending}, or follow another strand." }
+}
+
+fn verdict(mending: Mending) -> Message {
+  spare = mending.scar() - count_letters(mending.cut.finest)
+  text = if spare == 0 {
+    "Closed with {letters(mending.scar())}. There is no finer scar."
+  } else {
+    "Closed with {letters(mending.scar())}. Unpick a word, and you could save {spare}."
+  }
+
+  Message { text, tone: :good }
+}
+
+fn dead_end(mending: Mending) -> Message {
+  stranded = mending.stranded_halves().map(half => name_of(mending, half))
+  problem = if stranded.is_empty() {
+    "The broken halves can't all be joined now."
+  } else {
+    "Nothing can reach {stranded.join(" or ")} now."
+  }
+
+  Message { text: "{problem} Unpick a word to make room.", tone: :trouble }
+}
+
+pub fn not_a_word(mending: Mending, join: Join) -> Message {
+  Message { text: "{word_of(mending, join)} isn't in the list.", tone: :trouble }
+}
+
+pub fn out_of_reach(mending: Mending, half: Half) -> Message {
+  rest = if mending.is_broken(half) {
+    "Unpick a word to make room."
+  } else {
+    "It's whole, so it can stay."
+  }
+
+  Message { text: "Nothing can reach {name_of(mending, half)} now. {rest}" }
+}

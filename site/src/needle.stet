@@ -1,0 +1,63 @@
+// The form under the patch, where a join is spelled out.
+import ./advice
+import ./aim { Aim }
+import ./game
+import ./mending { Half, Side }
+
+pub const field_id = "letters"
+
+pub view Needle(pair: Aim) {
+  live beginnings = Set.of(aim.open_pairs(game.mending).map(each => each.left)).keys()
+  live endings = aim.pairs_with(game.mending, pair.half(:left)).map(each => each.right)
+
+  <form class="needle" on.submit={game.sew()}>
+    <div class="word">
+      <HalfPicker label="Beginning" chosen={pair.half(:left)} rows={@beginnings}/>
+      <input
+        id={field_id}
+        aria-label="Bridging letters"
+        placeholder="···"
+        autofocus
+        autocomplete="off"
+        autocapitalize="none"
+        spellcheck="false"
+        value={game.draft}
+        on.input={game.write(value)}
+        on.keydown={press(event)}
+      />
+      <HalfPicker label="Ending" chosen={pair.half(:right)} rows={@endings}/>
+    </div>
+    <button class="primary">"Sew"</button>
+  </form>
+}
+
+view HalfPicker(label: Str, chosen: Half, rows: [Size]) {
+  <select
+    aria-label={label}
+    class={chosen.side.name}
+    value={Int(chosen.row)}
+    on.change={game.choose(Half { side: chosen.side, row: value })}
+  >
+    for row in rows {
+      <option value="{row}">{advice.name_of(game.mending, Half { side: chosen.side, row })}</option>
+    }
+  </select>
+}
+
+pub fn press(event: KeyEvent) {
+  if event.ctrl or event.meta or event.alt or game.held is none { return }
+  match event.key {
+    "ArrowUp" => game.step(:left, -1)
+    "ArrowDown" => game.step(:left, 1)
+    "ArrowLeft" => game.step(:right, -1)
+    "ArrowRight" => game.step(:right, 1)
+    _ if event.in_text_field => return
+    "Backspace" => game.erase()
+    _ if event.key.size == 1 and event.key[0] is 'a'..='z' | 'A'..='Z' =>
+      game.write(game.draft + event.key)
+    else => return
+  }
+
+  event.prevent_default()
+  Window.focus(field_id)
+}
