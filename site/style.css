@@ -32,6 +32,7 @@ main {
   min-height: 30rem;
   max-width: 96rem;
   margin: auto;
+  background: none;
   padding: 1rem 1.5rem 1.25rem 2rem;
 }
 
@@ -63,7 +64,7 @@ h1 { margin: 0; font-size: 2.6rem; font-weight: 600; line-height: 1.05; color: v
   place-items: center;
 }
 
-.message { margin: 0; line-height: 1.25; text-align: center; text-wrap: balance }
+.message { margin: 0; font-size: 1.05rem; line-height: 1.25; text-align: center; text-wrap: balance }
 .message.good { color: var(--marigold) }
 .message.trouble { color: var(--coral) }
 

@@ -11,7 +11,7 @@ view Page() {
       <p class="pattern">{game.pattern.title()}</p>
     </header>
     <Score/>
-    <div class="stage"><Patch mending={game.mending}/></div>
+    <div class="stage"><Patch/></div>
     <div class="bench">
       <p role="status" class="message {game.message.tone.name}">{game.message.text}</p>
       if game.held is some(pair) { <Needle pair={pair}/> }

@@ -1,6 +1,7 @@
 // Works out every stitch of the patch: where it lies, and which yarn it's in. A course is one line
 // of stitches.
 import math { pi }
+import ./aim { Aim }
 import ./alphabet { is_inked, letter_pitch, letter_size }
 import ./mending { Half, Mending, Side }
 import ./pose { Place, Pose, half_width, row_pitch }
@@ -22,9 +23,10 @@ data Band {
   text: Text = "",
   ink: Yarn = :marigold,
   is_frayed: Bool = false,
+  is_dim: Bool = false,
 }
 
-data Wool { yarn: Yarn, is_pattern: Bool = false }
+data Wool { yarn: Yarn, is_pattern: Bool = false, is_dim: Bool = false }
 
 // One line of stitches, from the cut out to the side. `rest_y` is where it lay before any tugging.
 data Course { edge: F64, y: F64, rest_y: F64, height: F64 }
@@ -34,10 +36,11 @@ pub fn extent(rows: Size) -> (F64, F64) {
   (-row_pitch - F64(letter_size) / 2.0, F64(rows) * row_pitch + F64(letter_size) / 2.0)
 }
 
-pub fn stitches(mending: Mending, pose: Pose) -> List<Stitch> {
+// While a pair is `held`, the other rows are dimmed.
+pub fn stitches(mending: Mending, pose: Pose, held: Aim?) -> List<Stitch> {
   var knitted = List<Stitch>()
   for side in Side.all {
-    bands = bands_of(mending, pose, side)
+    bands = bands_of(mending, pose, side, held?.row(side))
     for at, band in bands {
       knit_letters(edit knitted, side, band, squeeze(bands, at))
       if at + 1 < bands.size { knit_between(edit knitted, side, bands, at) }
@@ -47,9 +50,8 @@ pub fn stitches(mending: Mending, pose: Pose) -> List<Stitch> {
   knitted
 }
 
-fn bands_of(mending: Mending, pose: Pose, side: Side) -> List<Band> {
+fn bands_of(mending: Mending, pose: Pose, side: Side, lit_row: Size?) -> List<Band> {
   stranded = mending.stranded_halves()
-  is_closed = mending.is_closed()
   var bands: List<Band> = [ribbing(-1)]
   for row, place in pose.places(side) {
     half = Half { side, row }
@@ -61,7 +63,8 @@ fn bands_of(mending: Mending, pose: Pose, side: Side) -> List<Band> {
       ground: stripe(row),
       text: mending.text(half),
       ink: if stranded.has(half) { :coral } else if is_spare { :oatmeal } else { :marigold },
-      is_frayed: is_loose and not is_spare and not is_closed,
+      is_frayed: is_loose and not is_spare and lit_row != row,
+      is_dim: lit_row is some(lit) and lit != row,
     })
   }
 
@@ -107,7 +110,7 @@ fn Band.wool_at(self, side: Side, from_edge: Int, line: Int) -> Wool {
 
   beyond = from_edge - text_width - 2
   is_diamond = beyond > 0 and (beyond % 6 - 3).abs() + (line - 2).abs() == 2
-  Wool { yarn: @ground, is_pattern: is_diamond }
+  Wool { yarn: @ground, is_pattern: is_diamond, is_dim: @is_dim }
 }
 
 // Two stripes meet in a line of alternate stitches, as they do in Fair Isle knitting.
@@ -130,7 +133,11 @@ fn knit_between(edit knitted: List<Stitch>, side: Side, bands: [Band], at: Int) 
     knit_course(edit knitted, side, course, (_, column) => {
       is_upper = line == 0 or (line == 1 and column.floor_mod(2) == 0)
       band = if is_upper { upper } else { lower }
-      if band.text.is_empty() { rib(column) } else { Wool { yarn: band.ground } }
+      if band.text.is_empty() {
+        rib(column)
+      } else {
+        Wool { yarn: band.ground, is_dim: band.is_dim }
+      }
     })
   }
 }
@@ -157,7 +164,7 @@ fn knit_course(
       y: course.rest_y + (course.y - course.rest_y) * tug,
       height: 1.0 + (course.height - 1.0) * tug,
       yarn: wool.yarn,
-      shade: if wool.is_pattern { :pattern } else { plain_shade(count, whole(course.rest_y)) },
+      shade: wool.shade(count, whole(course.rest_y)),
     })
 
     count += 1
@@ -175,6 +182,14 @@ pub fn outward(side: Side) -> F64 {
 }
 
 pub fn whole(x: F64) -> Int { x.round().to_int() else panic("a stitch is off the patch") }
+
+fn Wool.shade(self, column: Int, course: Int) -> Shade {
+  if @is_dim {
+    return if @is_pattern { :dim_pattern } else { :dim }
+  }
+
+  if @is_pattern { :pattern } else { plain_shade(column, course) }
+}
 
 pub fn plain_shade(column: Int, course: Int) -> Shade { Shade.all[noise(column, course) % 3] }
 

@@ -1,7 +1,9 @@
 import ./helpers { chart_of, practice }
 import ./joins { Join }
 
-fn knitted(mending: Mending) -> List<Stitch> { stitches(mending, Pose.at_rest(mending, none)) }
+fn knitted(mending: Mending) -> List<Stitch> {
+  stitches(mending, Pose.at_rest(mending, none), none)
+}
 
 test "a beginning reads forward on the left, and an ending on the right" {
   all = knitted(practice())

@@ -4,6 +4,7 @@ import ./aim { Aim }
 import ./joins { Join }
 import ./mending { Half, Mending, Side }
 import ./pattern { Pattern }
+import ./scene { Scene }
 
 // The longest listed word has nine letters, and its two halves have at least four of them.
 pub const longest_bridge = 5
@@ -19,6 +20,7 @@ pub var draft = ""
 var reply: Message? = none
 
 pub live message = @reply else advice.overview(@mending, @held)
+pub live scene = Scene { mending: @mending, held: @held, draft: @draft }
 pub live is_closed = @mending.is_closed()
 
 fn hold(pair: Aim?) {

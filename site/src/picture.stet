@@ -1,20 +1,72 @@
 // Paints the patch, from the back to the front.
 import browser
+import math { tau }
 import ./cloth
 import ./frame { Frame }
-import ./mending { Mending }
-import ./pose { Pose }
+import ./pose { Place, Pose }
 import ./scar
+import ./scene { Scene }
 import ./skeins { Skeins }
 import ./threads { Thread }
+import ./yarn { Yarn }
 
-pub fn paint(pen: CanvasRenderingContext2D, skeins: Skeins, mending: Mending, pose: Pose) {
+pub fn paint(pen: CanvasRenderingContext2D, skeins: Skeins, scene: Scene, pose: Pose) {
   frame = skeins.frame
+  Scene { mending, held, draft, .. } = scene
   pen.clear_rect(0, 0, pen.canvas.width, pen.canvas.height)
-  for strand in threads.strands(mending, pose, none) { draw_thread(pen, frame, strand, 0.22) }
-  for end in threads.frayed_ends(mending, pose) { draw_thread(pen, frame, end, 0.42) }
+  if held is some(pair) {
+    draw_slot(pen, frame, pose.left[pair.left], pose.right[pair.right])
+  }
+
+  for strand in threads.strands(mending, pose, held) { draw_thread(pen, frame, strand, 0.26) }
+  for end in threads.frayed_ends(mending, pose, held) { draw_thread(pen, frame, end, 0.42) }
+
   skeins.knit(pen, scar.stitches(mending, pose))
-  skeins.knit(pen, cloth.stitches(mending, pose))
+  skeins.knit(pen, cloth.stitches(mending, pose, held))
+
+  pair = held else return
+  (left, right) = (pose.left[pair.left], pose.right[pair.right])
+  skeins.knit(pen, scar.loose_letters(left, right, draft))
+  if draft.is_empty() { draw_needle(pen, frame, (left + right) / 2.0) }
+}
+
+// A band across the cut, where the held pair's letters go.
+fn draw_slot(pen: CanvasRenderingContext2D, frame: Frame, left: Place, right: Place) {
+  pen.save()
+  pen.set_transform(frame.stitch_width, 0, 0, frame.stitch_height, frame.x, frame.y)
+  pen.begin_path()
+  pen.move_to(left.x - 3.0, left.y - 3.4)
+  pen.line_to(right.x + 3.0, right.y - 3.4)
+  pen.line_to(right.x + 3.0, right.y + 3.4)
+  pen.line_to(left.x - 3.0, left.y + 3.4)
+  pen.fill_style = Yarn.blush.color(opacity: 0.35)
+  pen.fill()
+  pen.set_line_dash([0.7, 0.6])
+  pen.line_width = 0.22
+  pen.stroke_style = Yarn.pearl.color()
+  pen.stroke()
+  pen.restore()
+}
+
+// A darning needle, which stands in the slot until a letter is typed.
+fn draw_needle(pen: CanvasRenderingContext2D, frame: Frame, at: Place) {
+  (x, y) = frame.to_canvas(at.x, at.y)
+  pen.save()
+  pen.set_transform(frame.stitch_width, 0, 0, frame.stitch_width, x, y)
+  pen.rotate(0.75)
+  steel = pen.create_linear_gradient(-0.5, 0, 0.5, 0)
+  steel.add_color_stop(0, "#ffffff")
+  steel.add_color_stop(1, "#8791a0")
+  pen.fill_style = steel
+  pen.begin_path()
+  pen.move_to(0, 5)
+  pen.bezier_curve_to(-0.45, 2, -0.3, -1, -0.55, -4)
+  pen.bezier_curve_to(-0.6, -5.6, 0.6, -5.6, 0.55, -4)
+  pen.bezier_curve_to(0.3, -1, 0.45, 2, 0, 5)
+  pen.move_to(0.2, -3.8)
+  pen.ellipse(0, -3.8, 0.2, 0.8, 0, 0, tau)
+  pen.fill(fill_rule: :evenodd)
+  pen.restore()
 }
 
 // `thickness` is in stitches. Lighter dashes over the line make it look twisted.
@@ -30,13 +82,13 @@ fn draw_thread(pen: CanvasRenderingContext2D, frame: Frame, thread: Thread, thic
   width = max(thickness * frame.stitch_width, 1.2)
   pen.line_cap = :round
   pen.line_width = width
-  pen.stroke_style = thread.yarn.color()
+  pen.stroke_style = thread.yarn.color(light: 1.15)
   pen.stroke()
 
   pen.save()
   pen.set_line_dash([width * 0.8, width * 1.6])
   pen.line_width = width * 0.7
-  pen.stroke_style = thread.yarn.color(light: 1.45)
+  pen.stroke_style = thread.yarn.color(light: 1.7)
   pen.stroke()
   pen.restore()
 }

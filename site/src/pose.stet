@@ -40,6 +40,12 @@ fn Tie.level(self) -> F64 { (@left + @right) / 2.0 }
 
 pub fn bridge_width(letters: Int) -> F64 { F64(letters * letter_pitch + 1) }
 
+// How the cloth lay before it was cut.
+pub fn Pose.uncut(rows: Size) -> Pose {
+  places = List.filled_by(rows, row => Place { x: 0.5, y: F64(row) * row_pitch })
+  Pose { left: places, right: places }
+}
+
 // How the cloth comes to rest, given its joins and the pair that the player is `holding`.
 pub fn Pose.at_rest(mending: Mending, holding: Tie?) -> Pose {
   rows = mending.cut.rows.size

@@ -1,5 +1,6 @@
 // The loose yarn in the cut: a strand for each pair that can still be joined, and the frayed ends
 // of the broken halves.
+import ./aim { Aim }
 import ./cloth { noise, outward }
 import ./mending { Half, Mending }
 import ./pose { Pose }
@@ -8,31 +9,35 @@ import ./yarn { Yarn, stripe }
 pub data Point { x: F64, y: F64 }
 
 // A curve from `from` to `to`, which is drawn toward the two `bends`.
-pub data Thread { from: Point, bends: (Point, Point), to: Point, yarn: Yarn, is_taut: Bool = false }
+pub data Thread { from: Point, bends: (Point, Point), to: Point, yarn: Yarn }
 
 const ends_per_half = 3
 
-// The strand of the `held` pair is pulled taut.
-pub fn strands(mending: Mending, pose: Pose, held: (Size, Size)?) -> List<Thread> {
+// The `held` pair has the slot for its letters in place of a strand.
+pub fn strands(mending: Mending, pose: Pose, held: Aim?) -> List<Thread> {
   var threads = List<Thread>()
-  for (left, right) in Set.of(mending.open_choices().map(join => (join.left, join.right))) {
+  for pair in aim.open_pairs(mending) {
+    Aim { left, right } = pair
+
     // Strands fan out from their half, and begin under the cloth.
+    if held == pair { continue }
     lean = F64(right - left)
     from = Point { x: pose.left[left].x - 1.0, y: pose.left[left].y + lean * 0.8 }
     to = Point { x: pose.right[right].x + 1.0, y: pose.right[right].y - lean * 0.8 }
-    is_taut = held == (left, right)
-    sag = if is_taut { 0.0 } else { 0.8 + F64(noise(left, right) % 10) * 0.1 }
+    sag = 0.8 + F64(noise(left, right) % 10) * 0.1
     middle = (from.x + to.x) / 2.0
     bends = (Point { x: middle, y: from.y + sag }, Point { x: middle, y: to.y + sag })
-    threads.push(Thread { from, bends, to, yarn: stripe(left), is_taut })
+    threads.push(Thread { from, bends, to, yarn: stripe(left) })
   }
 
   threads
 }
 
-pub fn frayed_ends(mending: Mending, pose: Pose) -> List<Thread> {
+// The `held` pair's ends are tucked away, to leave room for its letters.
+pub fn frayed_ends(mending: Mending, pose: Pose, held: Aim?) -> List<Thread> {
   var threads = List<Thread>()
   for half in mending.loose_halves() {
+    if held?.half(half.side) == half { continue }
     for number in 0..ends_per_half { threads.push(frayed_end(pose, half, number)) }
   }
 

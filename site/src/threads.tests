@@ -21,7 +21,7 @@ test "a join takes away the strands that it uses or crosses" {
 
 test "only the broken halves that aren't joined are frayed" {
   var mending = practice()
-  expect frayed_ends(mending, Pose.at_rest(mending, none)).size == 6 * ends_per_half
+  expect frayed_ends(mending, Pose.at_rest(mending, none), none).size == 6 * ends_per_half
   mending.sew(Join { left: 0, right: 0, letters: "d" })
-  expect frayed_ends(mending, Pose.at_rest(mending, none)).size == 4 * ends_per_half
+  expect frayed_ends(mending, Pose.at_rest(mending, none), none).size == 4 * ends_per_half
 }

@@ -12,7 +12,7 @@ pub table Yarn | red: Int | green: Int | blue: Int {
   marigold     | 255      | 200        | 72
   oatmeal      | 186      | 190        | 196
   coral        | 255      | 128        | 132
-  blush        | 186      | 128        | 126
+  blush        | 164      | 110        | 112
   pearl        | 255      | 250        | 244
 }
 
@@ -26,10 +26,12 @@ pub fn Yarn.color(self, light: F64 = 1.0, opacity: F64 = 1.0) -> Text {
   "rgb({F64(@red) * light} {F64(@green) * light} {F64(@blue) * light} / {opacity})"
 }
 
-// Wool is never quite even, so each yarn comes in three plain shades. A fourth is for patterns.
+// Wool is never quite even, so each yarn comes in three plain shades, which are listed first.
 pub table Shade | light: F64 {
-  dark          | 0.95
-  middle        | 1.0
-  pale          | 1.05
-  pattern       | 1.3
+  dark          | 1.0
+  middle        | 1.05
+  pale          | 1.1
+  pattern       | 1.35
+  dim           | 0.7
+  dim_pattern   | 0.9
 }

@@ -1,0 +1,16 @@
+// All that the canvas shows.
+import ./aim { Aim }
+import ./mending { Mending }
+import ./pose { Pose, Tie }
+
+// The gap in a held pair is never narrower than this, so that it doesn't give the answer away.
+const least_room = 2
+
+pub data Scene { mending: Mending, held: Aim? = none, draft: Text = "" }
+
+pub fn Scene.pose(self) -> Pose { Pose.at_rest(@mending, @tie()) }
+
+fn Scene.tie(self) -> Tie? {
+  pair = try @held
+  Tie { left: F64(pair.left), right: F64(pair.right), letters: max(@draft.size, least_room) }
+}
