@@ -54,7 +54,8 @@ h1 { margin: 0; font-size: 2.6rem; font-weight: 600; line-height: 1.05; color: v
 .score .yours { color: var(--marigold) }
 
 .stage { grid-area: stage; position: relative }
-.stage canvas { position: absolute; inset: 0; width: 100%; height: 100% }
+.stage canvas { position: absolute; inset: 0; width: 100%; height: 100%; cursor: grab; touch-action: pinch-zoom }
+.stage canvas.gripped { cursor: grabbing }
 
 /* This keeps its height whatever is in it, so that the patch above doesn't jump. */
 .bench {

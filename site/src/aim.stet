@@ -36,11 +36,10 @@ pub fn nearest(mending: Mending, half: Half) -> Aim? {
   })
 }
 
-// Choosing a half keeps the one across from it if it can, so two choices in turn make any pair.
-pub fn choosing(mending: Mending, current: Aim?, half: Half) -> Aim? {
-  across = half.side.opposite()
-  kept = pairs_with(mending, half).first_where(pair => pair.row(across) == current?.row(across))
-  if kept is some(pair) { pair } else { nearest(mending, half) }
+// Pairs a half with `partner` if they have a strand, and otherwise with its nearest.
+pub fn choosing(mending: Mending, half: Half, partner: Half?) -> Aim? {
+  wanted = pairs_with(mending, half).first_where(pair => pair.half(half.side.opposite()) == partner)
+  if wanted is some(pair) { pair } else { nearest(mending, half) }
 }
 
 // Where to go on from `row`: the next broken half down, or else the first from the top.

@@ -5,27 +5,24 @@ fn pair(left: Size, right: Size) -> Aim { Aim { left, right } }
 fn beginning(row: Size) -> Half { Half { side: :left, row } }
 fn ending(row: Size) -> Half { Half { side: :right, row } }
 
-test "choosing one half and then another makes that pair, in either order" {
+test "a half can be paired with any partner that it has a strand to" {
   mending = practice()
-  for start in open_pairs(mending) {
-    for wanted in open_pairs(mending) {
-      for side in Side.all {
-        first = choosing(mending, start, wanted.half(side))
-        expect choosing(mending, first, wanted.half(side.opposite())) == wanted
-      }
+  for wanted in open_pairs(mending) {
+    for side in Side.all {
+      expect choosing(mending, wanted.half(side), wanted.half(side.opposite())) == wanted
     }
   }
 }
 
-test "a half that can't keep the other takes the partner that's level with it" {
-  expect choosing(practice(), pair(0, 0), beginning(3)) == pair(3, 3)
-  expect choosing(practice(), none, ending(2)) == pair(2, 2)
+test "a half that can't have that partner takes the one that's level with it" {
+  expect choosing(practice(), beginning(3), ending(0)) == pair(3, 3)
+  expect choosing(practice(), ending(2), none) == pair(2, 2)
 }
 
 test "a half with no partner left can't be chosen" {
   var mending = practice()
   mending.sew(Join { left: 0, right: 1, letters: "d" })
-  expect choosing(mending, pair(1, 2), ending(0)) is none
+  expect choosing(mending, ending(0), beginning(1)) is none
 }
 
 test "the next pair is further down, and then back at the top" {

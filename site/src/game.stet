@@ -1,6 +1,7 @@
 // The state of play, and everything that the player can do to it.
 import ./advice { Message }
 import ./aim { Aim }
+import ./grip { Grip }
 import ./joins { Join }
 import ./mending { Half, Mending, Side }
 import ./pattern { Pattern }
@@ -16,29 +17,44 @@ pub var mending = Mending(@pattern.cut())
 pub var held: Aim? = aim.next_loose(@mending, 0)
 pub var draft = ""
 
+// The half that was just chosen, while it waits for a partner to be chosen too.
+var first_choice: Half? = none
+
+// The half that the pointer is pressing or dragging.
+var grip: Grip? = none
+
 // The reply to what the player last did, if that needed one.
 var reply: Message? = none
 
 pub live message = @reply else advice.overview(@mending, @held)
-pub live scene = Scene { mending: @mending, held: @held, draft: @draft }
+pub live scene = Scene { mending: @mending, held: @held, draft: @draft, grip: @grip }
 pub live is_closed = @mending.is_closed()
 
-fn hold(pair: Aim?) {
+// Choosing a pair in any way but by hand ends a drag, whose half may no longer be free.
+fn hold(pair: Aim?, by_hand: Bool = false) {
+  if not by_hand { @grip = none }
   if pair != @held { @draft = "" }
   @held = pair
+  @first_choice = none
   @reply = none
 }
 
-// Choosing a half that's joined unpicks its word.
+// An ending goes with the beginning that's held, and a beginning with an ending that was chosen
+// just before it. Choosing a half that's joined unpicks its word.
 pub fn choose(half: Half) {
   if @mending.join_at(half) is some(join) { return unpick(join) }
-  pair = if @is_closed { none } else { aim.choosing(@mending, @held, half) }
-  if pair is none {
-    if not @is_closed { @reply = advice.out_of_reach(@mending, half) }
+  if @is_closed { return }
+
+  is_second = @first_choice?.side == half.side.opposite()
+  partner = if half.side == :right { @held?.half(:left) } else { @first_choice }
+  pair = aim.choosing(@mending, half, partner) else {
+    @reply = advice.out_of_reach(@mending, half)
     return
   }
 
+  is_complete = is_second and pair.half(half.side.opposite()) == partner
   hold(pair)
+  if not is_complete { @first_choice = half }
 }
 
 pub fn step(side: Side, by: Int) {
@@ -76,4 +92,17 @@ pub fn unpick(join: Join) {
   @mending.unpick(join.left)
   hold(Aim { left: join.left, right: join.right })
   @draft = join.letters
+}
+
+pub fn take_hold(grip: Grip?) { @grip = grip }
+
+pub fn drag_to(x: F64, y: F64) {
+  edit hand = @grip else return
+  hand.move_to(x, y)
+  if hand.pair(@mending) is some(pair) { hold(pair, by_hand: true) }
+}
+
+pub fn let_go() {
+  hand = @grip.take() else return
+  if not hand.has_moved { choose(hand.half) }
 }

@@ -2,7 +2,9 @@
 import browser
 import ./frame { Frame }
 import ./game
+import ./grip { Grip }
 import ./motion { Motion }
+import ./needle
 import ./picture
 import ./pose { Pose }
 import ./skeins { Skeins }
@@ -15,6 +17,9 @@ pub view Patch() {
   var skeins: Skeins? = none
   var motion = Motion(Pose.uncut(game.mending.cut.rows.size))
   var last_frame: F64? = none
+
+  // Only the first finger down moves the cloth.
+  var pointer: Int? = none
 
   fn fit(canvas: HTMLCanvasElement) {
     width = (F64(canvas.client_width) * window.device_pixel_ratio).round()
@@ -50,9 +55,39 @@ pub view Patch() {
     @last_frame = none
   }
 
+  fn on_patch(event: PointerEvent) -> (F64, F64) {
+    Frame.fitting(@motion.pose.left.size, event.width, event.height).to_patch(event.x, event.y)
+  }
+
+  fn press(event: PointerEvent) {
+    if event.button != 0 or (@pointer is some(id) and id != event.id) { return }
+    @pointer = event.id
+    (x, y) = on_patch(event)
+    game.take_hold(Grip.at(@motion.pose, x, y))
+  }
+
+  fn drag(event: PointerEvent) {
+    if @pointer != event.id { return }
+    (x, y) = on_patch(event)
+    game.drag_to(x, y)
+  }
+
+  fn release(event: PointerEvent, is_canceled: Bool) {
+    if @pointer != event.id { return }
+    @pointer = none
+    if is_canceled { return game.take_hold(none) }
+    game.let_go()
+    Window.focus(needle.field_id)
+  }
+
   <canvas
     role="img"
     aria-label="The knitted patch"
+    class.gripped={@pointer is not none}
+    on.pointerdown={press(event)}
+    on.pointermove={drag(event)}
+    on.pointerup={release(event, false)}
+    on.pointercancel={release(event, true)}
     on.mount={ResizeObserver(_ => fit(element)).observe(element)}
   ></canvas>
 }

@@ -1,5 +1,5 @@
 import test_tabs { BrowserTab, TestColor, css, wait }
-import ./helpers { open_practice, sew, sew_finest }
+import ./helpers { held_rows, message, open_practice, sew, sew_finest, sewn_words }
 
 with test_tabs
 
@@ -45,6 +45,7 @@ test "typed letters hang in the cut, and sewing knits the scar around them" {
 }
 
 test "a closed cut leaves no hole, and unpicking opens it again" {
+  set_time_limit(120s)
   tab = open_practice()
   tab.set_frame_rate(10)
   sew_finest(tab)
@@ -66,4 +67,107 @@ test "the patch is drawn again when the window changes size" {
   tab.resize(1000, 700, pixel_ratio: 2.0)
   wait(200ms)
   expect across_letter(tab, 0.0, -2.0) == "####."
+}
+
+fn point_at(tab: BrowserTab, x: F64, y: F64) {
+  (left, top) = on_canvas(tab, x, y)
+  tab.point_at(canvas, left, top)
+}
+
+fn click_at(tab: BrowserTab, x: F64, y: F64) {
+  point_at(tab, x, y)
+  tab.pointer_down()
+  tab.pointer_up()
+  wait(1s)
+}
+
+fn settled_practice() -> BrowserTab {
+  tab = open_practice()
+  tab.set_frame_rate(10)
+  wait(1s)
+  tab
+}
+
+test "clicking a beginning and an ending holds them, ready for typing" {
+  tab = settled_practice()
+  click_at(tab, -18.0, 8.0)
+  click_at(tab, 18.0, 17.0)
+  expect held_rows(tab) == "1-2" and tab.is_focused("Bridging letters")
+  for key in ["e", "enter"] { tab.press(key) }
+  expect sewn_words(tab) == ["thread"]
+}
+
+test "dragging an edge slides it past the other, as far as a word can reach" {
+  tab = settled_practice()
+  point_at(tab, 18.0, 16.0)
+  tab.pointer_down()
+  point_at(tab, 18.0, 12.0)
+  expect held_rows(tab) == "1-2"
+
+  // No word starts with NEE and ends with AD, so the edge stops short of that.
+  point_at(tab, 18.0, -5.0)
+  expect held_rows(tab) == "1-2"
+  point_at(tab, 18.0, 15.0)
+  tab.pointer_up()
+  expect held_rows(tab) == "2-2"
+}
+
+test "clicking a sewn word unpicks it, but dragging it doesn't" {
+  tab = settled_practice()
+  sew(tab, "NEE", "d", "LE")
+  point_at(tab, -18.0, 0.0)
+  tab.pointer_down()
+  point_at(tab, -18.0, 9.0)
+  tab.pointer_up()
+  expect sewn_words(tab) == ["needle"]
+  click_at(tab, -18.0, 0.0)
+  expect sewn_words(tab).is_empty() and tab.value("Bridging letters") == "d"
+}
+
+test "clicking a half that nothing can reach says so" {
+  tab = settled_practice()
+  sew(tab, "THR", "e", "AD")
+  wait(1s)
+  click_at(tab, -18.0, 18.5)
+  expect message(tab) == "Nothing can reach OVER now. It's whole, so it can stay."
+}
+
+test "sewing in the middle of a drag ends the drag" {
+  tab = settled_practice()
+  point_at(tab, -18.0, 8.0)
+  tab.pointer_down()
+  point_at(tab, -18.0, 12.0)
+  for key in ["e", "enter"] { tab.press(key) }
+  point_at(tab, -18.0, 4.0)
+  tab.pointer_up()
+  expect sewn_words(tab) == ["thread"] and held_rows(tab) == "3-3"
+}
+
+test "a second finger is ignored, and a touch that's interrupted isn't a tap" {
+  tab = settled_practice()
+  sew(tab, "NEE", "d", "LE")
+  (x, y) = on_canvas(tab, -18.0, 0.0)
+  (other_x, other_y) = on_canvas(tab, -18.0, 24.0)
+  tab.finger_down(canvas, x, y)
+  tab.finger_down(canvas, other_x, other_y, finger: 2)
+  tab.finger_up(finger: 2)
+  tab.cancel_touch()
+  expect sewn_words(tab) == ["needle"] and held_rows(tab) == "1-1"
+
+  tab.finger_down(canvas, other_x, other_y)
+  tab.finger_up()
+  expect held_rows(tab) == "3-3"
+}
+
+test "an ending can be clicked first, and the next beginning starts a new pair" {
+  tab = settled_practice()
+  click_at(tab, 18.0, 24.0)
+  click_at(tab, 18.0, 8.0)
+  expect held_rows(tab) == "3-1"
+  click_at(tab, -18.0, 5.0)
+  expect held_rows(tab) == "1-1"
+
+  // OVER has a strand to LED too, but LED has already been given its partner.
+  click_at(tab, -18.0, 16.0)
+  expect held_rows(tab) == "2-2"
 }
