@@ -1,8 +1,14 @@
+import ./course { Stitch }
 import ./helpers { chart_of, practice }
 import ./joins { Join }
 
 fn knitted(mending: Mending) -> List<Stitch> {
-  stitches(mending, Pose.at_rest(mending, none), none)
+  courses(mending, Pose.at_rest(mending, none), none).flat_map(line => {
+    List.filled_by(line.length(), count => {
+      along = F64(count) + 0.5
+      Stitch { x: line.x_at(along), y: line.y_at(along), wool: line.wools[count] }
+    })
+  })
 }
 
 test "a beginning reads forward on the left, and an ending on the right" {
@@ -25,11 +31,11 @@ test "a beginning reads forward on the left, and an ending on the right" {
 
 test "a whole half is gray, and one that's stranded is coral" {
   var mending = practice()
-  expect knitted(mending).all(stitch => stitch.yarn != :coral)
+  expect knitted(mending).all(stitch => stitch.wool.yarn != :coral)
   expect chart_of(knitted(mending), :oatmeal, 8.0).starts_with("#.....#####.####.\n")
 
   mending.sew(Join { left: 0, right: 1, letters: "d" })
-  coral = knitted(mending).filter(stitch => stitch.yarn == :coral)
+  coral = knitted(mending).filter(stitch => stitch.wool.yarn == :coral)
   expect not coral.is_empty() and coral.all(stitch => stitch.x > 0.0 and stitch.y < 2.5)
 }
 

@@ -1,5 +1,5 @@
 import test_tabs { BrowserTab, css, open_tab }
-import ./cloth { Stitch, whole }
+import ./course { Stitch, whole }
 import ./mending { Mending }
 import ./pattern { Pattern }
 import ./yarn { Yarn }
@@ -10,7 +10,7 @@ pub fn practice() -> Mending { Mending(Pattern.practice.cut()) }
 // Draws the stitches in one yarn that lie within two courses of `y`, cropped to their width.
 pub fn chart_of(stitches: [Stitch], yarn: Yarn, y: F64) -> Text {
   inked = stitches
-    .filter(stitch => stitch.yarn == yarn and (stitch.y - y).abs() < 2.5)
+    .filter(stitch => stitch.wool.yarn == yarn and (stitch.y - y).abs() < 2.5)
     .map(stitch => (whole(stitch.x), whole(stitch.y - y)))
 
   columns = inked.map(((column, _)) => column)

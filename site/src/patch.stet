@@ -3,6 +3,7 @@ import browser
 import ./frame { Frame }
 import ./game
 import ./grip { Grip }
+import ./loom { Loom }
 import ./motion { Motion }
 import ./needle
 import ./picture
@@ -14,7 +15,7 @@ const longest_frame = 100.0
 
 pub view Patch() {
   var pen: CanvasRenderingContext2D? = none
-  var skeins: Skeins? = none
+  var loom: Loom? = none
   var motion = Motion(Pose.uncut(game.mending.cut.rows.size))
   var last_frame: F64? = none
 
@@ -28,13 +29,13 @@ pub view Patch() {
     canvas.width = width
     canvas.height = height
     @pen = canvas.get_context("2d")
-    @skeins = Skeins(Frame.fitting(@motion.pose.left.size, width, height))
+    @loom = Loom(Skeins(Frame.fitting(@motion.pose.left.size, width, height)))
     paint()
   }
 
   fn paint() {
-    if @pen is some(pen) and @skeins is some(skeins) {
-      picture.paint(pen, skeins, game.scene, @motion.pose)
+    if @pen is some(pen) and edit @loom is some(loom) {
+      picture.paint(pen, edit loom, game.scene, @motion.pose)
     }
   }
 

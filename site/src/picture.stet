@@ -3,15 +3,15 @@ import browser
 import math { tau }
 import ./cloth
 import ./frame { Frame }
+import ./loom { Loom }
 import ./pose { Place, Pose }
 import ./scar
 import ./scene { Scene }
-import ./skeins { Skeins }
 import ./threads { Thread }
 import ./yarn { Yarn }
 
-pub fn paint(pen: CanvasRenderingContext2D, skeins: Skeins, scene: Scene, pose: Pose) {
-  frame = skeins.frame
+pub fn paint(pen: CanvasRenderingContext2D, edit loom: Loom, scene: Scene, pose: Pose) {
+  frame = loom.skeins.frame
   Scene { mending, held, draft, .. } = scene
   pen.clear_rect(0, 0, pen.canvas.width, pen.canvas.height)
   if held is some(pair) {
@@ -21,12 +21,12 @@ pub fn paint(pen: CanvasRenderingContext2D, skeins: Skeins, scene: Scene, pose: 
   for strand in threads.strands(mending, pose, held) { draw_thread(pen, frame, strand, 0.26) }
   for end in threads.frayed_ends(mending, pose, held) { draw_thread(pen, frame, end, 0.42) }
 
-  skeins.knit(pen, scar.stitches(mending, pose))
-  skeins.knit(pen, cloth.stitches(mending, pose, held))
+  loom.skeins.knit(pen, scar.stitches(mending, pose))
+  loom.draw(pen, cloth.courses(mending, pose, held))
 
   pair = held else return
   (left, right) = (pose.left[pair.left], pose.right[pair.right])
-  skeins.knit(pen, scar.loose_letters(left, right, draft))
+  loom.skeins.knit(pen, scar.loose_letters(left, right, draft))
   if draft.is_empty() { draw_needle(pen, frame, (left + right) / 2.0) }
 }
 

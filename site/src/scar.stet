@@ -1,9 +1,9 @@
 // The pale knitting that fills the cut. It lies under the cloth, which hides any that isn't needed.
 import ./alphabet { is_inked, letter_size }
-import ./cloth { Stitch, plain_shade, whole }
+import ./course { Stitch, whole }
 import ./mending { Mending }
 import ./pose { Place, Pose, bridge_width, row_pitch }
-import ./yarn { Yarn }
+import ./yarn { Wool, Yarn }
 
 // How many stitches of a bridge are tucked under each edge.
 const tuck = 3
@@ -58,8 +58,7 @@ fn stitch_between(
   Stitch {
     x: middle.x - bridge_width(letters.size) / 2.0 + 0.5 + F64(column),
     y: middle.y + F64(course - letter_size / 2),
-    yarn,
-    shade: plain_shade(column, course),
+    wool: Wool.plain(yarn, column, course),
   }
 }
 
@@ -75,8 +74,8 @@ fn seam(pose: Pose) -> List<Stitch> {
       .map(place => whole(place.x))
 
     for column in min(edges.min() else 0, 0) - 1..=max(edges.max() else 0, 0) + 1 {
-      shade = plain_shade(column, course)
-      knitted.push(Stitch { x: F64(column), y: F64(course), yarn: :blush, shade })
+      wool = Wool.plain(:blush, column, course)
+      knitted.push(Stitch { x: F64(column), y: F64(course), wool })
     }
   }
 

@@ -1,14 +1,13 @@
-// A sheet with a picture of one stitch in each yarn and shade. A patch has thousands of stitches,
-// and copying a picture is far quicker than drawing it.
+// A sheet with a picture of one stitch in each yarn and shade.
 import browser
 import math { tau }
-import ./cloth { Stitch }
+import ./course { Stitch }
 import ./frame { Frame }
-import ./yarn { Shade, Yarn }
+import ./yarn { Shade, Wool, Yarn }
 
 // A stitch's picture is larger than its place, since its point tucks into the stitch below.
-const picture_width = 1.3
-const picture_height = 2.0
+const picture_width = 1.1
+const picture_height = 1.5
 
 // Stitches of this shape fit together with no holes.
 const outline = [
@@ -19,7 +18,7 @@ pub type Skeins {
   sheet: OffscreenCanvas,
   pub readonly frame: Frame,
   cell_width: F64,
-  cell_height: F64,
+  pub readonly cell_height: F64,
 }
 
 pub fn Skeins.new(frame: Frame) -> Skeins {
@@ -57,19 +56,32 @@ fn draw_stitch(pen: OffscreenCanvasRenderingContext2D, yarn: Yarn, light: F64) {
   }
 }
 
+// Where a wool's picture is on the sheet.
+fn Skeins.cell(self, wool: Wool) -> (F64, F64) {
+  (F64(Int(wool.yarn)) * @cell_width, F64(Int(wool.shade)) * @cell_height)
+}
+
+// Puts a stitch on a strip that's one picture high.
+pub fn Skeins.stamp(self, pen: OffscreenCanvasRenderingContext2D, wool: Wool, x: F64) {
+  (left, top) = @cell(wool)
+  (width, height) = (@cell_width, @cell_height)
+  pen.draw_image(@sheet, left, top, width, height, x - width / 2.0, 0, width, height)
+}
+
 pub fn Skeins.knit(self, pen: CanvasRenderingContext2D, stitches: [Stitch]) {
+  (width, height) = (@cell_width, @cell_height)
   for stitch in stitches {
+    (left, top) = @cell(stitch.wool)
     (x, y) = @frame.to_canvas(stitch.x, stitch.y)
-    height = @cell_height * stitch.height
     pen.draw_image(
       @sheet,
-      F64(Int(stitch.yarn)) * @cell_width,
-      F64(Int(stitch.shade)) * @cell_height,
-      @cell_width,
-      @cell_height,
-      x - @cell_width / 2.0,
+      left,
+      top,
+      width,
+      height,
+      x - width / 2.0,
       y - height / 2.0,
-      @cell_width,
+      width,
       height,
     )
   }

@@ -1,10 +1,10 @@
 // The loose yarn in the cut: a strand for each pair that can still be joined, and the frayed ends
 // of the broken halves.
 import ./aim { Aim }
-import ./cloth { noise, outward }
+import ./course { outward }
 import ./mending { Half, Mending }
 import ./pose { Pose }
-import ./yarn { Yarn, stripe }
+import ./yarn { Yarn, noise, stripe }
 
 pub data Point { x: F64, y: F64 }
 

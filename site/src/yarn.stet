@@ -35,3 +35,16 @@ pub table Shade | light: F64 {
   dim           | 0.7
   dim_pattern   | 0.9
 }
+
+pub data Wool { yarn: Yarn, shade: Shade }
+
+// A yarn in whichever plain shade it has at this stitch.
+pub fn Wool.plain(yarn: Yarn, column: Int, course: Int) -> Wool {
+  Wool { yarn, shade: Shade.all[noise(column, course) % 3] }
+}
+
+// A number from 0 to 996 that looks random, but is the same in every frame.
+pub fn noise(a: Int, b: Int) -> Int {
+  mixed = (a * 7919 + b * 4447).floor_mod(9973)
+  (mixed * mixed + a * 31).floor_mod(997)
+}
