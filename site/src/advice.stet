@@ -56,3 +56,18 @@ pub fn out_of_reach(mending: Mending, half: Half) -> Message {
 
   Message { text: "Nothing can reach {name_of(mending, half)} now. {rest}" }
 }
+
+pub fn try_pair(mending: Mending, join: Join) -> Message {
+  row = mending.cut.rows
+  (beginning, ending) = (row[join.left].beginning.upper_ascii(), row[join.right].ending.upper_ascii())
+  need = if join.letters.is_empty() { "no letters at all" } else { letters(join.letters.size) }
+  Message { text: "Try {beginning} and {ending}, with {need}.", tone: :good }
+}
+
+pub fn try_word(mending: Mending, join: Join) -> Message {
+  Message { text: "Try {word_of(mending, join)}.", tone: :good }
+}
+
+pub fn try_unpicking(mending: Mending, join: Join) -> Message {
+  Message { text: "Unpick {word_of(mending, join)}. There's a finer way without it.", tone: :good }
+}

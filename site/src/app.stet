@@ -1,6 +1,6 @@
 // The page as a whole, and its keys.
 import ./game
-import ./needle { Needle }
+import ./needle { HintButton, Needle }
 import ./patch { Patch }
 import ./tally { Score, SewnWords }
 
@@ -14,7 +14,11 @@ view Page() {
     <div class="stage"><Patch/></div>
     <div class="bench">
       <p role="status" class="message {game.message.tone.name}">{game.message.text}</p>
-      if game.held is some(pair) { <Needle pair={pair}/> }
+      if game.held is some(pair) {
+        <Needle pair={pair}/>
+      } else if not game.is_finest {
+        <HintButton/>
+      }
     </div>
     <aside><SewnWords/></aside>
   </main>

@@ -81,3 +81,26 @@ test "letters reach the needle when the focus is elsewhere" {
   for key in ["x", "backspace", "d", "enter"] { tab.press(key) }
   expect sewn_words(tab) == ["needle", "stitch"]
 }
+
+test "a hint gives the pair, and a second one gives its letters" {
+  tab = open_practice()
+  sew(tab, "NEE", "d", "LE")
+  tab.click("Hint")
+  expect message(tab) == "Try THR and AD, with 1 letter."
+  expect held_rows(tab) == "1-2" and tab.value("Bridging letters") == ""
+  tab.click("Hint")
+  expect message(tab) == "Try THREAD."
+  tab.press("enter")
+  expect sewn_words(tab) == ["needle", "thread"]
+}
+
+test "a hint for a wide scar says what to unpick, and the finest scar has none" {
+  tab = open_practice()
+  sew_straight_across(tab)
+  tab.click("Hint")
+  expect message(tab) == "Unpick THRILLED. There's a finer way without it."
+  tab.click("Unpick THRILLED")
+  tab.click("Unpick OVERHEAD")
+  sew(tab, "THR", "e", "AD")
+  expect score(tab) == ["3", "3", "0"] and not tab.is_visible("Hint")
+}

@@ -2,7 +2,8 @@
 import ./advice { Message }
 import ./aim { Aim }
 import ./grip { Grip }
-import ./joins { Join }
+import ./hint
+import ./joins { Join, count_letters }
 import ./mending { Half, Mending, Side }
 import ./pattern { Pattern }
 import ./scene { Scene }
@@ -23,12 +24,16 @@ var first_choice: Half? = none
 // The half that the pointer is pressing or dragging.
 var grip: Grip? = none
 
+// The join that the last hint pointed to, so that the next can spell it out.
+var hinted: Join? = none
+
 // The reply to what the player last did, if that needed one.
 var reply: Message? = none
 
 pub live message = @reply else advice.overview(@mending, @held)
 pub live scene = Scene { mending: @mending, held: @held, draft: @draft, grip: @grip }
 pub live is_closed = @mending.is_closed()
+pub live is_finest = @is_closed and @mending.scar() == count_letters(@mending.cut.finest)
 
 // Choosing a pair in any way but by hand ends a drag, whose half may no longer be free.
 fn hold(pair: Aim?, by_hand: Bool = false) {
@@ -105,4 +110,17 @@ pub fn drag_to(x: F64, y: F64) {
 pub fn let_go() {
   hand = @grip.take() else return
   if not hand.has_moved { choose(hand.half) }
+}
+
+pub fn give_hint() {
+  match hint.next(@mending) else return {
+    :unpick(join) => @reply = advice.try_unpicking(@mending, join)
+    :sew(join) => {
+      hold(Aim { left: join.left, right: join.right })
+      is_repeat = @hinted == join
+      @hinted = join
+      @draft = if is_repeat { join.letters } else { "" }
+      @reply = if is_repeat { advice.try_word(@mending, join) } else { advice.try_pair(@mending, join) }
+    }
+  }
 }

@@ -1,4 +1,5 @@
 // The form under the patch, where a join is spelled out.
+import icons { Icon }
 import ./advice
 import ./aim { Aim }
 import ./game
@@ -28,7 +29,23 @@ pub view Needle(pair: Aim) {
       <HalfPicker label="Ending" chosen={pair.half(:right)} rows={@endings}/>
     </div>
     <button class="primary">"Sew"</button>
+    <HintButton/>
   </form>
+}
+
+pub view HintButton() {
+  <button
+    type="button"
+    class="hint"
+    aria-label="Hint"
+    on.click={
+      game.give_hint()
+      Window.focus(field_id)
+    }
+  >
+    <Icon name={icons.lightbulb}/>
+    <span class="wide-only">"Hint"</span>
+  </button>
 }
 
 view HalfPicker(label: Str, chosen: Half, rows: [Size]) {
