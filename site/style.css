@@ -25,7 +25,7 @@ main {
     "header stage" auto
     "score  stage" auto
     "aside  stage" minmax(0, 1fr)
-    "aside  bench" auto / 18rem minmax(0, 1fr);
+    "nav    bench" auto / 18rem minmax(0, 1fr);
   gap: 0 1.5rem;
   box-sizing: border-box;
   height: 100dvh;
@@ -98,6 +98,8 @@ h1 { margin: 0; font-size: 2.6rem; font-weight: 600; line-height: 1.05; color: v
 }
 
 .word input::placeholder { color: #e8cfcb }
+
+nav { grid-area: nav; display: flex; align-self: end; align-items: center; gap: 0.35rem; height: 3.25rem }
 
 aside { grid-area: aside; display: flex; flex-direction: column; gap: 1rem; min-height: 0 }
 aside h2 { margin: 0 0 0.4rem; font: 400 0.8rem var(--font-sans); color: var(--muted-foreground) }

@@ -59,7 +59,8 @@ pub fn out_of_reach(mending: Mending, half: Half) -> Message {
 
 pub fn try_pair(mending: Mending, join: Join) -> Message {
   row = mending.cut.rows
-  (beginning, ending) = (row[join.left].beginning.upper_ascii(), row[join.right].ending.upper_ascii())
+  (beginning, ending) =
+    (row[join.left].beginning.upper_ascii(), row[join.right].ending.upper_ascii())
   need = if join.letters.is_empty() { "no letters at all" } else { letters(join.letters.size) }
   Message { text: "Try {beginning} and {ending}, with {need}.", tone: :good }
 }

@@ -1,8 +1,11 @@
 // The page as a whole, and its keys.
+import widgets/toasts
+import widgets/tooltips
 import ./game
 import ./needle { HintButton, Needle }
 import ./patch { Patch }
 import ./tally { Score, SewnWords }
+import ./toolbar { Toolbar }
 
 view Page() {
   <main class="dark" on.keydown={press(event)}>
@@ -10,8 +13,9 @@ view Page() {
       <h1>"Words Knit the Cut"</h1>
       <p class="pattern">{game.pattern.title()}</p>
     </header>
+    <Toolbar/>
     <Score/>
-    <div class="stage"><Patch/></div>
+    <div class="stage"><Patch key={game.pattern.code()}/></div>
     <div class="bench">
       <p role="status" class="message {game.message.tone.name}">{game.message.text}</p>
       if game.held is some(pair) {
@@ -21,6 +25,8 @@ view Page() {
       }
     </div>
     <aside><SewnWords/></aside>
+    <toasts.ToastList/>
+    <tooltips.Tooltips/>
   </main>
 }
 

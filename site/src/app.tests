@@ -1,6 +1,6 @@
 import test_tabs { css }
 import ./helpers {
-  held_rows, message, open_practice, score, sew, sew_finest, sew_straight_across, sewn_words,
+  held_rows, message, open_practice, score, sew_word, sew_finest, sew_straight_across, sewn_words,
 }
 
 with test_tabs
@@ -25,10 +25,10 @@ test "going straight across closes the cut with a wider scar" {
 
 test "a word that isn't listed is refused, and its letters stay to be corrected" {
   tab = open_practice()
-  sew(tab, "NEE", "x", "LE")
+  sew_word(tab, "NEE", "x", "LE")
   expect message(tab) == "NEEXLE isn't in the list." and score(tab) == ["0", "3", "6"]
   expect tab.value("Bridging letters") == "x"
-  sew(tab, "NEE", "", "LE")
+  sew_word(tab, "NEE", "", "LE")
   expect message(tab) == "NEELE isn't in the list."
 }
 
@@ -51,13 +51,13 @@ test "a join takes the halves that it uses or crosses out of the choices" {
   tab = open_practice()
   tab.type("Beginning", "OVER")
   expect tab.texts(css("select.right option")).has("LED")
-  sew(tab, "THR", "e", "AD")
+  sew_word(tab, "THR", "e", "AD")
   expect tab.texts(css("select.left option")) == ["NEE", "STI"]
 }
 
 test "a dead end is pointed out, and unpicking gets out of it" {
   tab = open_practice()
-  sew(tab, "NEE", "d", "LED")
+  sew_word(tab, "NEE", "d", "LED")
   expect message(tab) == "Nothing can reach LE now. Unpick a word to make room."
   tab.click("Unpick NEEDLED")
   expect score(tab) == ["0", "3", "6"]
@@ -76,7 +76,7 @@ test "a word that's unpicked by mistake is sewn again with one key" {
 
 test "letters reach the needle when the focus is elsewhere" {
   tab = open_practice()
-  sew(tab, "STI", "t", "CH")
+  sew_word(tab, "STI", "t", "CH")
   tab.focus("Unpick STITCH")
   for key in ["x", "backspace", "d", "enter"] { tab.press(key) }
   expect sewn_words(tab) == ["needle", "stitch"]
@@ -84,7 +84,7 @@ test "letters reach the needle when the focus is elsewhere" {
 
 test "a hint gives the pair, and a second one gives its letters" {
   tab = open_practice()
-  sew(tab, "NEE", "d", "LE")
+  sew_word(tab, "NEE", "d", "LE")
   tab.click("Hint")
   expect message(tab) == "Try THR and AD, with 1 letter."
   expect held_rows(tab) == "1-2" and tab.value("Bridging letters") == ""
@@ -101,6 +101,6 @@ test "a hint for a wide scar says what to unpick, and the finest scar has none" 
   expect message(tab) == "Unpick THRILLED. There's a finer way without it."
   tab.click("Unpick THRILLED")
   tab.click("Unpick OVERHEAD")
-  sew(tab, "THR", "e", "AD")
+  sew_word(tab, "THR", "e", "AD")
   expect score(tab) == ["3", "3", "0"] and not tab.is_visible("Hint")
 }

@@ -1,18 +1,31 @@
 // The state of play, and everything that the player can do to it.
+import locale
+import router
+import storage
+import time
+import widgets/toasts
 import ./advice { Message }
 import ./aim { Aim }
+import ./basket { Basket }
+import ./cut { Cut }
 import ./grip { Grip }
 import ./hint
 import ./joins { Join, count_letters }
 import ./mending { Half, Mending, Side }
-import ./pattern { Pattern }
+import ./pattern { Length, Pattern, seed_count }
 import ./scene { Scene }
 
 // The longest listed word has nine letters, and its two halves have at least four of them.
 pub const longest_bridge = 5
 
-pub var pattern = Pattern.practice
-pub var mending = Mending(@pattern.cut())
+live saved = storage.slot("basket", Basket {}, on.outside_change: follow_other_tab())
+
+// The cut for an address that doesn't name one.
+var home = if @saved.value.has_practiced { todays_cut() } else { Pattern.practice }
+live named = Pattern.from_code(router.query("cut") else "")
+
+pub var pattern = @named else @home
+pub var mending = basket.resume(@pattern.cut(), @saved.value.joins_for(@pattern.code()))
 
 // The pair that's being held together, and the letters that have been typed between them.
 pub var held: Aim? = aim.next_loose(@mending, 0)
@@ -90,6 +103,7 @@ pub fn sew() {
   }
 
   hold(aim.next_loose(@mending, pair.left))
+  save()
 }
 
 // The letters are left in the needle, so that a word unpicked by mistake is easily sewn again.
@@ -97,6 +111,7 @@ pub fn unpick(join: Join) {
   @mending.unpick(join.left)
   hold(Aim { left: join.left, right: join.right })
   @draft = join.letters
+  save()
 }
 
 pub fn take_hold(grip: Grip?) { @grip = grip }
@@ -120,7 +135,76 @@ pub fn give_hint() {
       is_repeat = @hinted == join
       @hinted = join
       @draft = if is_repeat { join.letters } else { "" }
-      @reply = if is_repeat { advice.try_word(@mending, join) } else { advice.try_pair(@mending, join) }
+      @reply = if is_repeat {
+        advice.try_word(@mending, join)
+      } else {
+        advice.try_pair(@mending, join)
+      }
     }
   }
+}
+
+fn save() {
+  // The undo that Start over offers would now throw away newer work.
+  start_over.stop()
+  store()
+}
+
+fn store() {
+  (code, joins) = (@pattern.code(), @mending.joins)
+  is_practiced = @is_closed or @pattern != :practice
+  @saved.change(it => {
+    it.keep(code, joins)
+    if is_practiced { it.has_practiced = true }
+  })
+}
+
+fn resume(take cut: Cut, joins: [Join]) {
+  @mending = basket.resume(cut, joins)
+  @hinted = none
+  hold(aim.next_loose(@mending, 0))
+  @draft = ""
+}
+
+pub action start_over() {
+  restart if running
+
+  joins = copy @mending.joins
+  resume(@mending.cut, [])
+  store()
+  if await toasts.show_with_button("Every word was unpicked.", "Undo") {
+    resume(@mending.cut, joins)
+    store()
+  }
+}
+
+fn follow_other_tab() {
+  joins = @saved.value.joins_for(@pattern.code())
+  if joins == @mending.joins { return }
+  start_over.stop()
+  resume(@mending.cut, joins)
+}
+
+pub fn todays_cut() -> Pattern {
+  :daily(locale.local_date(Clock.now()) else time.date(Clock.now()))
+}
+
+pub fn random_cut(length: Length) -> Pattern { :numbered(length, Random.below(seed_count)) }
+
+pub fn go_to(next: Pattern) {
+  if next != @pattern { router.push("?cut={next.code()}") }
+}
+
+task follow_address {
+  restart on router.url
+
+  if @named is none and router.query("cut") is not none {
+    toasts.show("That link doesn't name a cut, so here is another.", kind: :warning)
+  }
+
+  next = @named else @home
+  if next == @pattern { return }
+  start_over.stop()
+  @pattern = next
+  resume(next.cut(), @saved.value.joins_for(next.code()))
 }

@@ -40,7 +40,7 @@ pub fn sewn_words(tab: BrowserTab) -> List<Text> {
 // The rows of the beginning and the ending that are held.
 pub fn held_rows(tab: BrowserTab) -> Text { "{tab.value("Beginning")}-{tab.value("Ending")}" }
 
-pub fn sew(tab: BrowserTab, beginning: Str, letters: Str, ending: Str) {
+pub fn sew_word(tab: BrowserTab, beginning: Str, letters: Str, ending: Str) {
   tab.type("Beginning", beginning)
   tab.type("Ending", ending)
   tab.type("Bridging letters", letters)
@@ -48,14 +48,14 @@ pub fn sew(tab: BrowserTab, beginning: Str, letters: Str, ending: Str) {
 }
 
 pub fn sew_finest(tab: BrowserTab) {
-  sew(tab, "NEE", "d", "LE")
-  sew(tab, "THR", "e", "AD")
-  sew(tab, "STI", "t", "CH")
+  sew_word(tab, "NEE", "d", "LE")
+  sew_word(tab, "THR", "e", "AD")
+  sew_word(tab, "STI", "t", "CH")
 }
 
 pub fn sew_straight_across(tab: BrowserTab) {
-  sew(tab, "NEE", "d", "LE")
-  sew(tab, "THR", "il", "LED")
-  sew(tab, "OVER", "he", "AD")
-  sew(tab, "STI", "t", "CH")
+  sew_word(tab, "NEE", "d", "LE")
+  sew_word(tab, "THR", "il", "LED")
+  sew_word(tab, "OVER", "he", "AD")
+  sew_word(tab, "STI", "t", "CH")
 }

@@ -1,5 +1,5 @@
 import test_tabs { BrowserTab, TestColor, css, wait }
-import ./helpers { held_rows, message, open_practice, sew, sew_finest, sewn_words }
+import ./helpers { held_rows, message, open_practice, sew_word, sew_finest, sewn_words }
 
 with test_tabs
 
@@ -62,7 +62,7 @@ test "a closed cut leaves no hole, and unpicking opens it again" {
 test "the patch is drawn again when the window changes size" {
   tab = open_practice()
   tab.set_frame_rate(10)
-  sew(tab, "NEE", "d", "LE")
+  sew_word(tab, "NEE", "d", "LE")
   wait(2s)
   tab.resize(1000, 700, pixel_ratio: 2.0)
   wait(200ms)
@@ -114,7 +114,7 @@ test "dragging an edge slides it past the other, as far as a word can reach" {
 
 test "clicking a sewn word unpicks it, but dragging it doesn't" {
   tab = settled_practice()
-  sew(tab, "NEE", "d", "LE")
+  sew_word(tab, "NEE", "d", "LE")
   point_at(tab, -18.0, 0.0)
   tab.pointer_down()
   point_at(tab, -18.0, 9.0)
@@ -126,7 +126,7 @@ test "clicking a sewn word unpicks it, but dragging it doesn't" {
 
 test "clicking a half that nothing can reach says so" {
   tab = settled_practice()
-  sew(tab, "THR", "e", "AD")
+  sew_word(tab, "THR", "e", "AD")
   wait(1s)
   click_at(tab, -18.0, 18.5)
   expect message(tab) == "Nothing can reach OVER now. It's whole, so it can stay."
@@ -145,7 +145,7 @@ test "sewing in the middle of a drag ends the drag" {
 
 test "a second finger is ignored, and a touch that's interrupted isn't a tap" {
   tab = settled_practice()
-  sew(tab, "NEE", "d", "LE")
+  sew_word(tab, "NEE", "d", "LE")
   (x, y) = on_canvas(tab, -18.0, 0.0)
   (other_x, other_y) = on_canvas(tab, -18.0, 24.0)
   tab.finger_down(canvas, x, y)

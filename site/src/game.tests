@@ -1,0 +1,84 @@
+import test_tabs { BrowserTab, css, open_blank_tab, open_tab, wait }
+import ./helpers { held_rows, open_practice, score, sew_word, sew_finest, sewn_words }
+
+with test_tabs
+
+fn title_of(tab: BrowserTab) -> Text { tab.texts(css(".pattern")).join("") }
+
+fn choose_cut(tab: BrowserTab, item: Str) {
+  tab.click("New cut")
+  tab.click(item)
+}
+
+test "work is kept through a reload" {
+  tab = open_practice()
+  sew_word(tab, "THR", "e", "AD")
+  sew_word(tab, "STI", "t", "CH")
+  tab.click("Unpick STITCH")
+  tab.reload()
+  expect sewn_words(tab) == ["thread"] and score(tab) == ["1", "3", "4"]
+}
+
+test "someone who has closed the practice patch comes back to the day's cut, by their own calendar" {
+  tab = open_blank_tab()
+  tab.set_time_zone("Pacific/Honolulu")
+  tab.visit("/")
+  expect title_of(tab) == "A practice patch"
+  sew_finest(tab)
+  tab.reload()
+  expect title_of(tab) == "The cut of 28 February 2027"
+}
+
+test "each cut has its own address and its own work, and Back returns to the last" {
+  tab = open_practice()
+  sew_word(tab, "NEE", "d", "LE")
+  tab.press("i")
+  choose_cut(tab, "Rent, 9 rows")
+  expect tab.address().starts_with("/?cut=rent-") and title_of(tab).starts_with("Rent no. ")
+  expect sewn_words(tab).is_empty() and tab.value("Bridging letters") == ""
+  expect tab.count(css("select.left option")) == 9
+  tab.back()
+  expect title_of(tab) == "A practice patch" and sewn_words(tab) == ["needle"]
+  choose_cut(tab, "Today's cut")
+  expect tab.address() == "/?cut=2027-03-01" and tab.count(css("select.left option")) == 7
+}
+
+test "a link gives the same cut in the browser as it does here" {
+  made = Pattern.numbered(:nick, 12).cut()
+  tab = open_tab("/?cut=nick-12")
+  expect tab.texts(css("select.left option")) == made.rows.map(row => row.beginning.upper_ascii())
+  expect score(tab)[1] == "{count_letters(made.finest)}"
+}
+
+test "a damaged link or damaged storage still gives a cut to play" {
+  tab = open_blank_tab()
+  tab.store(:local, "basket", "[not json")
+  tab.visit("/?cut=gash-x")
+  expect tab.has_text(css(".toasts"), "That link doesn't name a cut")
+  sew_word(tab, "NEE", "d", "LE")
+  expect sewn_words(tab) == ["needle"]
+}
+
+test "starting over can be undone, until something new is sewn" {
+  tab = open_practice()
+  expect tab.is_disabled("Start over")
+  sew_finest(tab)
+  tab.click("Start over")
+  expect score(tab) == ["0", "3", "6"] and held_rows(tab) == "0-0"
+  tab.click("Undo")
+  expect score(tab) == ["3", "3", "0"]
+
+  tab.click("Start over")
+  expect tab.is_visible("Undo")
+  sew_word(tab, "THR", "il", "LED")
+  wait(1s)
+  expect not tab.is_visible("Undo") and sewn_words(tab) == ["thrilled"]
+}
+
+test "two tabs on one cut follow each other" {
+  first = open_practice()
+  second = open_practice()
+  sew_word(first, "NEE", "d", "LE")
+  sew_word(second, "STI", "t", "CH")
+  expect sewn_words(first) == ["needle", "stitch"] and sewn_words(second) == sewn_words(first)
+}
