@@ -69,8 +69,8 @@ h1 { margin: 0; font-size: 2.6rem; font-weight: 600; line-height: 1.05; color: v
 .message.good { color: var(--marigold) }
 .message.trouble { color: var(--coral) }
 
-.needle { display: flex; flex-flow: row nowrap; align-items: stretch; gap: 0.6rem; height: 3.25rem }
-.needle > button { height: auto; margin: 0; align-self: stretch; padding-inline: 1.4rem; font-size: 1.05rem }
+.needle, .next-steps { display: flex; flex-flow: row nowrap; align-items: stretch; gap: 0.6rem; height: 3.25rem }
+:is(.needle, .next-steps) > button { height: auto; margin: 0; align-self: stretch; padding-inline: 1.4rem; font-size: 1.05rem }
 
 .word { display: flex; border: 1px solid var(--seam); border-radius: var(--radius); background: var(--raised) }
 
@@ -101,12 +101,12 @@ h1 { margin: 0; font-size: 2.6rem; font-weight: 600; line-height: 1.05; color: v
 
 nav { grid-area: nav; display: flex; align-self: end; align-items: center; gap: 0.35rem; height: 3.25rem }
 
-aside { grid-area: aside; display: flex; flex-direction: column; gap: 1rem; min-height: 0 }
+aside { grid-area: aside; display: flex; flex-direction: column; gap: 1rem; min-height: 0; overflow-y: auto }
 aside h2 { margin: 0 0 0.4rem; font: 400 0.8rem var(--font-sans); color: var(--muted-foreground) }
 
-.sewn { flex: 1; overflow-y: auto; outline: none }
-.sewn ul { margin: 0; padding: 0; list-style: none }
-.sewn li { display: flex; align-items: center; gap: 0.5rem; margin: 0; min-height: 2.1rem }
+.sewn { outline: none }
+aside ul { margin: 0; padding: 0; list-style: none }
+aside li { display: flex; align-items: center; gap: 0.5rem; margin: 0; min-height: 2.1rem }
 .cost { margin-left: auto; color: var(--muted-foreground) }
 
 .spelling { font-weight: 700; letter-spacing: 0.1em; text-transform: uppercase; color: var(--marigold) }

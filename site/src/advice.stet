@@ -72,3 +72,12 @@ pub fn try_word(mending: Mending, join: Join) -> Message {
 pub fn try_unpicking(mending: Mending, join: Join) -> Message {
   Message { text: "Unpick {word_of(mending, join)}. There's a finer way without it.", tone: :good }
 }
+
+// A result to send to a friend. It shows the shape of the scar, and none of its words.
+pub fn summary(title: Str, mending: Mending, link: Str) -> Text {
+  var lines: List<Text> = ["Words Knit the Cut", title]
+  for join in mending.joins { lines.push("🟨{"⬜".repeat(join.letters.size)}🟨") }
+  lines.push("My scar: {letters(mending.scar())}. The finest: {count_letters(mending.cut.finest)}.")
+  lines.push(link)
+  lines.join("\n")
+}

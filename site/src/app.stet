@@ -1,6 +1,7 @@
 // The page as a whole, and its keys.
 import widgets/toasts
 import widgets/tooltips
+import ./ending { FinestWords, NextSteps }
 import ./game
 import ./needle { HintButton, Needle }
 import ./patch { Patch }
@@ -20,11 +21,16 @@ view Page() {
       <p role="status" class="message {game.message.tone.name}">{game.message.text}</p>
       if game.held is some(pair) {
         <Needle pair={pair}/>
-      } else if not game.is_finest {
+      } else if game.is_closed {
+        <NextSteps/>
+      } else {
         <HintButton/>
       }
     </div>
-    <aside><SewnWords/></aside>
+    <aside>
+      <SewnWords/>
+      if game.is_closed and not game.is_finest { <FinestWords/> }
+    </aside>
     <toasts.ToastList/>
     <tooltips.Tooltips/>
   </main>

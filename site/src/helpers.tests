@@ -27,7 +27,12 @@ pub fn chart_of(stitches: [Stitch], yarn: Yarn, y: F64) -> Text {
   lines.join("\n")
 }
 
-pub fn open_practice() -> BrowserTab { open_tab("/") }
+// Drawing takes most of a test's time, so the page gets few frames.
+pub fn open_practice() -> BrowserTab {
+  tab = open_tab("/")
+  tab.set_frame_rate(10)
+  tab
+}
 
 // The size of the scar, the finest possible, and the number of loose halves.
 pub fn score(tab: BrowserTab) -> List<Text> { tab.texts(css(".score dd")) }

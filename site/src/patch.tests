@@ -30,7 +30,6 @@ fn across_letter(tab: BrowserTab, x: F64, y: F64) -> Text {
 
 test "typed letters hang in the cut, and sewing knits the scar around them" {
   tab = open_practice()
-  tab.set_frame_rate(10)
   tab.press("h")
   wait(2s)
   expect across_letter(tab, 0.0, 0.0) == "#####" and across_letter(tab, 0.0, -2.0) == "#...#"
@@ -47,7 +46,6 @@ test "typed letters hang in the cut, and sewing knits the scar around them" {
 test "a closed cut leaves no hole, and unpicking opens it again" {
   set_time_limit(120s)
   tab = open_practice()
-  tab.set_frame_rate(10)
   sew_finest(tab)
   wait(2s)
   for y in -6..=30 {
@@ -61,7 +59,6 @@ test "a closed cut leaves no hole, and unpicking opens it again" {
 
 test "the patch is drawn again when the window changes size" {
   tab = open_practice()
-  tab.set_frame_rate(10)
   sew_word(tab, "NEE", "d", "LE")
   wait(2s)
   tab.resize(1000, 700, pixel_ratio: 2.0)
@@ -83,7 +80,6 @@ fn click_at(tab: BrowserTab, x: F64, y: F64) {
 
 fn settled_practice() -> BrowserTab {
   tab = open_practice()
-  tab.set_frame_rate(10)
   wait(1s)
   tab
 }

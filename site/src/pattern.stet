@@ -26,8 +26,16 @@ const practice_rows: List<Row> = [
 pub fn Pattern.cut(self) -> Cut {
   match self {
     :practice => Cut.through(practice_rows, lexicon.words) else panic("the practice cut closes")
-    :daily(day) => cutter.make(Length.gash.rows, day.year * 10_000 + day.month * 100 + day.day)
+    :daily(day) => cutter.make(@length().rows, day.year * 10_000 + day.month * 100 + day.day)
     :numbered(length, seed) => cutter.make(length.rows, seed * Length.all.size + Int(length))
+  }
+}
+
+pub fn Pattern.length(self) -> Length {
+  match self {
+    :practice => :nick
+    :daily(_) => :gash
+    :numbered(length, _) => length
   }
 }
 

@@ -1,0 +1,41 @@
+// What's offered once the cut is closed.
+import browser
+import icons { Icon }
+import widgets/toasts
+import ./advice
+import ./game
+import ./needle { HintButton }
+import ./tally { Spelling }
+
+pub view NextSteps() {
+  <div class="next-steps">
+    if not game.is_finest { <HintButton/> }
+    <button on.click={await share()}><Icon name={icons.share_2}/>"Share"</button>
+    if game.pattern == :practice {
+      <button class="primary" on.click={game.go_to(game.todays_cut())}>"Mend today's cut"</button>
+    } else {
+      <button class="primary" on.click={game.go_to(game.random_cut(game.pattern.length()))}>
+        "Another cut"
+      </button>
+    }
+  </div>
+}
+
+// This is folded away, since some players would rather go on looking.
+pub view FinestWords() {
+  <details class="finest">
+    <summary>"Show the finest scar"</summary>
+    <ul>
+      for join in game.mending.cut.finest key join.left { <li><Spelling join={join}/></li> }
+    </ul>
+  </details>
+}
+
+fn share() {
+  link = "{window.location.origin}{window.location.pathname}?cut={game.pattern.code()}"
+  if await Clipboard.write(advice.summary(game.pattern.title(), game.mending, link)) {
+    toasts.show("Your scar and a link to this cut are copied.", kind: :success)
+  } else {
+    toasts.show("This browser wouldn't copy it. The link is {link}", kind: :error, duration: 0s)
+  }
+}

@@ -1,0 +1,53 @@
+import test_tabs { css, open_tab }
+import ./helpers { message, open_practice, score, sew_finest, sew_straight_across }
+
+with test_tabs
+
+test "the finest words are offered only after a wider scar has closed the cut" {
+  tab = open_practice()
+  expect not tab.is_visible("Show the finest scar")
+  sew_straight_across(tab)
+  expect tab.texts(css(".finest .spelling")).is_empty()
+  tab.click("Show the finest scar")
+  expect tab.texts(css(".finest .spelling")).map(word => word.lower_ascii())
+    == ["needle", "thread", "stitch"]
+  expect tab.texts(css(".finest mark")).map(word => word.lower_ascii()) == ["d", "e", "t"]
+}
+
+test "sharing copies the scar's shape and a link, and none of the words" {
+  tab = open_practice()
+  sew_straight_across(tab)
+  tab.click("Share")
+  lines = (tab.copied() else "").lines().map(line => Text(line))
+  expect lines[..7].join("\n") == """
+    Words Knit the Cut
+    A practice patch
+    🟨⬜🟨
+    🟨⬜⬜🟨
+    🟨⬜⬜🟨
+    🟨⬜🟨
+    My scar: 6 letters. The finest: 3.
+    """
+  expect lines.size == 8 and lines[7].ends_with("/?cut=practice")
+}
+
+test "the practice patch leads on to the day's cut" {
+  tab = open_practice()
+  sew_finest(tab)
+  tab.click("Mend today's cut")
+  expect tab.address() == "/?cut=2027-03-01" and score(tab)[0] == "0"
+}
+
+test "hints close a made cut with its finest scar, and it leads on to another of its length" {
+  set_time_limit(120s)
+  tab = open_tab("/?cut=nick-7")
+  tab.set_frame_rate(4)
+  for _ in 0..5 {
+    if not tab.is_visible("Hint") { break }
+    for button in ["Hint", "Hint", "Sew"] { tab.click(button) }
+  }
+
+  expect score(tab)[0] == score(tab)[1] and message(tab).ends_with("There is no finer scar.")
+  tab.click("Another cut")
+  expect tab.address().starts_with("/?cut=nick-") and score(tab)[0] == "0"
+}
