@@ -6,7 +6,7 @@ import random { Rng }
 import ./cut { Cut, Row, are_near, bridge }
 import ./finest
 import ./joins { Gap, Join, count_letters }
-import ./lexicon { headwords, is_in, starting_with, words }
+import ./lexicon { headwords, is_headword, is_word, other_forms, starting_with }
 
 const shortest_half = 2
 pub const longest_half = 4
@@ -23,7 +23,7 @@ type Cutter { rng: Rng, bridges: Map<(Text, Text), Text?> = Map() }
 // The same seed always gives the same cut.
 pub fn make(row_count: Size, seed: Int) -> Cut {
   var cutter = Cutter { rng: random.new(seed) }
-  Cut.through(cutter.rows(row_count), words) else panic("a cut closes straight across")
+  Cut.through(cutter.rows(row_count), lexicon.words()) else panic("a cut closes straight across")
 }
 
 fn Cutter.rows(edit self, count: Size) -> List<Row> {
@@ -82,16 +82,19 @@ fn Cutter.headword_ending_with(edit self, ending: Str) -> Text? {
   @rng.choice(headwords.filter(word => word.ends_with(ending)))
 }
 
-// The fewest letters that bridge two halves. Of several that tie, a headword's are preferred.
+// The fewest letters that bridge two halves.
 fn Cutter.shortest_bridge(edit self, beginning: Str, ending: Str) -> Text? {
   key = (Text(beginning), Text(ending))
   if not @bridges.has(key) {
-    @bridges[key] = starting_with(words, beginning)
-      .filter_map(word => bridge(beginning, ending, word))
-      .min_by(letters => (letters.size, not is_in(headwords, beginning + letters + ending)))
+    found = bridges_in(headwords, beginning, ending) + bridges_in(other_forms, beginning, ending)
+    @bridges[key] = found.min_by(letters => letters.size)
   }
 
   @bridges[key]
+}
+
+fn bridges_in(sorted: [Text], beginning: Str, ending: Str) -> List<Text> {
+  starting_with(sorted, beginning).filter_map(word => bridge(beginning, ending, word))
 }
 
 // A good cut has many pairs to choose among, and rewards sliding its edges in both directions. Its
@@ -106,7 +109,7 @@ fn Cutter.interest_of(edit self, rows: [Row]) -> Int {
   slides_down = best.count(join => join.right < join.left)
   whole_halves = (gap.broken_left + gap.broken_right).count(is_broken => not is_broken)
   strained = best.count(join => {
-    not is_in(headwords, rows[join.left].beginning + join.letters + rows[join.right].ending)
+    not is_headword(rows[join.left].beginning + join.letters + rows[join.right].ending)
   })
 
   20 * min(saving, 1)
@@ -132,8 +135,8 @@ fn Cutter.gap_of(edit self, rows: [Row]) -> Gap {
   }
 
   Gap {
-    broken_left: rows.map(row => not is_in(words, row.beginning)),
-    broken_right: rows.map(row => not is_in(words, row.ending)),
+    broken_left: rows.map(row => not is_word(row.beginning)),
+    broken_right: rows.map(row => not is_word(row.ending)),
     choices,
   }
 }

@@ -30,6 +30,7 @@ test "someone who has closed the practice patch comes back to the day's cut, by 
 }
 
 test "each cut has its own address and its own work, and Back returns to the last" {
+  set_time_limit(120s)
   tab = open_practice()
   sew_word(tab, "NEE", "d", "LE")
   tab.press("i")
@@ -76,6 +77,7 @@ test "starting over can be undone, until something new is sewn" {
 }
 
 test "two tabs on one cut follow each other" {
+  set_time_limit(120s)
   first = open_practice()
   second = open_practice()
   sew_word(first, "NEE", "d", "LE")

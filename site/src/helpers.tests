@@ -1,4 +1,4 @@
-import test_tabs { BrowserTab, css, open_tab }
+import test_tabs { BrowserTab, css, open_blank_tab }
 import ./course { Stitch, whole }
 import ./mending { Mending }
 import ./pattern { Pattern }
@@ -27,10 +27,12 @@ pub fn chart_of(stitches: [Stitch], yarn: Yarn, y: F64) -> Text {
   lines.join("\n")
 }
 
-// Drawing takes most of a test's time, so the page gets few frames.
-pub fn open_practice() -> BrowserTab {
-  tab = open_tab("/")
+// Drawing takes most of a test's time, so the cloth jumps into place unless it's `animated`.
+pub fn open_practice(animated: Bool = false) -> BrowserTab {
+  tab = open_blank_tab()
+  tab.set_reduced_motion(not animated)
   tab.set_frame_rate(10)
+  tab.visit("/")
   tab
 }
 

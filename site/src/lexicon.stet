@@ -5,11 +5,19 @@
 
 const families: Str = embed "words.txt"
 
-// Every word that a join may make, in alphabetical order.
-pub const words: List<Text> = families.lines().flat_map(line => forms_of(line)).sorted()
+// The words that a dictionary would have an entry for, and then the rest, each in alphabetical
+// order.
+pub const headwords: List<Text> = families.lines().map(line => forms_of(line)[0]).sorted()
 
-// The words that a dictionary would have an entry for, in alphabetical order.
-pub const headwords: List<Text> = families.lines().map(line => Text(line.cut(' ').0)).sorted()
+pub const other_forms: List<Text> =
+  families.lines().flat_map(line => forms_of(line)[1..].list()).sorted()
+
+// Every word that a join may make. Headwords come first, so that a hint or the finest scar has
+// "scatter" where "scanter" would tie with it.
+pub fn words() -> List<Text> { headwords + other_forms }
+
+pub fn is_headword(word: Str) -> Bool { is_in(headwords, word) }
+pub fn is_word(word: Str) -> Bool { is_headword(word) or is_in(other_forms, word) }
 
 fn forms_of(family: Str) -> List<Text> {
   (headword, endings) = family.cut(' ')
@@ -28,6 +36,6 @@ pub fn starting_with(sorted: [Text], prefix: Str) -> [Text] {
   rest[..rest.partition_point(word => word.starts_with(prefix))]
 }
 
-pub fn is_in(sorted: [Text], word: Str) -> Bool {
+fn is_in(sorted: [Text], word: Str) -> Bool {
   starting_with(sorted, word).first() is some(first) and first == word
 }

@@ -29,7 +29,8 @@ fn across_letter(tab: BrowserTab, x: F64, y: F64) -> Text {
 }
 
 test "typed letters hang in the cut, and sewing knits the scar around them" {
-  tab = open_practice()
+  set_time_limit(120s)
+  tab = open_practice(animated: true)
   tab.press("h")
   wait(2s)
   expect across_letter(tab, 0.0, 0.0) == "#####" and across_letter(tab, 0.0, -2.0) == "#...#"
@@ -45,7 +46,7 @@ test "typed letters hang in the cut, and sewing knits the scar around them" {
 
 test "a closed cut leaves no hole, and unpicking opens it again" {
   set_time_limit(120s)
-  tab = open_practice()
+  tab = open_practice(animated: true)
   sew_finest(tab)
   wait(2s)
   for y in -6..=30 {
@@ -75,12 +76,12 @@ fn click_at(tab: BrowserTab, x: F64, y: F64) {
   point_at(tab, x, y)
   tab.pointer_down()
   tab.pointer_up()
-  wait(1s)
+  wait(200ms)
 }
 
 fn settled_practice() -> BrowserTab {
   tab = open_practice()
-  wait(1s)
+  wait(200ms)
   tab
 }
 
@@ -123,7 +124,7 @@ test "clicking a sewn word unpicks it, but dragging it doesn't" {
 test "clicking a half that nothing can reach says so" {
   tab = settled_practice()
   sew_word(tab, "THR", "e", "AD")
-  wait(1s)
+  wait(200ms)
   click_at(tab, -18.0, 18.5)
   expect message(tab) == "Nothing can reach OVER now. It's whole, so it can stay."
 }

@@ -25,7 +25,7 @@ const practice_rows: List<Row> = [
 
 pub fn Pattern.cut(self) -> Cut {
   match self {
-    :practice => Cut.through(practice_rows, lexicon.words) else panic("the practice cut closes")
+    :practice => Cut.through(practice_rows, lexicon.words()) else panic("the practice cut closes")
     :daily(day) => cutter.make(@length().rows, day.year * 10_000 + day.month * 100 + day.day)
     :numbered(length, seed) => cutter.make(length.rows, seed * Length.all.size + Int(length))
   }

@@ -23,3 +23,9 @@ test "a pattern always gives the same cut, and the next day's is another" {
   tomorrow = Pattern.from_code("2027-03-02") else panic("that's a date")
   expect today.cut() == today.cut() and today.cut().rows != tomorrow.cut().rows
 }
+
+test "of two words that tie, the finest scar has the plainer" {
+  made =
+    Cut.through([Row { beginning: "sc", ending: "ter" }], lexicon.words()) else panic("it closes")
+  expect made.finest.map(join => made.word(join)) == ["scatter"]
+}
