@@ -3,10 +3,11 @@ import ./aim { Aim }
 import ./alphabet { is_inked, letter_pitch, letter_size }
 import ./course { Course, outward, stitches_per_course, whole }
 import ./mending { Half, Mending, Side }
-import ./pose { Place, Pose, row_pitch }
+import ./pose { Place, Pose, half_width, row_pitch }
 import ./yarn { Wool, Yarn, noise, stripe }
 
 const courses_between_rows = 3
+const heart: List<Text> = ["..##.##..", ".#######.", "..#####..", "...###...", "....#...."]
 
 // A row of words on one side of the cut, or the ribbing above or below them.
 data Band {
@@ -17,6 +18,7 @@ data Band {
   ink: Yarn = :marigold,
   is_frayed: Bool = false,
   is_dim: Bool = false,
+  hearts_reach: F64 = 0.0,
 }
 
 // The top and bottom of a patch with this many rows of words.
@@ -41,7 +43,8 @@ pub fn courses(mending: Mending, pose: Pose, held: Aim?) -> List<Course> {
 
 fn bands_of(mending: Mending, pose: Pose, side: Side, lit_row: Size?) -> List<Band> {
   stranded = mending.stranded_halves()
-  var bands: List<Band> = [ribbing(-1)]
+  hearts_reach = if mending.is_finest() { pose.healed * half_width } else { 0.0 }
+  var bands: List<Band> = [ribbing(-1, hearts_reach)]
   for row, place in pose.places(side) {
     half = Half { side, row }
     is_loose = mending.join_at(half) is none
@@ -51,19 +54,19 @@ fn bands_of(mending: Mending, pose: Pose, side: Side, lit_row: Size?) -> List<Ba
       place,
       ground: stripe(row),
       text: mending.text(half),
-      ink: if stranded.has(half) { :coral } else if is_spare { :oatmeal } else { :marigold },
+      ink: if stranded.has(half) { :coral } else if is_spare { :mist } else { :marigold },
       is_frayed: is_loose and not is_spare and lit_row != row,
       is_dim: lit_row is some(lit) and lit != row,
     })
   }
 
-  bands.push(ribbing(mending.cut.rows.size))
+  bands.push(ribbing(mending.cut.rows.size, hearts_reach))
   bands
 }
 
 // The two sides of the ribbing meet, and their stitches are in line with the rest.
-fn ribbing(row: Int) -> Band {
-  Band { row, place: Place { x: 0.5, y: F64(row) * row_pitch } }
+fn ribbing(row: Int, hearts_reach: F64) -> Band {
+  Band { row, place: Place { x: 0.5, y: F64(row) * row_pitch }, hearts_reach }
 }
 
 // Letters keep their height while the plain knitting gives, until their rows are very crowded.
@@ -89,6 +92,7 @@ fn lettered(side: Side, band: Band, height: F64, line: Int) -> Course {
   knit(
     bare,
     (count, column) => band.figure_at(side, count - tatter, line)
+      else band.heart_at(column, line)
       else band.plain(count, column, line),
   )
 }
@@ -103,6 +107,16 @@ fn Band.figure_at(self, side: Side, from_edge: Int, line: Int) -> Wool? {
   beyond = from_edge - text_width - 2
   if beyond <= 0 or (beyond % 6 - 3).abs() + (line - 2).abs() != 2 { return none }
   Wool { yarn: @ground, shade: if @is_dim { :dim_pattern } else { :pattern } }
+}
+
+// The finest scar earns a line of hearts, which spreads out along the ribbing as the cut heals.
+fn Band.heart_at(self, column: Int, line: Int) -> Wool? {
+  is_reached = F64(column.abs()) < @hearts_reach - 2.5
+  if is_reached and heart[line][(column + 4).floor_mod(9)] == '#' {
+    Wool.plain(:marigold, column, line)
+  } else {
+    none
+  }
 }
 
 fn Band.plain(self, count: Int, column: Int, line: Int) -> Wool {

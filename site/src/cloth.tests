@@ -32,7 +32,7 @@ test "a beginning reads forward on the left, and an ending on the right" {
 test "a whole half is gray, and one that's stranded is coral" {
   var mending = practice()
   expect knitted(mending).all(stitch => stitch.wool.yarn != :coral)
-  expect chart_of(knitted(mending), :oatmeal, 8.0).starts_with("#.....#####.####.\n")
+  expect chart_of(knitted(mending), :mist, 8.0).starts_with("#.....#####.####.\n")
 
   mending.sew(Join { left: 0, right: 1, letters: "d" })
   coral = knitted(mending).filter(stitch => stitch.wool.yarn == :coral)
@@ -43,4 +43,18 @@ test "the cut is open between the rows of words, and the ribbing is whole" {
   middle = knitted(practice()).filter(stitch => stitch.x.abs() < 1.0)
   expect middle.all(stitch => not -2.5 < stitch.y < 26.5)
   expect middle.any(stitch => stitch.y == -8.0) and middle.any(stitch => stitch.y == 32.0)
+}
+
+test "only the finest scar puts hearts on the ribbing" {
+  var mending = practice()
+  for join in copy mending.cut.finest { mending.sew(join) }
+  expect chart_of(knitted(mending), :marigold, -8.0).starts_with(".##.##....##.##.")
+
+  mending.unpick(3)
+  expect chart_of(knitted(mending), :marigold, -8.0).is_blank()
+  mending.sew(Join { left: 3, right: 3, letters: "t" })
+  mending.unpick(1)
+  mending.sew(Join { left: 1, right: 1, letters: "il" })
+  mending.sew(Join { left: 2, right: 2, letters: "he" })
+  expect mending.is_closed() and chart_of(knitted(mending), :marigold, -8.0).is_blank()
 }

@@ -10,7 +10,7 @@ import ./basket { Basket }
 import ./cut { Cut }
 import ./grip { Grip }
 import ./hint
-import ./joins { Join, count_letters }
+import ./joins { Join }
 import ./mending { Half, Mending, Side }
 import ./pattern { Length, Pattern, seed_count }
 import ./scene { Scene }
@@ -46,7 +46,7 @@ var reply: Message? = none
 pub live message = @reply else advice.overview(@mending, @held)
 pub live scene = Scene { mending: @mending, held: @held, draft: @draft, grip: @grip }
 pub live is_closed = @mending.is_closed()
-pub live is_finest = @is_closed and @mending.scar() == count_letters(@mending.cut.finest)
+pub live is_finest = @mending.is_finest()
 
 // Choosing a pair in any way but by hand ends a drag, whose half may no longer be free.
 fn hold(pair: Aim?, by_hand: Bool = false) {

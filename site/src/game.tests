@@ -1,4 +1,5 @@
 import test_tabs { BrowserTab, css, open_blank_tab, open_tab, wait }
+import ./joins { count_letters }
 import ./helpers { held_rows, open_practice, score, sew_word, sew_finest, sewn_words }
 
 with test_tabs

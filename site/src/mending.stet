@@ -86,6 +86,15 @@ pub fn Mending.scar(self) -> Int {
   count_letters(@joins)
 }
 
+// Whether the cut is closed, and no way of closing it adds fewer letters.
+pub fn Mending.is_finest(self) -> Bool {
+  claim result == (@cut.gap.is_closed_by(@joins) and every rival: List<Join> {
+    if @cut.gap.is_closed_by(rival) { letters_in(@joins) <= letters_in(rival) }
+  })
+
+  @is_closed() and @scar() == count_letters(@cut.finest)
+}
+
 // The finest complete set that keeps every join so far, or none if those lead to a dead end.
 pub fn Mending.best_finish(self) -> List<Join>? {
   claim if result is some(best) { @is_finished_by(best) }
