@@ -11,6 +11,7 @@
   --marigold: #ffc848;
   --blush: #9d6565;
   --pearl: #fffaf4;
+  --mist: #aebccc;
   --coral: #ff9a9d;
 }
 
@@ -106,8 +107,21 @@ aside h2 { margin: 0 0 0.4rem; font: 400 0.8rem var(--font-sans); color: var(--m
 
 .sewn { outline: none }
 aside ul { margin: 0; padding: 0; list-style: none }
-aside li { display: flex; align-items: center; gap: 0.5rem; margin: 0; min-height: 2.1rem }
+:is(.sewn, .finest) li { display: flex; align-items: center; gap: 0.5rem; margin: 0; min-height: 2.1rem }
 .cost { margin-left: auto; color: var(--muted-foreground) }
 
 .spelling { font-weight: 700; letter-spacing: 0.1em; text-transform: uppercase; color: var(--marigold) }
 .spelling mark { margin-inline: 1px; padding: 1px 1px 1px 3px; border-radius: 3px; background: var(--blush); color: var(--pearl) }
+
+.legend { display: grid; gap: 0.45rem; margin: 0; padding: 0; list-style: none }
+aside .legend { margin-top: auto; font-size: 0.85rem; color: var(--muted-foreground) }
+.legend .broken { color: var(--marigold) }
+.legend .whole { color: var(--mist) }
+.legend .strand { color: #7fb6f0 }
+.legend .added { padding: 1px 4px; border-radius: 3px; background: var(--blush); color: var(--pearl) }
+
+.help { width: 32rem; background: var(--raised) }
+.help h2 { font: 600 1.7rem var(--font-heading); outline: none }
+.help p { color: var(--foreground) }
+.help .legend { margin-bottom: 1rem }
+.help .example { font-size: 1.5rem; text-align: center }

@@ -2,6 +2,7 @@
 import ./aim { Aim }
 import ./joins { Join, count_letters }
 import ./mending { Half, Mending }
+import ./pattern { Pattern }
 
 pub type Tone = plain | good | trouble
 pub data Message { text: Text, tone: Tone = :plain }
@@ -13,12 +14,21 @@ pub fn name_of(mending: Mending, half: Half) -> Text { mending.text(half).upper_
 pub fn word_of(mending: Mending, join: Join) -> Text { mending.cut.word(join).upper_ascii() }
 
 // How things stand, for when there's nothing more pressing to say.
-pub fn overview(mending: Mending, aim: Aim?) -> Message {
+pub fn overview(pattern: Pattern, mending: Mending, aim: Aim?) -> Message {
   if mending.is_closed() { return verdict(mending) }
   if mending.best_finish() is none { return dead_end(mending) }
   pair = aim else return Message { text: "Choose a beginning and an ending." }
+  if pattern == :practice and lesson(pair) is some(text) { return Message { text } }
   (beginning, ending) = (name_of(mending, pair.half(:left)), name_of(mending, pair.half(:right)))
   Message { text: "Type the letters that join {beginning} to {ending}, or follow another strand." }
+}
+
+// The practice patch teaches one thing with each of these pairs.
+table lesson(pair: Aim) -> Str? {
+  Aim { left: 0, right: 0 } => "A cut has split these words. Type the letter that NEE…LE has lost, and sew it."
+  Aim { left: 1, right: 1 } => "THR…LED needs two letters. For a finer scar, drag AD up to meet THR."
+  Aim { left: 1, right: 2 } => "One letter joins THR to AD. LED and OVER are whole words, so they can be left."
+  else                      => none
 }
 
 fn verdict(mending: Mending) -> Message {

@@ -3,6 +3,7 @@ import widgets/toasts
 import widgets/tooltips
 import ./ending { FinestWords, NextSteps }
 import ./game
+import ./help { Legend }
 import ./needle { HintButton, Needle }
 import ./patch { Patch }
 import ./tally { Score, SewnWords }
@@ -30,6 +31,7 @@ view Page() {
     <aside>
       <SewnWords/>
       if game.is_closed and not game.is_finest { <FinestWords/> }
+      if not game.is_closed { <Legend/> }
     </aside>
     <toasts.ToastList/>
     <tooltips.Tooltips/>

@@ -104,3 +104,30 @@ test "a hint for a wide scar says what to unpick, and the finest scar has none" 
   sew_word(tab, "THR", "e", "AD")
   expect score(tab) == ["3", "3", "0"] and not tab.is_visible("Hint")
 }
+
+test "the practice patch teaches sliding after the first word" {
+  tab = open_practice()
+  expect message(tab).starts_with("A cut has split these words.")
+  for key in ["d", "enter"] { tab.press(key) }
+  expect message(tab) == "THR…LED needs two letters. For a finer scar, drag AD up to meet THR."
+  tab.press("right")
+  expect message(tab).starts_with("One letter joins THR to AD.")
+  tab.press("up")
+  expect message(tab) == "Type the letters that join STI to CH, or follow another strand."
+}
+
+test "keys pressed over the help don't reach the patch" {
+  tab = open_practice()
+  tab.click("How to play")
+  expect tab.has_text(css("dialog"), "up to 2 rows apart")
+  for key in ["d", "down", "escape"] { tab.press(key) }
+  expect tab.count(css("dialog")) == 0
+  expect held_rows(tab) == "0-0" and tab.value("Bridging letters") == ""
+}
+
+test "the arrow keys in the menu don't move the needle" {
+  tab = open_practice()
+  tab.click("New cut")
+  for key in ["down", "g", "escape"] { tab.press(key) }
+  expect held_rows(tab) == "0-0" and tab.value("Bridging letters") == ""
+}

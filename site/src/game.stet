@@ -43,7 +43,7 @@ var hinted: Join? = none
 // The reply to what the player last did, if that needed one.
 var reply: Message? = none
 
-pub live message = @reply else advice.overview(@mending, @held)
+pub live message = @reply else advice.overview(@pattern, @mending, @held)
 pub live scene = Scene { mending: @mending, held: @held, draft: @draft, grip: @grip }
 pub live is_closed = @mending.is_closed()
 pub live is_finest = @mending.is_finest()

@@ -88,9 +88,10 @@ pub fn Mending.scar(self) -> Int {
 
 // Whether the cut is closed, and no way of closing it adds fewer letters.
 pub fn Mending.is_finest(self) -> Bool {
-  claim result == (@cut.gap.is_closed_by(@joins) and every rival: List<Join> {
-    if @cut.gap.is_closed_by(rival) { letters_in(@joins) <= letters_in(rival) }
-  })
+  claim result
+    == (@cut.gap.is_closed_by(@joins) and every rival: List<Join> {
+      if @cut.gap.is_closed_by(rival) { letters_in(@joins) <= letters_in(rival) }
+    })
 
   @is_closed() and @scar() == count_letters(@cut.finest)
 }

@@ -1,11 +1,22 @@
 // The form under the patch, where a join is spelled out.
 import icons { Icon }
+import widgets/shortcuts { Command }
 import ./advice
 import ./aim { Aim }
 import ./game
 import ./mending { Half, Side }
 
 pub const field_id = "letters"
+
+pub data Step { side: Side, by: Int }
+
+// A `shortcuts.Listener` would leave these keys to the field, so `press` looks them up itself.
+pub const commands: List<Command<Step>> = [
+  Command { id: Step { side: :left, by: -1 }, label: "The beginning above", keys: "up" },
+  Command { id: Step { side: :left, by: 1 }, label: "The beginning below", keys: "down" },
+  Command { id: Step { side: :right, by: -1 }, label: "Slide to the ending above", keys: "left" },
+  Command { id: Step { side: :right, by: 1 }, label: "Slide to the ending below", keys: "right" },
+]
 
 pub view Needle(pair: Aim) {
   live beginnings = Set.of(aim.open_pairs(game.mending).map(each => each.left)).keys()
@@ -63,16 +74,16 @@ view HalfPicker(label: Str, chosen: Half, rows: [Size]) {
 
 pub fn press(event: KeyEvent) {
   if event.ctrl or event.meta or event.alt or game.held is none { return }
-  match event.key {
-    "ArrowUp" => game.step(:left, -1)
-    "ArrowDown" => game.step(:left, 1)
-    "ArrowLeft" => game.step(:right, -1)
-    "ArrowRight" => game.step(:right, 1)
-    _ if event.in_text_field => return
-    "Backspace" => game.erase()
-    _ if event.key.size == 1 and event.key[0] is 'a'..='z' | 'A'..='Z' =>
-      game.write(game.draft + event.key)
-    else => return
+  if commands.first_where(command => command.keys == shortcuts.keys_of(event)) is some(command) {
+    game.step(command.id.side, command.id.by)
+  } else if event.in_text_field {
+    return
+  } else if event.key == "Backspace" {
+    game.erase()
+  } else if event.key.size == 1 and event.key[0] is 'a'..='z' | 'A'..='Z' {
+    game.write(game.draft + event.key)
+  } else {
+    return
   }
 
   event.prevent_default()

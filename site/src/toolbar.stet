@@ -1,10 +1,13 @@
-// The buttons for choosing a cut, and for starting one over.
+// The buttons for choosing a cut, starting it over and getting help.
 import icons { Icon }
 import widgets/menus
 import ./game
+import ./help { Help }
 import ./pattern { Length }
 
 pub view Toolbar() {
+  var shows_help = false
+
   <nav aria-label="Cuts">
     <menus.Menu aria-label="New cut">
       view label() {
@@ -28,5 +31,14 @@ pub view Toolbar() {
     >
       <Icon name={icons.rotate_ccw}/>
     </button>
+    <button
+      class="ghost icon"
+      aria-label="How to play"
+      data-tip="How to play"
+      on.click={@shows_help = true}
+    >
+      <Icon name={icons.circle_question_mark}/>
+    </button>
+    if @shows_help { <Help on.close={@shows_help = false}/> }
   </nav>
 }

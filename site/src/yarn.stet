@@ -10,7 +10,7 @@ pub table Yarn | red: Int | green: Int | blue: Int {
   slate        | 62       | 58         | 84
   charcoal     | 40       | 37         | 56
   marigold     | 255      | 200        | 72
-  mist | 160 | 174 | 190
+  mist         | 160      | 174        | 190
   coral        | 255      | 128        | 132
   blush        | 164      | 110        | 112
   pearl        | 255      | 250        | 244
