@@ -15,9 +15,8 @@
   --coral: #ff9a9d;
 }
 
-body {
-  background: radial-gradient(ellipse at 60% 40%, #241d28, var(--felt) 70%) fixed;
-}
+html { background: var(--felt) }
+body { background: radial-gradient(closest-side at 55% 45%, #261f2a, var(--felt)) }
 
 /* The patch takes all the room that the words beside and below it leave. */
 main {
@@ -62,7 +61,7 @@ h1 { margin: 0; font-size: 2.6rem; font-weight: 600; line-height: 1.05; color: v
 .bench {
   grid-area: bench;
   display: grid;
-  grid-template-rows: 2.75rem 3.25rem;
+  grid-template: 2.75rem 3.25rem / minmax(0, 1fr);
   place-items: center;
 }
 
@@ -71,7 +70,7 @@ h1 { margin: 0; font-size: 2.6rem; font-weight: 600; line-height: 1.05; color: v
 .message.trouble { color: var(--coral) }
 
 .needle, .next-steps { display: flex; flex-flow: row nowrap; align-items: stretch; gap: 0.6rem; height: 3.25rem }
-:is(.needle, .next-steps) > button { height: auto; margin: 0; align-self: stretch; padding-inline: 1.4rem; font-size: 1.05rem }
+:is(.needle, .next-steps) > button { align-items: center; height: auto; margin: 0; align-self: stretch; padding-inline: 1.4rem; font-size: 1.05rem }
 
 .word { display: flex; border: 1px solid var(--seam); border-radius: var(--radius); background: var(--raised) }
 
@@ -125,3 +124,69 @@ aside .legend { margin-top: auto; font-size: 0.85rem; color: var(--muted-foregro
 .help p { color: var(--foreground) }
 .help .legend { margin-bottom: 1rem }
 .help .example { font-size: 1.5rem; text-align: center }
+
+.keypad { display: grid; gap: 5px; width: 100%; max-width: 34rem; margin: 0.6rem 0 0; padding: 0; border: 0 }
+.keypad div { display: flex; justify-content: center; gap: 4px }
+
+.keypad button {
+  flex: 0 0 calc(10% - 3.6px);
+  min-width: 0;
+  min-height: 0;
+  height: clamp(1.9rem, 5.5dvh, 2.8rem);
+  padding: 0;
+  border-radius: 6px;
+  font-size: 1.05rem;
+  font-weight: 600;
+  text-transform: uppercase;
+  touch-action: manipulation;
+}
+
+.keypad .erase { flex-basis: 15% }
+
+/* On a narrow screen the patch and the needle fill the first screenful, and the words follow. */
+@media (width < 56rem) or (height < 30rem) {
+  main {
+    grid-template:
+      "header nav" auto
+      "score  score" auto
+      "stage  stage" minmax(13rem, 1fr)
+      "bench  bench" auto / minmax(0, 1fr) auto;
+    gap: 0 0.5rem;
+    position: relative;
+    min-height: auto;
+    padding: 0.4rem 0.5rem 0.6rem;
+  }
+
+  main > header { align-self: center; padding: 0 0 0 0.25rem }
+  h1 { font-size: 1.35rem }
+  main .wide-only { display: none }
+  .pattern { margin: 0; font-size: 0.8rem }
+  nav { gap: 0; height: auto; align-self: center; justify-self: end }
+  nav > button { justify-content: center; padding-inline: 0.7rem }
+
+  .score { margin: 0.3rem 0.25rem; padding: 0.2rem 0; border-block-width: 1px }
+  .score div { display: flex; align-items: baseline; gap: 0.4rem }
+  .score dd { font-size: 1.3rem }
+
+  .message { font-size: 0.9rem }
+  .needle, .next-steps { gap: 0.35rem; max-width: 100%; height: 2.9rem }
+  :is(.needle, .next-steps) > button { flex: none; padding-inline: 0.85rem; font-size: 1rem }
+  .word { min-width: 0 }
+  .word :is(select, input) { min-width: 0; font-size: 1rem; letter-spacing: 0.03em }
+  .word select { width: 4.6em; padding-inline: 0; background-image: none }
+  .word input { width: 4.6em }
+
+  aside { position: absolute; grid-area: auto; inset: 100% 0 auto; padding: 1rem 1rem 2rem }
+}
+
+/* A phone on its side has the patch on the left, and everything else on the right. */
+@media (height < 30rem) and (orientation: landscape) {
+  main {
+    grid-template:
+      "stage header nav" auto
+      "stage score  score" auto
+      "stage bench  bench" 1fr / minmax(0, 1fr) 14rem 8.5rem;
+  }
+
+  .bench { align-content: end }
+}

@@ -4,6 +4,7 @@ import widgets/tooltips
 import ./ending { FinestWords, NextSteps }
 import ./game
 import ./help { Legend }
+import ./keypad { Keypad }
 import ./needle { HintButton, Needle }
 import ./patch { Patch }
 import ./tally { Score, SewnWords }
@@ -27,6 +28,7 @@ view Page() {
       } else {
         <HintButton/>
       }
+      if keypad.is_wanted and not game.is_closed { <Keypad/> }
     </div>
     <aside>
       <SewnWords/>

@@ -4,6 +4,7 @@ import widgets/shortcuts { Command }
 import ./advice
 import ./aim { Aim }
 import ./game
+import ./keypad
 import ./mending { Half, Side }
 
 pub const field_id = "letters"
@@ -30,6 +31,7 @@ pub view Needle(pair: Aim) {
         aria-label="Bridging letters"
         placeholder="···"
         autofocus
+        inputmode={if keypad.is_wanted { "none" } else { "text" }}
         autocomplete="off"
         autocapitalize="none"
         spellcheck="false"

@@ -11,7 +11,7 @@ pub view Toolbar() {
   <nav aria-label="Cuts">
     <menus.Menu aria-label="New cut">
       view label() {
-        <Icon name={icons.scissors}/>
+        <Icon name={icons.plus}/>
         <span class="wide-only">"New cut"</span>
       }
       <menus.MenuItem on.click={game.go_to(game.todays_cut())}>"Today's cut"</menus.MenuItem>
