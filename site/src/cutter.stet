@@ -6,7 +6,7 @@ import random { Rng }
 import ./cut { Cut, Row, are_near, bridge }
 import ./finest
 import ./joins { Gap, Join, count_letters }
-import ./lexicon { headwords, is_headword, is_word, other_forms, starting_with }
+import ./lexicon { everyday_words, is_everyday, is_word, other_words, starting_with }
 
 const shortest_half = 2
 pub const longest_half = 4
@@ -55,7 +55,7 @@ fn is_fresh(row: Row, others: [Row]) -> Bool {
 fn Cutter.half_size(edit self) -> Int { @rng.between(shortest_half, longest_half) }
 
 fn Cutter.cut_a_word(edit self) -> Row? {
-  cut_up(try @rng.choice(headwords), @half_size(), @half_size())
+  cut_up(try @rng.choice(everyday_words), @half_size(), @half_size())
 }
 
 fn cut_up(word: Str, beginning_size: Int, ending_size: Int) -> Row? {
@@ -68,25 +68,26 @@ fn cut_up(word: Str, beginning_size: Int, ending_size: Int) -> Row? {
 fn Cutter.row_near(edit self, rows: [Row], at: Int) -> Row? {
   neighbor = try rows.get(at + try @rng.choice([-2, -1, -1, 1, 1, 2]))
   if @rng.chance(0.5) {
-    link = try @rng.choice(starting_with(headwords, neighbor.beginning))
+    link = try @rng.choice(starting_with(everyday_words, neighbor.beginning))
     ending = (try cut_up(link, neighbor.beginning.size, @half_size())).ending
-    cut_up(try @headword_ending_with(ending), @half_size(), ending.size)
+    cut_up(try @word_ending_with(ending), @half_size(), ending.size)
   } else {
-    link = try @headword_ending_with(neighbor.ending)
+    link = try @word_ending_with(neighbor.ending)
     beginning = (try cut_up(link, @half_size(), neighbor.ending.size)).beginning
-    cut_up(try @rng.choice(starting_with(headwords, beginning)), beginning.size, @half_size())
+    cut_up(try @rng.choice(starting_with(everyday_words, beginning)), beginning.size, @half_size())
   }
 }
 
-fn Cutter.headword_ending_with(edit self, ending: Str) -> Text? {
-  @rng.choice(headwords.filter(word => word.ends_with(ending)))
+fn Cutter.word_ending_with(edit self, ending: Str) -> Text? {
+  @rng.choice(everyday_words.filter(word => word.ends_with(ending)))
 }
 
 // The fewest letters that bridge two halves.
 fn Cutter.shortest_bridge(edit self, beginning: Str, ending: Str) -> Text? {
   key = (Text(beginning), Text(ending))
   if not @bridges.has(key) {
-    found = bridges_in(headwords, beginning, ending) + bridges_in(other_forms, beginning, ending)
+    found =
+      bridges_in(everyday_words, beginning, ending) + bridges_in(other_words, beginning, ending)
     @bridges[key] = found.min_by(letters => letters.size)
   }
 
@@ -98,7 +99,7 @@ fn bridges_in(sorted: [Text], beginning: Str, ending: Str) -> List<Text> {
 }
 
 // A good cut has many pairs to choose among, and rewards sliding its edges in both directions. Its
-// finest scar needs no strained forms such as "directest".
+// finest scar needs only everyday words.
 fn Cutter.interest_of(edit self, rows: [Row]) -> Int {
   gap = @gap_of(rows)
   best = finest.closing(gap) else panic("a cut closes straight across")
@@ -108,8 +109,8 @@ fn Cutter.interest_of(edit self, rows: [Row]) -> Int {
   slides_up = best.count(join => join.right > join.left)
   slides_down = best.count(join => join.right < join.left)
   whole_halves = (gap.broken_left + gap.broken_right).count(is_broken => not is_broken)
-  strained = best.count(join => {
-    not is_headword(rows[join.left].beginning + join.letters + rows[join.right].ending)
+  rare_words = best.count(join => {
+    not is_everyday(rows[join.left].beginning + join.letters + rows[join.right].ending)
   })
 
   20 * min(saving, 1)
@@ -119,7 +120,7 @@ fn Cutter.interest_of(edit self, rows: [Row]) -> Int {
     + 2 * gap.choices.size
     + rows.sum(row => min(row.beginning.size, 3) + min(row.ending.size, 3)) * 2
     - 5 * (whole_halves - rows.size * 3 / 4).abs()
-    - 24 * strained
+    - 24 * rare_words
     - 10 * max(best.count(join => join.letters.is_empty()) - 1, 0)
 }
 

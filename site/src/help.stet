@@ -15,7 +15,7 @@ pub view Legend() {
 }
 
 pub view Help(on.close) {
-  live word_count = lexicon.headwords.size + lexicon.other_forms.size
+  live word_count = lexicon.everyday_words.size + lexicon.other_words.size
 
   <dialog.Dialog class="help" aria-labelledby="help-title" on.close={on.close()}>
     <h2 id="help-title" tabindex="-1" autofocus>"How to mend a cut"</h2>
