@@ -33,6 +33,7 @@ main {
   max-width: 96rem;
   margin: auto;
   background: none;
+  outline: none;
   padding: 1rem 1.5rem 1.25rem 2rem;
 }
 

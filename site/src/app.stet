@@ -1,4 +1,4 @@
-// The page as a whole, and its keys.
+// The page as a whole.
 import widgets/toasts
 import widgets/tooltips
 import ./ending { FinestWords, NextSteps }
@@ -11,7 +11,7 @@ import ./tally { Score, SewnWords }
 import ./toolbar { Toolbar }
 
 view Page() {
-  <main class="dark" on.keydown={press(event)}>
+  <main class="dark" tabindex="-1" on.keydown={needle.press(event)}>
     <header>
       <h1>"Words Knit the Cut"</h1>
       <p class="pattern">{game.pattern.title()}</p>
@@ -38,10 +38,4 @@ view Page() {
     <toasts.ToastList/>
     <tooltips.Tooltips/>
   </main>
-}
-
-// Letters go to the needle wherever the focus is, unless that's a field, which has its own keys.
-fn press(event: KeyEvent) {
-  if event.in_text_field { return }
-  needle.press(event)
 }

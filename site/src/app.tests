@@ -131,3 +131,18 @@ test "the arrow keys in the menu don't move the needle" {
   for key in ["down", "g", "escape"] { tab.press(key) }
   expect held_rows(tab) == "0-0" and tab.value("Bridging letters") == ""
 }
+
+test "letters typed just after picking from a list go to the needle, and don't change the list" {
+  tab = open_practice()
+  tab.type("Beginning", "STI")
+  for key in ["t", "enter"] { tab.press(key) }
+  expect sewn_words(tab) == ["stitch"]
+}
+
+test "Enter sews after a click on the background" {
+  tab = open_practice()
+  tab.press("d")
+  tab.click(css("h1"))
+  tab.press("enter")
+  expect sewn_words(tab) == ["needle"]
+}

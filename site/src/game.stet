@@ -109,8 +109,10 @@ pub fn sew() {
 // The letters are left in the needle, so that a word unpicked by mistake is easily sewn again.
 pub fn unpick(join: Join) {
   @mending.unpick(join.left)
-  hold(Aim { left: join.left, right: join.right })
-  @draft = join.letters
+
+  // Two whole halves didn't need their join, so the cut may still be closed.
+  hold(if @is_closed { none } else { Aim { left: join.left, right: join.right } })
+  write(join.letters)
   save()
 }
 

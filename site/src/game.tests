@@ -1,3 +1,4 @@
+import json
 import test_tabs { BrowserTab, css, open_blank_tab, open_tab, wait }
 import ./joins { count_letters }
 import ./helpers { held_rows, open_practice, score, sew_word, sew_finest, sewn_words }
@@ -84,4 +85,24 @@ test "two tabs on one cut follow each other" {
   sew_word(first, "NEE", "d", "LE")
   sew_word(second, "STI", "t", "CH")
   expect sewn_words(first) == ["needle", "stitch"] and sewn_words(second) == sewn_words(first)
+}
+
+test "unpicking a word that the cut didn't need leaves it closed, with a finer scar" {
+  set_time_limit(120s)
+
+  // This cut's finest scar leaves two whole halves that can be joined as well.
+  chosen = Pattern.numbered(:nick, 68)
+  made = chosen.cut()
+  var closed = basket.resume(made, made.finest)
+  spare = closed.open_choices().first() else panic("this test needs another cut")
+  closed.sew(spare)
+
+  var kept = Basket {}
+  kept.keep(chosen.code(), closed.joins)
+  tab = open_blank_tab()
+  tab.store(:local, "basket", json.encode(kept))
+  tab.visit("/?cut={chosen.code()}")
+  tab.click("Unpick {advice.word_of(closed, spare)}")
+  expect score(tab)[0] == score(tab)[1]
+  expect tab.is_visible("Another cut") and not tab.is_visible("Sew")
 }

@@ -11,7 +11,7 @@ pub const field_id = "letters"
 
 pub data Step { side: Side, by: Int }
 
-// A `shortcuts.Listener` would leave these keys to the field, so `press` looks them up itself.
+// A `shortcuts.Listener` would leave these keys to the field, so `steer` looks them up itself.
 pub const commands: List<Command<Step>> = [
   Command { id: Step { side: :left, by: -1 }, label: "The beginning above", keys: "up" },
   Command { id: Step { side: :left, by: 1 }, label: "The beginning below", keys: "down" },
@@ -37,7 +37,7 @@ pub view Needle(pair: Aim) {
         spellcheck="false"
         value={game.draft}
         on.input={game.write(value)}
-        on.keydown={press(event)}
+        on.keydown={steer(event)}
       />
       <HalfPicker label="Ending" chosen={pair.half(:right)} rows={@endings}/>
     </div>
@@ -67,6 +67,7 @@ view HalfPicker(label: Str, chosen: Half, rows: [Size]) {
     class={chosen.side.name}
     value={Int(chosen.row)}
     on.change={game.choose(Half { side: chosen.side, row: value })}
+    on.keydown={spell(event)}
   >
     for row in rows {
       <option value="{row}">{advice.name_of(game.mending, Half { side: chosen.side, row })}</option>
@@ -74,20 +75,29 @@ view HalfPicker(label: Str, chosen: Half, rows: [Size]) {
   </select>
 }
 
+// Handles a key that's pressed outside any field, so that typing works wherever the focus is.
 pub fn press(event: KeyEvent) {
-  if event.ctrl or event.meta or event.alt or game.held is none { return }
-  if commands.first_where(command => command.keys == shortcuts.keys_of(event)) is some(command) {
-    game.step(command.id.side, command.id.by)
-  } else if event.in_text_field {
-    return
-  } else if event.key == "Backspace" {
-    game.erase()
-  } else if event.key.size == 1 and event.key[0] is 'a'..='z' | 'A'..='Z' {
-    game.write(game.draft + event.key)
-  } else {
-    return
-  }
+  if event.in_text_field { return }
+  if event.key == "Enter" and event.target_is_self { return game.sew() }
+  steer(event)
+  spell(event)
+}
 
+fn steer(event: KeyEvent) {
+  command = commands.first_where(each => each.keys == shortcuts.keys_of(event)) else return
+  if takes(event) { game.step(command.id.side, command.id.by) }
+}
+
+fn spell(event: KeyEvent) {
+  is_letter = event.key.size == 1 and event.key[0] is 'a'..='z' | 'A'..='Z'
+  if is_letter and takes(event) { game.write(game.draft + event.key) }
+  if event.key == "Backspace" and takes(event) { game.erase() }
+}
+
+// Keeps a key from the browser and moves the focus to the field, unless the key isn't for us.
+fn takes(event: KeyEvent) -> Bool {
+  if event.ctrl or event.meta or event.alt or game.held is none { return false }
   event.prevent_default()
   Window.focus(field_id)
+  true
 }
