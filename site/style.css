@@ -1,6 +1,6 @@
 @import "stet/look";
 
-@palette { color: #ffc848; gray: warm }
+@palette { color: #ffc848; gray: neutral }
 
 :root {
   --radius: 10px;
@@ -112,6 +112,9 @@ aside ul { margin: 0; padding: 0; list-style: none }
 
 .spelling { font-weight: 700; letter-spacing: 0.1em; text-transform: uppercase; color: var(--marigold) }
 .spelling mark { margin-inline: 1px; padding: 1px 1px 1px 3px; border-radius: 3px; background: var(--blush); color: var(--pearl) }
+
+/* Toasts go at the top, where they don't cover the needle. */
+.toasts { --toasts-inset: 1rem 1rem auto auto }
 
 .legend { display: grid; gap: 0.45rem; margin: 0; padding: 0; list-style: none }
 aside .legend { margin-top: auto; font-size: 0.85rem; color: var(--muted-foreground) }

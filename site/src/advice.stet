@@ -1,7 +1,7 @@
 // What the page says to the player.
 import ./aim { Aim }
 import ./joins { Join, count_letters }
-import ./mending { Half, Mending }
+import ./mending { Half, Mending, Side }
 import ./pattern { Pattern }
 
 pub type Tone = plain | good | trouble
@@ -36,7 +36,7 @@ fn verdict(mending: Mending) -> Message {
   text = if spare == 0 {
     "Closed with {letters(mending.scar())}. There is no finer scar."
   } else {
-    "Closed with {letters(mending.scar())}. Unpick a word, and you could save {spare}."
+    "Closed with {letters(mending.scar())}. Unpick and sew again, and you could save {spare}."
   }
 
   Message { text, tone: :good }
@@ -68,9 +68,8 @@ pub fn out_of_reach(mending: Mending, half: Half) -> Message {
 }
 
 pub fn try_pair(mending: Mending, join: Join) -> Message {
-  row = mending.cut.rows
-  (beginning, ending) =
-    (row[join.left].beginning.upper_ascii(), row[join.right].ending.upper_ascii())
+  beginning = name_of(mending, Half { side: :left, row: join.left })
+  ending = name_of(mending, Half { side: :right, row: join.right })
   need = if join.letters.is_empty() { "no letters at all" } else { letters(join.letters.size) }
   Message { text: "Try {beginning} and {ending}, with {need}.", tone: :good }
 }
@@ -90,4 +89,17 @@ pub fn summary(title: Str, mending: Mending, link: Str) -> Text {
   lines.push("My scar: {letters(mending.scar())}. The finest: {count_letters(mending.cut.finest)}.")
   lines.push(link)
   lines.join("\n")
+}
+
+// The patch in words, for someone who can't see the canvas.
+pub fn description(mending: Mending) -> Text {
+  "A knitted patch. Beginnings: {edge_of(mending, :left)}. Endings: {edge_of(mending, :right)}."
+}
+
+fn edge_of(mending: Mending, side: Side) -> Text {
+  List.filled_by(mending.cut.rows.size, row => {
+    half = Half { side, row }
+    state = if mending.join_at(half) is not none { "joined" } else if mending.is_broken(half) { "broken" } else { "whole" }
+    "{name_of(mending, half)} {state}"
+  }).join(", ")
 }

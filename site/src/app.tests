@@ -20,7 +20,7 @@ test "going straight across closes the cut with a wider scar" {
   sew_straight_across(tab)
   expect score(tab) == ["6", "3", "0"]
   expect tab.texts(css(".sewn .cost")) == ["+1", "+2", "+2", "+1"]
-  expect message(tab) == "Closed with 6 letters. Unpick a word, and you could save 3."
+  expect message(tab) == "Closed with 6 letters. Unpick and sew again, and you could save 3."
 }
 
 test "a word that isn't listed is refused, and its letters stay to be corrected" {
@@ -145,4 +145,9 @@ test "Enter sews after a click on the background" {
   tab.click(css("h1"))
   tab.press("enter")
   expect sewn_words(tab) == ["needle"]
+}
+
+test "random clicks and keys never panic the page" {
+  set_time_limit(5m)
+  open_practice().run_random_steps(60)
 }

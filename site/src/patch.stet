@@ -1,5 +1,6 @@
 // The canvas that shows the patch.
 import browser
+import ./advice
 import ./frame { Frame }
 import ./game
 import ./grip { Grip }
@@ -83,7 +84,7 @@ pub view Patch() {
 
   <canvas
     role="img"
-    aria-label="The knitted patch"
+    aria-label={advice.description(game.mending)}
     class.gripped={@pointer is not none}
     on.pointerdown={press(event)}
     on.pointermove={drag(event)}

@@ -168,3 +168,11 @@ test "an ending can be clicked first, and the next beginning starts a new pair" 
   click_at(tab, -18.0, 16.0)
   expect held_rows(tab) == "2-2"
 }
+
+test "the canvas is described to a screen reader" {
+  tab = open_practice()
+  sew_word(tab, "THR", "e", "AD")
+  expect tab.name_of(canvas)
+    == "A knitted patch. Beginnings: NEE broken, THR joined, OVER whole, STI broken. "
+      + "Endings: LE broken, LED whole, AD joined, CH broken."
+}
