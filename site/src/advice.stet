@@ -97,9 +97,18 @@ pub fn description(mending: Mending) -> Text {
 }
 
 fn edge_of(mending: Mending, side: Side) -> Text {
-  List.filled_by(mending.cut.rows.size, row => {
-    half = Half { side, row }
-    state = if mending.join_at(half) is not none { "joined" } else if mending.is_broken(half) { "broken" } else { "whole" }
-    "{name_of(mending, half)} {state}"
-  }).join(", ")
+  List
+    .filled_by(mending.cut.rows.size, row => {
+      half = Half { side, row }
+      state = if mending.join_at(half) is not none {
+        "joined"
+      } else if mending.is_broken(half) {
+        "broken"
+      } else {
+        "whole"
+      }
+
+      "{name_of(mending, half)} {state}"
+    })
+    .join(", ")
 }

@@ -14,6 +14,7 @@ pub fn closing(gap: Gap) -> List<Join>? {
 
   var line = List<List<Join>?>()
   for left in reverse 0..gap.broken_left.size + 1 {
+    // From the bottom up, `line` has the finest plan from this row and each row on the right.
     invariant if left <= gap.broken_left.size { is_finest_line(gap, left, line) }
 
     line = finest_line(gap, left, line)
@@ -45,9 +46,6 @@ fn finest_line(gap: Gap, left: Size, below: [List<Join>?]) -> List<List<Join>?> 
 
   var line = List<List<Join>?>.filled(gap.broken_right.size + 1, none)
   for right in reverse 0..gap.broken_right.size + 1 {
-    invariant line.size == gap.broken_right.size + 1
-    invariant every done in right..line.size { is_finest(gap, left, done, line[done]) }
-
     line[right] = finest_from(gap, left, right, line, below)
   }
 

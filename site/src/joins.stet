@@ -6,7 +6,14 @@ pub data Join { left: Size, right: Size, letters: Text = "" }
 pub fn Join.is_above(self, other: Join) -> Bool { @left < other.left and @right < other.right }
 
 // Two joins are clear of each other if they share no half and don't cross.
-pub fn Join.is_clear_of(self, other: Join) -> Bool { @is_above(other) or other.is_above(self) }
+pub fn Join.is_clear_of(self, other: Join) -> Bool {
+  claim result
+    == (@left != other.left
+      and @right != other.right
+      and (@left < other.left) == (@right < other.right))
+
+  @is_above(other) or other.is_above(self)
+}
 
 // Joins that are all clear of each other can be listed from the top down, and we always do so.
 pub spec fn are_in_order(joins: [Join]) -> Bool {

@@ -18,6 +18,14 @@ pub type Refusal = already_used | too_far | crosses | not_a_word
 
 pub type Mending { pub readonly cut: Cut, pub readonly joins: List<Join> }
   // No half is used twice, and bridges never cross.
+  claim every i, one in @joins {
+    every j, other in @joins {
+      i == j
+        or (one.left != other.left
+          and one.right != other.right
+          and (one.left < other.left) == (one.right < other.right))
+    }
+  }
   claim are_in_order(@joins)
   // Each join links nearby rows, and makes a listed word.
   claim every join in @joins { @cut.gap.choices.has(join) }

@@ -6,7 +6,7 @@ pub table Yarn | red: Int | green: Int | blue: Int {
   moss         | 62       | 98         | 58
   plum         | 104      | 48         | 102
   teal         | 24       | 98         | 108
-  rust         | 128 | 58 | 30
+  rust         | 128      | 58         | 30
   slate        | 62       | 58         | 84
   charcoal     | 40       | 37         | 56
   marigold     | 255      | 200        | 72

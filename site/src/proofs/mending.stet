@@ -20,32 +20,12 @@ spec fn agrees(joins: [Join], join: Join) -> Bool {
   joins.has(join) or every other in joins { other.is_clear_of(join) }
 }
 
-proof fn are_clear(joins: [Join], one: Join, other: Join) {
-  require are_in_order(joins) and joins.has(one) and joins.has(other)
-  claim one == other or one.is_clear_of(other)
-}
-
 proof fn keeps_every_join(mending: Mending, gap: Gap, plan: [Join]) {
   require is_narrowed(mending, gap)
   claim gap.is_closed_by(plan) == mending.is_finished_by(plan)
 
+  // A sewn join's beginning has to be joined, and the only choice for it is that join.
   if gap.is_closed_by(plan) {
-    prove every sewn in mending.joins { plan.has(sewn) } by {
-      prove gap.broken_left[sewn.left]
-      prove every join in plan {
-        if join.left == sewn.left { join == sewn }
-      } by {
-        prove agrees(mending.joins, join)
-        if mending.joins.has(join) { are_clear(mending.joins, join, sewn) }
-      }
-    }
-  }
-
-  if mending.is_finished_by(plan) {
-    prove every join in plan { agrees(mending.joins, join) } by {
-      prove every sewn in mending.joins { sewn == join or sewn.is_clear_of(join) } by {
-        are_clear(plan, sewn, join)
-      }
-    }
+    prove every sewn in mending.joins { plan.has(sewn) } by { prove gap.broken_left[sewn.left] }
   }
 }

@@ -1,0 +1,26 @@
+import ./cut { Cut, Row }
+
+fn mending_of(rows: [(Str, Str)], words: [Text]) -> Mending {
+  halves = rows.map(((beginning, ending)) => Row { beginning, ending })
+  Mending(Cut.through(halves, words) else panic("it closes"))
+}
+
+test "a dead end is reported even when each loose half still has a strand" {
+  // Once WARM is sewn, CO and FO both need the one ending that's left.
+  var mending = mending_of(
+    [("war", "ld"), ("wa", "ld"), ("co", "m"), ("fo", "ld")],
+    ["war", "ld", "m", "warm", "wald", "cold", "fold"],
+  )
+
+  expect overview(:practice, mending, none).tone == :plain
+  mending.sew(Join { left: 1, right: 2, letters: "r" })
+  expect mending.stranded_halves().is_empty()
+  expect overview(:practice, mending, none).text
+    == "The broken halves can't all be joined now. Unpick a word to make room."
+}
+
+test "a hint says when two halves meet with nothing between them" {
+  mending = mending_of([("sti", "tch")], ["stitch"])
+  expect try_pair(mending, Join { left: 0, right: 0 }).text
+    == "Try STI and TCH, with no letters at all."
+}
