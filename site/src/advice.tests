@@ -24,3 +24,10 @@ test "a hint says when two halves meet with nothing between them" {
   expect try_pair(mending, Join { left: 0, right: 0 }).text
     == "Try STI and TCH, with no letters at all."
 }
+
+test "the verdict says how many letters could be saved" {
+  var mending = mending_of([("st", "ch")], ["stitch", "stomach"])
+  mending.sew(Join { left: 0, right: 0, letters: "oma" })
+  expect overview(:practice, mending, none).text
+    == "Closed with 3 letters. Unpick and sew again, and you could save 1."
+}

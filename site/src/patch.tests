@@ -176,3 +176,12 @@ test "the canvas is described to a screen reader" {
     == "A knitted patch. Beginnings: NEE broken, THR joined, OVER whole, STI broken. "
       + "Endings: LE broken, LED whole, AD joined, CH broken."
 }
+
+test "a press that's still down when its word is sewn doesn't unpick it" {
+  tab = settled_practice()
+  point_at(tab, -18.0, 0.0)
+  tab.pointer_down()
+  for key in ["d", "enter"] { tab.press(key) }
+  tab.pointer_up()
+  expect sewn_words(tab) == ["needle"]
+}
