@@ -1,6 +1,6 @@
 import test_tabs { css }
 import ./helpers {
-  held_rows, message, open_practice, score, sew_word, sew_finest, sew_straight_across, sewn_words,
+  held_rows, message, open_page, open_practice, score, sew_word, sew_finest, sew_straight_across, sewn_words,
 }
 
 with test_tabs
@@ -103,6 +103,25 @@ test "a hint for a wide scar says what to unpick, and the finest scar has none" 
   tab.click("Unpick OVERHEAD")
   sew_word(tab, "THR", "e", "AD")
   expect score(tab) == ["3", "3", "0"] and not tab.is_visible("Hint")
+}
+
+test "a hint names the one word that's in the way, and then the pair to sew in its place" {
+  set_time_limit(120s)
+  tab = open_page("/?cut=2027-01-08")
+  sew_word(tab, "LIN", "ge", "RIE")
+  sew_word(tab, "CA", "p", "ER")
+  sew_word(tab, "HID", "e", "OUS")
+  sew_word(tab, "ST", "ow", "AWAY")
+  sew_word(tab, "PL", "ay", "MATE")
+  sew_word(tab, "HESI", "ta", "NT")
+  expect score(tab) == ["10", "8", "0"]
+  tab.click("Hint")
+  expect message(tab) == "Unpick PLAYMATE. There's a finer way without it."
+  tab.click("Unpick PLAYMATE")
+  tab.click("Hint")
+  expect message(tab) == "Try PL and ANT, with no letters at all."
+  tab.click("Sew")
+  expect message(tab) == "Closed with 8 letters. There is no finer scar."
 }
 
 test "the practice patch teaches sliding after the first word" {

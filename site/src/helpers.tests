@@ -1,11 +1,28 @@
 import test_tabs { BrowserTab, css, open_blank_tab }
 import ./course { Stitch, whole }
+import ./joins { Join }
 import ./mending { Mending }
 import ./pattern { Pattern }
 import ./yarn { Yarn }
 
 // Its rows are nee|le, thr|led, over|ad and sti|ch, of which "led" and "over" are whole.
 pub fn practice() -> Mending { Mending(Pattern.practice.cut()) }
+
+// A join as its beginning, letters and ending, such as "thr-e-ad" or "pl--ant".
+pub fn spelling(mending: Mending, join: Join) -> Text {
+  "{mending.cut.rows[join.left].beginning}-{join.letters}-{mending.cut.rows[join.right].ending}"
+}
+
+// The cut that a link names, with some words sewn, each given by its `spelling`.
+pub fn sewn_on(code: Str, words: Str) -> Mending {
+  var mending = Mending((Pattern.from_code(code) else panic("no cut is named {code}")).cut())
+  for word in words.words() {
+    found = mending.open_choices().first_where(join => spelling(mending, join) == word)
+    mending.sew(found else panic("{word} can't be sewn"))
+  }
+
+  mending
+}
 
 // Draws the stitches in one yarn that lie within two courses of `y`, cropped to their width.
 pub fn chart_of(stitches: [Stitch], yarn: Yarn, y: F64) -> Text {
@@ -27,12 +44,14 @@ pub fn chart_of(stitches: [Stitch], yarn: Yarn, y: F64) -> Text {
   lines.join("\n")
 }
 
+pub fn open_practice(animated: Bool = false) -> BrowserTab { open_page("/", animated: animated) }
+
 // Drawing takes most of a test's time, so the cloth jumps into place unless it's `animated`.
-pub fn open_practice(animated: Bool = false) -> BrowserTab {
+pub fn open_page(address: Str, animated: Bool = false) -> BrowserTab {
   tab = open_blank_tab()
   tab.set_reduced_motion(not animated)
   tab.set_frame_rate(10)
-  tab.visit("/")
+  tab.visit(address)
   tab
 }
 
