@@ -1,11 +1,29 @@
 // Hints, which lead from any state to the finest scar.
-import ./joins { Join, count_letters }
+import ./joins { Join, count_letters, letters_in }
 import ./mending { Mending }
 
 pub type Hint = sew(Join) | unpick(Join)
 
 // Returns none when the cut is closed with the finest scar.
 pub fn next(mending: Mending) -> Hint? {
+  // Nobody is told to unpick while a finest scar can keep all that they've sewn.
+  claim (result is some(:unpick(_))) == not any scar: List<Join> { is_on_course(mending, scar) }
+
+  // The word to unpick is the topmost that can go without costing the player any more of the rest.
+  claim if result is some(:unpick(join)) {
+    mending.joins.has(join) and can_go(mending, join) and every other in mending.joins {
+      if other.left < join.left { not can_go(mending, other) }
+    }
+  }
+
+  // The word to sew is a new one, and keeps the player on course.
+  claim if result is some(:sew(join)) {
+    not mending.joins.has(join)
+      and any scar: List<Join> { is_on_course(mending, scar) and scar.has(join) }
+  }
+
+  claim if result is none { mending.is_finest() }
+
   finest = mending.cut.finest
   if mending.best_finish() is some(best) and count_letters(best) == count_letters(finest) {
     return :sew(try best.first_where(join => not mending.joins.has(join)))
@@ -17,4 +35,29 @@ pub fn next(mending: Mending) -> Hint? {
 
 fn is_as_good(join: Join, other: Join) -> Bool {
   join.left == other.left and join.right == other.right and join.letters.size <= other.letters.size
+}
+
+// A cut can have many finest scars, of which `cut.finest` is only one.
+spec fn is_finest_scar(mending: Mending, scar: [Join]) -> Bool {
+  mending.cut.gap.is_closed_by(scar) and letters_in(scar) == letters_in(mending.cut.finest)
+}
+
+// Whether `scar` is a finest scar that keeps every sewn word.
+spec fn is_on_course(mending: Mending, scar: [Join]) -> Bool {
+  is_finest_scar(mending, scar) and every sewn in mending.joins { scar.has(sewn) }
+}
+
+// Whether `scar` is a finest scar, and no other keeps more of the sewn words.
+spec fn keeps_most(mending: Mending, scar: [Join]) -> Bool {
+  is_finest_scar(mending, scar) and every rival: List<Join> {
+    if is_finest_scar(mending, rival) { words_kept(mending, rival) <= words_kept(mending, scar) }
+  }
+}
+
+spec fn words_kept(mending: Mending, scar: [Join]) -> Int {
+  scar.count(join => mending.joins.has(join))
+}
+
+spec fn can_go(mending: Mending, join: Join) -> Bool {
+  any scar: List<Join> { keeps_most(mending, scar) and not scar.has(join) }
 }

@@ -1,5 +1,9 @@
+import ./cut { Cut, Row }
 import ./helpers { practice, sewn_on, spelling }
 import ./pattern { Pattern }
+
+type SmallRow = Int where 0 <= it < 4
+type Bridge = nothing | m | n | mn
 
 test "a hint names a join of the finest scar, or a word that's in its way" {
   var mending = practice()
@@ -79,5 +83,71 @@ test "following the hints reaches the finest scar, whatever was sewn first" {
 
     expect mending.is_closed() and mending.scar() == count_letters(made.finest)
     expect next(mending) is none
+  }
+}
+
+// Four rows that close straight across with a letter each, and have some other words besides. Their
+// bridges are so few and short that there are often several finest scars.
+fn small_cut(is_whole: [Bool; 8], others: [(SmallRow, SmallRow, Bridge)]) -> Cut {
+  halves: List<Text> = ["a", "b", "c", "d", "w", "x", "y", "z"]
+  var words: List<Text> = ["amw", "bmx", "cmy", "dmz"]
+  for at, half in halves {
+    if is_whole[at] { words.push(half) }
+  }
+
+  for (left, right, bridge) in others {
+    word = halves[left] + (if bridge == :nothing { "" } else { bridge.name }) + halves[4 + right]
+    if not words.has(word) { words.push(word) }
+  }
+
+  rows = List.filled_by(4, row => Row { beginning: halves[row], ending: halves[4 + row] })
+  Cut.through(rows, words) else panic("it closes straight across")
+}
+
+// Every state that a player can reach, found without the search that the hints use.
+fn every_mending(made: Cut) -> List<Mending> {
+  var found: List<Mending> = [Mending(made)]
+  for join in made.gap.choices {
+    for at in 0..found.size {
+      var further = found[at]
+      further.sew(join) catch _ { continue }
+      found.push(further)
+    }
+  }
+
+  found
+}
+
+test "from every state, the hints reach a finest scar and unpick as few words as any way could" (
+  is_whole: [Bool; 8],
+  others: [(SmallRow, SmallRow, Bridge); 10],
+) {
+  set_time_limit(120s)
+  states = every_mending(small_cut(is_whole, others))
+  closings = states.filter(state => state.loose_halves().is_empty())
+  fewest_letters = closings.map(state => state.scar()).min()
+  scars = closings.filter(state => state.scar() == fewest_letters).map(state => state.joins)
+
+  for start in states {
+    losses = scars.map(scar => start.joins.filter(join => not scar.has(join)))
+    fewest_lost = losses.map(lost => lost.size).min()
+    topmost = losses
+      .filter(lost => lost.size == fewest_lost)
+      .flat_map(lost => lost)
+      .min_by(join => join.left)
+
+    var mending = copy start, unpicked = List<Join>()
+    for _ in 0..2 * start.cut.rows.size {
+      match next(mending) else break {
+        :sew(join) => mending.sew(join)
+        :unpick(join) => {
+          mending.unpick(join.left)
+          unpicked.push(join)
+        }
+      }
+    }
+
+    expect unpicked.size == fewest_lost and unpicked.first() == topmost
+    expect scars.has(mending.joins) and next(mending) is none
   }
 }
