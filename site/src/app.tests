@@ -1,6 +1,7 @@
 import test_tabs { css }
 import ./helpers {
-  held_rows, message, open_page, open_practice, score, sew_word, sew_finest, sew_straight_across, sewn_words,
+  held_rows, message, open_page, open_practice, score, sew_word, sew_finest, sew_straight_across,
+  sewn_words,
 }
 
 with test_tabs

@@ -9,7 +9,7 @@ test "a cut can be closed by using every half, and is finer if its edges slide" 
     for at, row in made.rows {
       expect 2 <= row.beginning.size <= 4 and 2 <= row.ending.size <= 4
       expect is_fresh(row, made.rows[..at])
-      across = finest.shortest(made.gap.choices, at, at) else panic("row {at} has no word")
+      across = finest.shortest(made.gap, at, at) else panic("row {at} has no word")
       straight_scar += across.letters.size
     }
 

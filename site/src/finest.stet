@@ -1,15 +1,15 @@
 // Finds the finest scar. This works as an edit distance does: the best way to close a gap from two
 // rows down either passes over a half that isn't broken, or joins those two rows.
-import ./joins { Gap, Join, count_letters, letters_in }
+import ./joins { Gap, Join, letters_in }
 
 part proofs/finest
 
 // Returns the complete set of joins that has the fewest letters, or none if the gap can't be
-// closed.
+// closed. Of several such sets, it returns one with the most favored joins.
 pub fn closing(gap: Gap) -> List<Join>? {
   claim if result is some(best) { gap.is_closed_by(best) }
   claim every rival: List<Join> {
-    if gap.is_closed_by(rival) { is_as_fine(result, rival) }
+    if gap.is_closed_by(rival) { is_as_good(gap, result, rival) }
   }
 
   var line = List<List<Join>?>()
@@ -27,9 +27,15 @@ pub spec fn is_as_fine(plan: List<Join>?, rival: [Join]) -> Bool {
   plan is some(joins) and letters_in(joins) <= letters_in(rival)
 }
 
+spec fn is_as_good(gap: Gap, plan: List<Join>?, rival: [Join]) -> Bool {
+  is_as_fine(plan, rival)
+    and plan is some(joins)
+    and if letters_in(joins) == letters_in(rival) { gap.favored_in(joins) >= gap.favored_in(rival) }
+}
+
 spec fn is_finest(gap: Gap, left: Int, right: Int, plan: List<Join>?) -> Bool {
   (if plan is some(joins) { gap.is_closed_from(left, right, joins) }) and every rival: List<Join> {
-    if gap.is_closed_from(left, right, rival) { is_as_fine(plan, rival) }
+    if gap.is_closed_from(left, right, rival) { is_as_good(gap, plan, rival) }
   }
 }
 
@@ -80,10 +86,10 @@ fn finest_from(
     none
   }
 
-  best = finer(finer(past_left, past_right), joined)
+  best = finer(gap, finer(gap, past_left, past_right), joined)
 
   prove every rival: List<Join> {
-    if gap.is_closed_from(left, right, rival) { is_as_fine(best, rival) }
+    if gap.is_closed_from(left, right, rival) { is_as_good(gap, best, rival) }
   } by {
     starts_in_one_of_three_ways(gap, left, right, rival)
   }
@@ -94,27 +100,31 @@ fn finest_from(
 // Puts the shortest join between two rows on top of the plan for the rest.
 fn join_above(gap: Gap, left: Size, right: Size, rest: List<Join>?) -> List<Join>? {
   below = try rest
-  [try shortest(gap.choices, left, right)] + below
+  [try shortest(gap, left, right)] + below
 }
 
-pub fn shortest(choices: [Join], left: Size, right: Size) -> Join? {
+pub fn shortest(gap: Gap, left: Size, right: Size) -> Join? {
   claim if result is some(join) {
-    choices.has(join) and join.left == left and join.right == right
+    gap.choices.has(join) and join.left == left and join.right == right
   }
 
-  claim every other in choices {
+  claim every other in gap.choices {
     if other.left == left and other.right == right {
-      result is some(join) and join.letters.size <= other.letters.size
+      result is some(join)
+        and join.letters.size <= other.letters.size
+        and if join.letters.size == other.letters.size and gap.favored.has(other) {
+          gap.favored.has(join)
+        }
     }
   }
 
-  choices
+  gap.choices
     .filter(join => join.left == left and join.right == right)
-    .min_by(join => join.letters.size)
+    .min_by(join => (join.letters.size, not gap.favored.has(join)))
 }
 
-fn finer(first: List<Join>?, second: List<Join>?) -> List<Join>? {
+fn finer(gap: Gap, first: List<Join>?, second: List<Join>?) -> List<Join>? {
   one = first else return second
   other = second else return first
-  if count_letters(one) <= count_letters(other) { first } else { second }
+  if gap.cost(one) <= gap.cost(other) { first } else { second }
 }

@@ -1,3 +1,5 @@
+import ./joins { count_letters }
+
 type SmallRow = Int where 0 <= it < 4
 type Length = Int where 0 <= it <= 3
 
@@ -23,6 +25,22 @@ test "a gap can't be closed by joins that cross" {
 
 test "a gap with nothing broken needs no joins" {
   expect closing(Gap { broken_left: [false], broken_right: [], choices: [] }) == some([])
+}
+
+test "favored joins settle a tie, but never cost a letter" {
+  (first, second) =
+    (Join { left: 0, right: 0, letters: "a" }, Join { left: 0, right: 0, letters: "b" })
+  (slid, long) =
+    (Join { left: 0, right: 1, letters: "c" }, Join { left: 0, right: 0, letters: "de" })
+  gap = Gap {
+    broken_left: [true],
+    broken_right: [false, false],
+    choices: [first, second, slid, long],
+  }
+
+  for join in [first, second, slid] {
+    expect closing(Gap { ..gap, favored: [long, join] }) == some([join])
+  }
 }
 
 // Tries every subset of the choices, and shares nothing with the code above or its claims.

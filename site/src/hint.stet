@@ -1,5 +1,6 @@
 // Hints, which lead from any state to the finest scar.
-import ./joins { Join, count_letters, letters_in }
+import ./finest
+import ./joins { Gap, Join, count_letters, letters_in }
 import ./mending { Mending }
 
 pub type Hint = sew(Join) | unpick(Join)
@@ -22,19 +23,35 @@ pub fn next(mending: Mending) -> Hint? {
       and any scar: List<Join> { is_on_course(mending, scar) and scar.has(join) }
   }
 
-  claim if result is none { mending.is_finest() }
+  claim if result is none { is_finest_scar(mending, mending.joins) }
 
-  finest = mending.cut.finest
-  if mending.best_finish() is some(best) and count_letters(best) == count_letters(finest) {
+  if mending.best_finish() is some(best)
+      and count_letters(best) == count_letters(mending.cut.finest) {
+    prove if (every join in best { mending.joins.has(join) }) { best == mending.joins } by {
+      same_members_sorted(best, mending.joins, (upper, lower) => upper.is_above(lower))
+    }
+
     return :sew(try best.first_where(join => not mending.joins.has(join)))
   }
 
-  in_the_way = mending.joins.first_where(join => not finest.any(other => is_as_good(join, other)))
-  :unpick(in_the_way else panic("joins as good as the finest can be finished as finely"))
+  in_the_way = mending.joins.first_where(join => is_in_the_way(mending, join))
+  :unpick(in_the_way else panic("no finest scar keeps every word, so the best leaves one out"))
 }
 
-fn is_as_good(join: Join, other: Join) -> Bool {
-  join.left == other.left and join.right == other.right and join.letters.size <= other.letters.size
+// A word is in the way if the cut closes as finely without it, and keeps as many of the sewn words.
+fn is_in_the_way(mending: Mending, join: Join) -> Bool {
+  claim result == can_go(mending, join)
+
+  gap = Gap { ..mending.cut.gap, favored: mending.joins }
+  best = finest.closing(gap) else panic("every cut can be closed")
+  prove keeps_most(mending, best)
+
+  without = Gap { ..gap, choices: gap.choices.filter(other => other != join) }
+  prove every scar: List<Join> {
+    without.is_closed_by(scar) == (mending.cut.gap.is_closed_by(scar) and not scar.has(join))
+  }
+
+  finest.closing(without) is some(rival) and gap.cost(rival) == gap.cost(best)
 }
 
 // A cut can have many finest scars, of which `cut.finest` is only one.

@@ -32,7 +32,22 @@ pub fn count_letters(joins: [Join]) -> Int {
 }
 
 // What there is to mend: which halves on each side need a join, and the joins to choose from.
-pub data Gap { broken_left: List<Bool>, broken_right: List<Bool>, choices: List<Join> }
+// The `favored` joins settle a tie between ways of closing it.
+pub data Gap {
+  broken_left: List<Bool>,
+  broken_right: List<Bool>,
+  choices: List<Join>,
+  favored: List<Join> = [],
+}
+
+pub spec fn Gap.favored_in(self, joins: [Join]) -> Int { joins.count(join => @favored.has(join)) }
+
+// Lower is better: first fewer letters, and then more favored joins.
+pub fn Gap.cost(self, joins: [Join]) -> (Int, Int) {
+  claim result == (letters_in(joins), -@favored_in(joins))
+
+  (count_letters(joins), -joins.count(join => @favored.has(join)))
+}
 
 // Whether `joins` is a complete set of noncrossing joins.
 pub spec fn Gap.is_closed_by(self, joins: [Join]) -> Bool { @is_closed_from(0, 0, joins) }

@@ -22,5 +22,6 @@ proof fn starts_in_one_of_three_ways(gap: Gap, left: Size, right: Size, joins: L
       and joins[0].right == right
       and gap.is_closed_from(left + 1, right + 1, joins[1..])
       and letters_in(joins) == joins[0].letters.size + letters_in(joins[1..])
+      and gap.favored_in(joins) == gap.favored_in([joins[0]]) + gap.favored_in(joins[1..])
   }
 }
