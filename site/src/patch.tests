@@ -1,19 +1,19 @@
 import test_tabs { BrowserTab, TestColor, css, wait }
-import ./helpers { held_rows, message, open_practice, sew_word, sew_finest, sewn_words }
+import ./helpers { held_rows, message, open_page, open_practice, sew_word, sew_finest, sewn_words }
 
 with test_tabs
 
 const canvas = css("canvas")
 
-// Where a point of the practice patch, in stitches, is on the canvas.
-fn on_canvas(tab: BrowserTab, x: F64, y: F64) -> (F64, F64) {
+// Where a point of the patch, in stitches, is on the canvas. The practice patch has four rows.
+fn on_canvas(tab: BrowserTab, x: F64, y: F64, rows: Size = 4) -> (F64, F64) {
   box = tab.bounding_box(canvas)
-  Frame.fitting(4, box.width, box.height).to_canvas(x, y)
+  Frame.fitting(rows, box.width, box.height).to_canvas(x, y)
 }
 
 // The color of the left leg of the stitch at this point.
-fn color_of(tab: BrowserTab, x: F64, y: F64) -> Text {
-  (left, top) = on_canvas(tab, x - 0.25, y)
+fn color_of(tab: BrowserTab, x: F64, y: F64, rows: Size = 4) -> Text {
+  (left, top) = on_canvas(tab, x - 0.25, y, rows: rows)
   TestColor { r, g, b, a } = tab.color_at(canvas, left, top)
   if a < 200 { return "hole" }
   if min(min(r, g), b) > 215 { return "pearl" }
@@ -56,6 +56,56 @@ test "a closed cut leaves no hole, and unpicking opens it again" {
   tab.click("Unpick THREAD")
   wait(2s)
   expect color_of(tab, 2.0, 19.0) == "hole"
+}
+
+table symbol_for(color: Str) -> Text {
+  "marigold" => "#"
+  "pearl"    => "o"
+  "blush"    => "+"
+  "hole"     => " "
+  else       => "."
+}
+
+// The stitches where PL meets ANT, on the cut of 8 January 2027.
+fn where_pl_meets_ant(tab: BrowserTab) -> Text {
+  wait(200ms)
+  List
+    .filled_by(5, line => {
+      List
+        .filled_by(11, at => symbol_for(color_of(tab, F64(at - 7), F64(34 + line), rows: 7)))
+        .join("")
+    })
+    .join("\n")
+}
+
+test "PLANT has nothing pale in it, with the cut open or closed, and PLIANT has its I" {
+  set_time_limit(120s)
+  tab = open_page("/?cut=2027-01-08")
+  sew_word(tab, "PL", "i", "ANT")
+  expect where_pl_meets_ant(tab) == """
+    ..+ooooo+..
+    ..+++o+++.#
+    ..+++o+++.#
+    ..+++o+++.#
+    #.+ooooo+.#
+    """
+
+  l_beside_a = """
+    #......###.
+    #.....#...#
+    #.....#####
+    #.....#...#
+    #####.#...#
+    """
+  tab.click("Unpick PLIANT")
+  sew_word(tab, "PL", "", "ANT")
+  expect where_pl_meets_ant(tab) == l_beside_a
+
+  sew_word(tab, "LIN", "ge", "RIE")
+  sew_word(tab, "CA", "p", "ER")
+  sew_word(tab, "ST", "udi", "OUS")
+  sew_word(tab, "HESI", "ta", "NT")
+  expect message(tab).starts_with("Closed") and where_pl_meets_ant(tab) == l_beside_a
 }
 
 test "the patch is drawn again when the window changes size" {
