@@ -66,13 +66,17 @@ table symbol_for(color: Str) -> Text {
   else       => "."
 }
 
-// The stitches where PL meets ANT, on the cut of 8 January 2027.
+// The stitches where PL meets ANT, on the cut of 8 January 2027. Its lines are read a little close
+// together, since ANT is squeezed when the rows above it are crowded.
 fn where_pl_meets_ant(tab: BrowserTab) -> Text {
   wait(200ms)
   List
     .filled_by(5, line => {
       List
-        .filled_by(11, at => symbol_for(color_of(tab, F64(at - 7), F64(34 + line), rows: 7)))
+        .filled_by(
+          11,
+          at => symbol_for(color_of(tab, F64(at - 7), 36.0 + 0.9 * F64(line - 2), rows: 7)),
+        )
         .join("")
     })
     .join("\n")
@@ -106,6 +110,19 @@ test "PLANT has nothing pale in it, with the cut open or closed, and PLIANT has 
   sew_word(tab, "ST", "udi", "OUS")
   sew_word(tab, "HESI", "ta", "NT")
   expect message(tab).starts_with("Closed") and where_pl_meets_ant(tab) == l_beside_a
+}
+
+test "a join with no letters shows a cross stitch above and below it" {
+  set_time_limit(120s)
+  tab = open_page("/?cut=2027-01-08")
+  sew_word(tab, "PL", "", "ANT")
+  wait(200ms)
+  for y in [32.7, 39.3] {
+    expect color_of(tab, -1.75, y, rows: 7) == "blush"
+
+    // It isn't a bar, which would be the top or the foot of an I.
+    for x in [-4.0, 0.0] { expect color_of(tab, x, y, rows: 7) != "blush" }
+  }
 }
 
 test "the patch is drawn again when the window changes size" {

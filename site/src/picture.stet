@@ -23,6 +23,7 @@ pub fn paint(pen: CanvasRenderingContext2D, edit loom: Loom, scene: Scene, pose:
 
   loom.skeins.knit(pen, scar.stitches(mending, pose))
   loom.draw(pen, cloth.courses(mending, pose, held))
+  for cross in threads.cross_stitches(mending, pose) { draw_thread(pen, frame, cross, 0.34) }
 
   pair = held else return
   (left, right) = (pose.left[pair.left], pose.right[pair.right])

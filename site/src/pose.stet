@@ -38,7 +38,10 @@ fn Tie.row(self, side: Side) -> F64 {
 // Each edge slides halfway to meet the other.
 fn Tie.level(self) -> F64 { (@left + @right) / 2.0 }
 
-pub fn bridge_width(letters: Int) -> F64 { F64(letters * letter_pitch + 1) }
+// Halves with no letters between them overlap by a stitch, which spaces them as any word's letters.
+pub fn bridge_width(letters: Int) -> F64 {
+  if letters == 0 { -1.0 } else { F64(letters * letter_pitch + 1) }
+}
 
 // How the cloth lay before it was cut.
 pub fn Pose.uncut(rows: Size) -> Pose {

@@ -3,7 +3,7 @@ import ./alphabet { is_inked, letter_size }
 import ./course { Stitch, whole }
 import ./mending { Mending }
 import ./pose { Place, Pose, bridge_width, row_pitch }
-import ./yarn { Wool, Yarn }
+import ./yarn { Wool, Yarn, stripe }
 
 // How many stitches of a bridge are tucked under each edge.
 const tuck = 3
@@ -11,20 +11,22 @@ const tuck = 3
 pub fn stitches(mending: Mending, pose: Pose) -> List<Stitch> {
   var knitted = seam(pose)
   for join in mending.joins {
-    knitted.append(bridge(pose.left[join.left], pose.right[join.right], join.letters))
+    // Pale wool with no letters in it would pass for one, so that bridge is in its row's yarn.
+    ground = if join.letters.is_empty() { stripe(join.left) } else { Yarn.blush }
+    knitted.append(bridge(pose.left[join.left], pose.right[join.right], join.letters, ground))
   }
 
   knitted
 }
 
 // A bridge is knitted from left to right, as far as it's `sewn`.
-fn bridge(left: Place, right: Place, letters: Str) -> List<Stitch> {
+fn bridge(left: Place, right: Place, letters: Str, ground: Yarn) -> List<Stitch> {
   width = whole(bridge_width(letters.size))
   done = whole(F64(width + 2 * tuck) * left.sewn.clamp(0.0, 1.0))
   var knitted = List<Stitch>()
   for course in -1..=letter_size {
     for column in -tuck..done - tuck {
-      yarn: Yarn = if is_inked(letters, column - 1, course) { :pearl } else { :blush }
+      yarn: Yarn = if is_inked(letters, column - 1, course) { :pearl } else { ground }
       knitted.push(stitch_between(left, right, letters, column, course, yarn))
     }
   }

@@ -1,5 +1,5 @@
-// The loose yarn in the cut: a strand for each pair that can still be joined, and the frayed ends
-// of the broken halves.
+// The loose yarn in the cut: a strand for each pair that can still be joined, the frayed ends of
+// the broken halves, and the cross stitches on joins with no letters.
 import ./aim { Aim }
 import ./course { outward }
 import ./mending { Half, Mending }
@@ -12,6 +12,9 @@ pub data Point { x: F64, y: F64 }
 pub data Thread { from: Point, bends: (Point, Point), to: Point, yarn: Yarn }
 
 const ends_per_half = 3
+
+// A cross stitch is this far from the middle of its row, which keeps it clear of the letters.
+const cross_rise = 3.3
 
 // The `held` pair has the slot for its letters in place of a strand.
 pub fn strands(mending: Mending, pose: Pose, held: Aim?) -> List<Thread> {
@@ -60,4 +63,22 @@ fn frayed_end(pose: Pose, half: Half, number: Int) -> Thread {
     to: Point { x: place.x + inward * length * 0.9, y: y + 1.5 },
     yarn: if number == 1 { :marigold } else { stripe(half.row) },
   }
+}
+
+// A join with no letters leaves no scar, so a cross stitch above and below shows that it's sewn.
+pub fn cross_stitches(mending: Mending, pose: Pose) -> List<Thread> {
+  var threads = List<Thread>()
+  for join in mending.joins {
+    if not join.letters.is_empty() { continue }
+    (left, right) = (pose.left[join.left], pose.right[join.right])
+    for rise in [-cross_rise, cross_rise] {
+      for lean in [-0.5, 0.5] {
+        from = Point { x: left.x - 1.7, y: left.y + rise - lean }
+        to = Point { x: right.x + 1.7, y: right.y + rise + lean }
+        threads.push(Thread { from, bends: (from, to), to, yarn: :blush })
+      }
+    }
+  }
+
+  threads
 }

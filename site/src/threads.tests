@@ -1,4 +1,4 @@
-import ./helpers { practice }
+import ./helpers { practice, sewn_on }
 import ./joins { Join }
 
 // The pairs of rows that the strands link, going by where their ends are drawn.
@@ -24,4 +24,16 @@ test "only the broken halves that aren't joined are frayed" {
   expect frayed_ends(mending, Pose.at_rest(mending, none), none).size == 6 * ends_per_half
   mending.sew(Join { left: 0, right: 0, letters: "d" })
   expect frayed_ends(mending, Pose.at_rest(mending, none), none).size == 4 * ends_per_half
+}
+
+test "only a join with no letters is cross-stitched, over its seam and clear of its letters" {
+  mending = sewn_on("2027-01-08", "ca-p-er pl--ant")
+  pose = Pose.at_rest(mending, none)
+  seam = (pose.left[4] + pose.right[5]) / 2.0
+  crosses = cross_stitches(mending, pose)
+  expect crosses.size == 4 and crosses.count(thread => thread.from.y < seam.y) == 2
+  for thread in crosses {
+    expect thread.from.x < seam.x < thread.to.x
+    for end in [thread.from, thread.to] { expect 2.5 < (end.y - seam.y).abs() < 4.0 }
+  }
 }
