@@ -1,7 +1,7 @@
 import json
 import test_tabs { BrowserTab, css, open_blank_tab, open_tab, wait }
 import ./joins { count_letters }
-import ./helpers { held_rows, open_practice, score, sew_word, sew_finest, sewn_words }
+import ./helpers { held_rows, open_page, open_practice, score, sew_word, sew_finest, sewn_words }
 
 with test_tabs
 
@@ -51,6 +51,33 @@ test "a link gives the same cut in the browser as it does here" {
   tab = open_tab("/?cut=nick-12")
   expect tab.texts(css("select.left option")) == made.rows.map(row => row.beginning.upper_ascii())
   expect score(tab)[1] == "{count_letters(made.finest)}"
+}
+
+test "a link of each kind gives the beginnings that it always has" {
+  set_time_limit(120s)
+  (code, beginnings) = each(
+    ("2028-02-29", "SI DI TOGE PRE RO IN OUT"),
+    ("nick-999999", "DEL DE PE FOR ESCA"),
+    ("gash-4821", "COO INQ WO WIN UN PLA REF"),
+    ("rent-4821", "REC FR ADA LUSC FU JUNC TEN MI MUM"),
+  )
+
+  expect open_page("/?cut={code}").texts(css("select.left option")).join(" ") == beginnings
+}
+
+test "work that an earlier version saved comes back" {
+  tab = open_blank_tab()
+  tab.store(
+    :local,
+    "basket",
+    `{"pieces":[{"code":"gash-4821","joins":[{"left":2,"right":2,"letters":"odw"}]},`
+      + `{"code":"2027-01-12","joins":[{"left":3,"right":2,"letters":""}]}],"has_practiced":true}`,
+  )
+
+  tab.visit("/?cut=gash-4821")
+  expect sewn_words(tab) == ["woodworm"]
+  tab.visit("/?cut=2027-01-12")
+  expect sewn_words(tab) == ["over"]
 }
 
 test "a damaged link or damaged storage still gives a cut to play" {

@@ -1,3 +1,7 @@
+import codec
+import sha256 { sha256 }
+import ./joins { count_letters }
+
 expect Pattern.from_code("gash-4821") == :numbered(:gash, 4821)
 expect Pattern.from_code("2027-03-01")?.title() == "The cut of 1 March 2027"
 
@@ -28,4 +32,61 @@ test "of two words that tie, the finest scar has the plainer" {
   made =
     Cut.through([Row { beginning: "sc", ending: "ter" }], lexicon.words()) else panic("it closes")
   expect made.finest.map(join => made.word(join)) == ["scatter"]
+}
+
+// Shared links and saved work name a cut only by its code. So if one of the tests below fails, the
+// change has broken links that people already have. Undo it, and don't update the test.
+
+// A cut's rows, and the letters in its finest scar.
+fn cut_for(code: Str) -> Text {
+  made = (Pattern.from_code(code) else panic("no cut is named {code}")).cut()
+  rows = made.rows.map(row => "{row.beginning}|{row.ending}")
+  "{rows.join(" ")}: {count_letters(made.finest)}"
+}
+
+test cut_for {
+  "practice"    => "nee|le thr|led over|ad sti|ch: 3"
+  "2027-01-08"  => "lin|rie ca|er hid|ous st|away pl|mate hesi|ant in|nt: 8"
+  "2027-01-12"  => "home|ork gues|work sea|er ov|seen salt|ater sw|el co|en: 6"
+  "2027-12-31"  => "ov|oat inn|ng top|er min|al cho|per app|rel ke|nel: 7"
+  "2028-02-29"  => "si|late di|nal toge|her pre|er ro|ate in|und out|ng: 6"
+  "0000-01-01"  => "sunl|ght base|ss nea|ess dr|all for|nate unbr|ken war|en: 8"
+  "9999-12-31"  => "head|est ea|wig tas|ul re|ter of|se he|set mor|uary: 5"
+  "nick-0"      => "mist|ss st|ight fort|te tol|ant sta|nate: 7"
+  "nick-12"     => "lev|te hes|tate of|ial imp|tant co|end: 8"
+  "nick-999999" => "del|ion de|cacy pe|ade for|ve esca|ate: 4"
+  "gash-0"      => "pla|room to|ate de|dly re|ent mil|ess wait|ss ha|tone: 7"
+  "gash-4821"   => "coo|ry inq|st wo|orm win|bag un|hed pla|me ref|te: 9"
+  "gash-999999" => "wort|ss ti|less di|lve dis|us tel|am des|ise like|se: 11"
+  "rent-0"      => "sid|tep ov|step dru|eat an|id con|ble so|ier ca|on gla|ness blo|de: 10"
+  "rent-4821"   => "rec|te fr|nt ada|ant lusc|ous fu|us junc|on ten|ion mi|ity mum|le: 8"
+  "rent-999999" => "co|er af|rd far|nd door|an ou|ll po|ast ove|ran ov|rate sub|rt: 10"
+}
+
+fn digest_of(lines: [Text]) -> Text { codec.hex(sha256(lines.join("\n"))[..8]) }
+
+// A small change to the cutter may move only one cut in many.
+test "two hundred more links give the cuts that they always have" {
+  set_time_limit(120s)
+  (kind, digest) = each(
+    ("nick", "0ea441584e93111d"),
+    ("gash", "dfba7863fa1b06d3"),
+    ("rent", "98a6b4791a66530b"),
+    ("daily", "c60716e7adab4507"),
+  )
+  codes = List.filled_by(50, at => {
+    if kind == "daily" {
+      "{2027 + at / 12}-{(1 + at % 12).zero_pad(2)}-{(1 + at % 28).zero_pad(2)}"
+    } else {
+      "{kind}-{1 + at * 19_997}"
+    }
+  })
+
+  expect digest_of(codes.map(code => cut_for(code))) == digest
+}
+
+// One word more or less may move no cut above, and still move others or drop someone's saved join.
+test "the words are the ones that links and saved work were made with" {
+  expect digest_of(lexicon.everyday_words) == "30080b386c0bfcb8"
+  expect digest_of(lexicon.other_words) == "c94e3ce22d2fe1d6"
 }
