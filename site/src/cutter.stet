@@ -52,10 +52,18 @@ fn is_fresh(row: Row, others: [Row]) -> Bool {
     and others.all(other => other.beginning != row.beginning and other.ending != row.ending)
 }
 
-fn Cutter.half_size(edit self) -> Int { @rng.between(shortest_half, longest_half) }
+// Links have to outlast upgrades of Stet. So the cutter draws only by `below` and `float`, whose
+// results are promised to stay the same, as those of `between`, `chance` and `choice` aren't.
+fn Cutter.half_size(edit self) -> Int {
+  shortest_half + @rng.below(longest_half - shortest_half + 1)
+}
+
+fn Cutter.pick<T: Copy>(edit self, items: [T]) -> T? {
+  if items.is_empty() { none } else { items[@rng.below(items.size)] }
+}
 
 fn Cutter.cut_a_word(edit self) -> Row? {
-  cut_up(try @rng.choice(everyday_words), @half_size(), @half_size())
+  cut_up(try @pick(everyday_words), @half_size(), @half_size())
 }
 
 fn cut_up(word: Str, beginning_size: Int, ending_size: Int) -> Row? {
@@ -66,20 +74,20 @@ fn cut_up(word: Str, beginning_size: Int, ending_size: Int) -> Row? {
 // Two rows taken at random can seldom be joined, so this looks for one with a half that fits a
 // neighbor of row `at`.
 fn Cutter.row_near(edit self, rows: [Row], at: Int) -> Row? {
-  neighbor = try rows.get(at + try @rng.choice([-2, -1, -1, 1, 1, 2]))
-  if @rng.chance(0.5) {
-    link = try @rng.choice(starting_with(everyday_words, neighbor.beginning))
+  neighbor = try rows.get(at + try @pick([-2, -1, -1, 1, 1, 2]))
+  if @rng.float() < 0.5 {
+    link = try @pick(starting_with(everyday_words, neighbor.beginning))
     ending = (try cut_up(link, neighbor.beginning.size, @half_size())).ending
     cut_up(try @word_ending_with(ending), @half_size(), ending.size)
   } else {
     link = try @word_ending_with(neighbor.ending)
     beginning = (try cut_up(link, @half_size(), neighbor.ending.size)).beginning
-    cut_up(try @rng.choice(starting_with(everyday_words, beginning)), beginning.size, @half_size())
+    cut_up(try @pick(starting_with(everyday_words, beginning)), beginning.size, @half_size())
   }
 }
 
 fn Cutter.word_ending_with(edit self, ending: Str) -> Text? {
-  @rng.choice(everyday_words.filter(word => word.ends_with(ending)))
+  @pick(everyday_words.filter(word => word.ends_with(ending)))
 }
 
 // The fewest letters that bridge two halves.
