@@ -85,7 +85,8 @@ h1 { margin: 0; font-size: 2.6rem; font-weight: 600; line-height: 1.05; color: v
   letter-spacing: 0.08em;
 }
 
-.word select { width: 5.6em; color: var(--marigold); text-align: center }
+/* Any half fits this width in most fonts, so the form holds still. In a wider font, the list grows. */
+.word select { width: 5.6em; min-width: max-content; padding-inline: 0.4em 1.4em; color: var(--marigold); text-align: center }
 .word option { background: var(--raised) }
 
 .word input {
@@ -176,9 +177,9 @@ aside .legend { margin-top: auto; font-size: 0.85rem; color: var(--muted-foregro
   .needle, .next-steps { gap: 0.35rem; max-width: 100%; height: 2.9rem }
   :is(.needle, .next-steps) > button { flex: none; padding-inline: 0.85rem; font-size: 1rem }
   .word { min-width: 0 }
-  .word :is(select, input) { min-width: 0; font-size: 1rem; letter-spacing: 0.03em }
+  .word :is(select, input) { font-size: 1rem; letter-spacing: 0.03em }
   .word select { width: 4.6em; padding-inline: 0; background-image: none }
-  .word input { width: 4.6em }
+  .word input { width: 4.6em; min-width: 0 }
 
   aside { position: absolute; grid-area: auto; inset: 100% 0 auto; padding: 1rem 1rem 2rem }
 }
