@@ -1,6 +1,6 @@
 // A cut through rows of words: its halves, every join that they allow, and its finest scar.
 import ./finest
-import ./joins { Gap, Join, letters_in }
+import ./joins { Gap, Join, are_in_order, letters_in }
 
 // How many rows above or below its own a half can stretch.
 pub const reach = 2
@@ -30,6 +30,14 @@ pub fn Cut.through(rows: [Row], words: [Text]) -> Cut? {
       and every join: Join { cut.gap.choices.has(join) == is_allowed(rows, words, join) }
   }
 
+  // Rows are refused only if there's no way at all to mend them.
+  claim (result is none) == not any joins: List<Join> { mends(rows, words, joins) }
+
+  // The page never shows a word that isn't listed as sewn, or as a hint.
+  claim if result is some(cut) {
+    every join in cut.gap.choices { words.has(cut.word(join)) }
+  }
+
   gap = Gap {
     broken_left: rows.map(row => not words.has(row.beginning)),
     broken_right: rows.map(row => not words.has(row.ending)),
@@ -37,6 +45,16 @@ pub fn Cut.through(rows: [Row], words: [Text]) -> Cut? {
   }
 
   Cut { rows: rows.list(), finest: try finest.closing(gap), gap }
+}
+
+// Whether these joins are allowed and don't cross, and leave no half loose that isn't a word.
+pub spec fn mends(rows: [Row], words: [Text], joins: [Join]) -> Bool {
+  are_in_order(joins)
+    and every join in joins { is_allowed(rows, words, join) }
+    and every at, row in rows {
+      (words.has(row.beginning) or any join in joins { join.left == at })
+        and (words.has(row.ending) or any join in joins { join.right == at })
+    }
 }
 
 // A join links a beginning to an ending on the same or a nearby row, and makes a listed word.
@@ -116,5 +134,9 @@ pub fn bridge(beginning: Str, ending: Str, word: Str) -> Text? {
 }
 
 pub fn Cut.word(self, join: Join) -> Text {
+  require join.left < @rows.size and join.right < @rows.size
+  claim never panics
+  claim bridge(@rows[join.left].beginning, @rows[join.right].ending, result) == join.letters
+
   @rows[join.left].beginning + join.letters + @rows[join.right].ending
 }
