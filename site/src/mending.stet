@@ -30,7 +30,11 @@ pub type Mending { pub readonly cut: Cut, pub readonly joins: List<Join> }
   // Each join links nearby rows, and makes a listed word.
   claim every join in @joins { @cut.gap.choices.has(join) }
 
-pub fn Mending.new(take cut: Cut) -> Mending { Mending { cut, joins: [] } }
+pub fn Mending.new(take cut: Cut) -> Mending {
+  claim result.cut == cut and result.joins.is_empty()
+
+  Mending { cut, joins: [] }
+}
 
 pub fn Mending.sew(edit self, join: Join) {
   spec fits = every other in old @joins { other.is_clear_of(join) }
@@ -135,7 +139,17 @@ pub spec fn Mending.is_finished_by(self, joins: [Join]) -> Bool {
   @cut.gap.is_closed_by(joins) and every sewn in @joins { joins.has(sewn) }
 }
 
-pub fn Mending.join_at(self, half: Half) -> Join? { @joins.first_where(join => uses(join, half)) }
+pub fn Mending.join_at(self, half: Half) -> Join? {
+  claim every join: Join {
+    (result == join) == (@joins.has(join) and ends_at(join, half))
+  }
+
+  @joins.first_where(join => uses(join, half))
+}
+
+spec fn ends_at(join: Join, half: Half) -> Bool {
+  half == Half { side: :left, row: join.left } or half == Half { side: :right, row: join.right }
+}
 
 pub fn uses(join: Join, half: Half) -> Bool {
   match half.side {
@@ -160,9 +174,27 @@ pub fn Mending.is_broken(self, half: Half) -> Bool {
 
 // The broken halves that still need a join, from the top down.
 pub fn Mending.loose_halves(self) -> List<Half> {
+  claim every half: Half { result.has(half) == @is_loose(half) }
+
+  // The page shows how many there are, so none is listed twice, and 0 means that the cut is closed.
+  claim every later in 0..result.size {
+    every earlier in 0..later {
+      result[earlier] != result[later] and result[earlier].row <= result[later].row
+    }
+  }
+
+  claim result.is_empty() == @cut.gap.is_closed_by(@joins)
+
   var loose = List<Half>()
   for row in 0..@cut.rows.size {
-    for side in Side.all {
+    invariant every other: Half { loose.has(other) == (other.row < row and @is_loose(other)) }
+
+    for at, side in Side.all {
+      invariant every other: Half {
+        loose.has(other)
+          == ((other.row < row or (other.row == row and Int(other.side) < at)) and @is_loose(other))
+      }
+
       half = Half { side, row }
       if @is_broken(half) and @join_at(half) is none { loose.push(half) }
     }
@@ -171,8 +203,27 @@ pub fn Mending.loose_halves(self) -> List<Half> {
   loose
 }
 
+spec fn Mending.is_loose(self, half: Half) -> Bool {
+  broken = if half.side == :left { @cut.gap.broken_left } else { @cut.gap.broken_right }
+  half.row < broken.size and broken[half.row] and not any join in @joins { ends_at(join, half) }
+}
+
 // The loose halves that the joins so far have left with no partner at all.
 pub fn Mending.stranded_halves(self) -> List<Half> {
+  claim every half: Half {
+    result.has(half)
+      == (@is_loose(half) and every join in @cut.gap.choices {
+        if ends_at(join, half) {
+          any sewn in @joins { not sewn.is_clear_of(join) }
+        }
+      })
+  }
+
+  // Nobody is told that a half is out of reach while they can still close the cut.
+  claim every finish: List<Join> {
+    if @is_finished_by(finish) { result.is_empty() }
+  }
+
   choices = @open_choices()
   @loose_halves().filter(half => not choices.any(join => uses(join, half)))
 }
