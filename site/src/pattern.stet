@@ -55,6 +55,11 @@ pub fn Pattern.from_code(code: Str) -> Pattern? {
   :numbered(try Length.from_name(name), try Seed.of(try (try number).to_int()))
 }
 
+// A link leads back to its own cut, and no two cuts share a code for their saved work.
+pub proof fn code_reads_back(pattern: Pattern) {
+  claim Pattern.from_code(pattern.code()) == pattern
+}
+
 const months =
   "January February March April May June July August September October November December"
 
