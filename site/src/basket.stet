@@ -46,6 +46,7 @@ pub fn Basket.joins_for(self, code: Str) -> List<Join> {
 
 // Saved joins are sewn afresh, so one that the rules don't allow is left out.
 pub fn resume(take cut: Cut, joins: [Join]) -> Mending {
+  claim never panics
   claim result.cut == cut and every join in result.joins { joins.has(join) }
 
   // Joins that were sewn on this cut all come back.

@@ -23,6 +23,9 @@ pub type Cut {
 // Returns none if these rows can't be closed with these words. A half that's still a word by itself
 // isn't broken, so it may be joined or left alone.
 pub fn Cut.through(rows: [Row], words: [Text]) -> Cut? {
+  claim never panics except [prelude.Slice.sum]  // That takes more letters than an Int can count.
+  claim terminates
+
   claim if result is some(cut) {
     cut.rows == rows
       and cut.gap.broken_left == rows.map(row => not words.has(row.beginning))

@@ -7,6 +7,7 @@ part proofs/finest
 // Returns the complete set of joins that has the fewest letters, or none if the gap can't be
 // closed. Of several such sets, it returns one with the most favored joins.
 pub fn closing(gap: Gap) -> List<Join>? {
+  claim never panics except [prelude.Slice.sum]  // That takes more letters than an Int can count.
   claim if result is some(best) { gap.is_closed_by(best) }
   claim every rival: List<Join> {
     if gap.is_closed_by(rival) { is_as_good(gap, result, rival) }

@@ -7,6 +7,9 @@ pub type Hint = sew(Join) | unpick(Join)
 
 // Returns none when the cut is closed with the finest scar.
 pub fn next(mending: Mending) -> Hint? {
+  claim never panics except [prelude.Slice.sum]  // That takes more letters than an Int can count.
+  claim terminates
+
   // Nobody is told to unpick while a finest scar can keep all that they've sewn.
   claim (result is some(:unpick(_))) == not any scar: List<Join> { is_on_course(mending, scar) }
 
@@ -34,17 +37,20 @@ pub fn next(mending: Mending) -> Hint? {
     return :sew(try best.first_where(join => not mending.joins.has(join)))
   }
 
-  in_the_way = mending.joins.first_where(join => is_in_the_way(mending, join))
+  gap = Gap { ..mending.cut.gap, favored: mending.joins }
+  closest = finest.closing(gap) else panic("every cut can be closed")
+  prove keeps_most(mending, closest) and not is_on_course(mending, closest)
+  prove any sewn in mending.joins { not closest.has(sewn) and can_go(mending, sewn) }
+
+  in_the_way = mending.joins.first_where(join => is_in_the_way(mending, gap, closest, join))
   :unpick(in_the_way else panic("no finest scar keeps every word, so the best leaves one out"))
 }
 
 // A word is in the way if the cut closes as finely without it, and keeps as many of the sewn words.
-fn is_in_the_way(mending: Mending, join: Join) -> Bool {
+fn is_in_the_way(mending: Mending, gap: Gap, best: [Join], join: Join) -> Bool {
+  proved require gap == Gap { ..mending.cut.gap, favored: mending.joins }
+  proved require keeps_most(mending, best)
   claim result == can_go(mending, join)
-
-  gap = Gap { ..mending.cut.gap, favored: mending.joins }
-  best = finest.closing(gap) else panic("every cut can be closed")
-  prove keeps_most(mending, best)
 
   without = Gap { ..gap, choices: gap.choices.filter(other => other != join) }
   prove every scar: List<Join> {
