@@ -1,6 +1,6 @@
 // What the page says to the player.
 import ./aim { Aim }
-import ./joins { Join, count_letters }
+import ./joins { Join, count_letters, letters_in }
 import ./mending { Half, Mending, Side }
 import ./pattern { Pattern }
 
@@ -15,6 +15,10 @@ pub fn word_of(mending: Mending, join: Join) -> Text { mending.cut.word(join).up
 
 // How things stand, for when there's nothing more pressing to say.
 pub fn overview(pattern: Pattern, mending: Mending, aim: Aim?) -> Message {
+  // The page warns of a dead end at once, and never while the cut can still be closed.
+  claim (result.tone == :trouble) == not any finish: List<Join> { mending.is_finished_by(finish) }
+  claim (result.tone == :good) == mending.cut.gap.is_closed_by(mending.joins)
+
   if mending.is_closed() { return verdict(mending) }
   if mending.best_finish() is none { return dead_end(mending) }
   pair = aim else return Message { text: "Choose a beginning and an ending." }
@@ -32,6 +36,11 @@ table lesson(pair: Aim) -> Str? {
 }
 
 fn verdict(mending: Mending) -> Message {
+  proved require mending.cut.gap.is_closed_by(mending.joins)
+  claim result.text.ends_with("There is no finer scar.") == every rival: List<Join> {
+    if mending.cut.gap.is_closed_by(rival) { letters_in(mending.joins) <= letters_in(rival) }
+  }
+
   spare = mending.scar() - count_letters(mending.cut.finest)
   text = if spare == 0 {
     "Closed with {letters(mending.scar())}. There is no finer scar."

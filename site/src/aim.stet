@@ -1,6 +1,7 @@
 // Choosing which beginning and ending to join next. Only a pair that has a strand can be chosen,
 // which is one that can still meet and that some word would join.
-import ./mending { Half, Mending, Side }
+import ./joins { Join }
+import ./mending { Half, Mending, Side, uses }
 import ./pose { Pose }
 
 pub data Aim { left: Size, right: Size }
@@ -11,10 +12,26 @@ pub fn Aim.row(self, side: Side) -> Size {
 
 pub fn Aim.half(self, side: Side) -> Half { Half { side, row: @row(side) } }
 
+spec fn has_strand(mending: Mending, pair: Aim) -> Bool {
+  any join in mending.cut.gap.choices {
+    join.left == pair.left
+      and join.right == pair.right
+      and every sewn in mending.joins { sewn.is_clear_of(join) }
+  }
+}
+
 // The pairs that can be chosen, from the top down.
 pub fn open_pairs(mending: Mending) -> List<Aim> {
+  claim every pair: Aim { result.has(pair) == has_strand(mending, pair) }
+
   var pairs = List<Aim>()
-  for join in mending.open_choices() {
+  choices = mending.open_choices()
+  for at, join in choices {
+    invariant every other: Aim {
+      pairs.has(other)
+        == any done in choices[..at] { done.left == other.left and done.right == other.right }
+    }
+
     pair = Aim { left: join.left, right: join.right }
     if not pairs.has(pair) { pairs.push(pair) }
   }
@@ -29,6 +46,11 @@ pub fn pairs_with(mending: Mending, half: Half) -> List<Aim> {
 // Pairs a half with whichever partner the cloth has to slide least to reach. In a tie, that's the
 // one whose row is closer to its own.
 pub fn nearest(mending: Mending, half: Half) -> Aim? {
+  claim if result is some(pair) { has_strand(mending, pair) and pair.half(half.side) == half }
+  claim every pair: Aim {
+    if has_strand(mending, pair) and pair.half(half.side) == half { result is not none }
+  }
+
   pose = Pose.at_rest(mending, none)
   pairs_with(mending, half).min_by(pair => {
     slide = (pose.left[pair.left].y - pose.right[pair.right].y).abs()
@@ -38,20 +60,53 @@ pub fn nearest(mending: Mending, half: Half) -> Aim? {
 
 // Pairs a half with `partner` if they have a strand, and otherwise with its nearest.
 pub fn choosing(mending: Mending, half: Half, partner: Half?) -> Aim? {
+  claim if result is some(pair) { has_strand(mending, pair) and pair.half(half.side) == half }
+
+  // Any pair that has a strand can be chosen, from either end.
+  claim every pair: Aim {
+    if has_strand(mending, pair)
+        and pair.half(half.side) == half
+        and pair.half(half.side.opposite()) == partner {
+      result == pair
+    }
+  }
+
   wanted = pairs_with(mending, half).first_where(pair => pair.half(half.side.opposite()) == partner)
   if wanted is some(pair) { pair } else { nearest(mending, half) }
 }
 
 // Where to go on from `row`: the next broken half down, or else the first from the top.
 pub fn next_loose(mending: Mending, row: Size) -> Aim? {
-  mending.loose_halves()
-    .sorted_by(half => half.row < row)
-    .filter_map(half => nearest(mending, half))
-    .first()
+  claim if result is some(pair) { has_strand(mending, pair) }
+
+  // The player is only left with nothing to sew when the cut is closed, or at a dead end.
+  claim every finish: List<Join> {
+    if result is none and mending.is_finished_by(finish) {
+      mending.cut.gap.is_closed_by(mending.joins)
+    }
+  }
+
+  loose = mending.loose_halves().sorted_by(half => half.row < row)
+  prove every finish: List<Join> {
+    if mending.is_finished_by(finish) and not loose.is_empty() {
+      any pair: Aim {
+        has_strand(mending, pair) and pair.half(loose[0].side) == loose[0]
+      }
+    }
+  } by {
+    prove mending.is_loose(loose[0])
+    if finish.first_where(join => uses(join, loose[0])) is some(join) {
+      prove has_strand(mending, Aim { left: join.left, right: join.right })
+    }
+  }
+
+  loose.filter_map(half => nearest(mending, half)).first()
 }
 
 // Moves to the next beginning up or down, going round at the ends.
 pub fn step_beginning(mending: Mending, current: Aim, step: Int) -> Aim {
+  claim result == current or has_strand(mending, result)
+
   rows = mending.cut.rows.size
   for distance in 1..rows {
     half = Half { side: :left, row: (current.left + step * distance).floor_mod(rows) }
@@ -63,6 +118,8 @@ pub fn step_beginning(mending: Mending, current: Aim, step: Int) -> Aim {
 
 // Slides to the beginning's next ending up or down, stopping at the ends.
 pub fn step_ending(mending: Mending, current: Aim, step: Int) -> Aim {
+  claim result == current or has_strand(mending, result)
+
   pairs = pairs_with(mending, current.half(:left))
   at = pairs.find(current) else return current
   pairs.get(at + step) else current

@@ -203,7 +203,7 @@ pub fn Mending.loose_halves(self) -> List<Half> {
   loose
 }
 
-spec fn Mending.is_loose(self, half: Half) -> Bool {
+pub spec fn Mending.is_loose(self, half: Half) -> Bool {
   broken = if half.side == :left { @cut.gap.broken_left } else { @cut.gap.broken_right }
   half.row < broken.size and broken[half.row] and not any join in @joins { ends_at(join, half) }
 }
