@@ -3,10 +3,12 @@
 // interesting. Nothing here has to be right for the puzzle to be fair, since `Cut.through` has the
 // last word on what can be joined and on the finest scar.
 import random { Rng }
-import ./cut { Cut, Row, are_near, bridge }
+import ./cut { Cut, Row, are_near, bridge, is_allowed }
 import ./finest
 import ./joins { Gap, Join, count_letters }
 import ./lexicon { everyday_words, is_everyday, is_word, other_words, starting_with }
+
+part proofs/cutter
 
 const shortest_half = 2
 pub const longest_half = 4
@@ -22,11 +24,33 @@ type Cutter { rng: Rng, bridges: Map<(Text, Text), Text?> = Map() }
 
 // The same seed always gives the same cut.
 pub fn make(row_count: Size, seed: Int) -> Cut {
+  claim result.rows.size == row_count and every row in result.rows { is_cut_from_a_word(row) }
+
+  // It can be closed straight across, using every half.
+  claim every at in 0..row_count {
+    any join in result.gap.choices { join.left == at and join.right == at }
+  }
+
   var cutter = Cutter { rng: random.new(seed) }
-  Cut.through(cutter.rows(row_count), lexicon.words()) else panic("a cut closes straight across")
+  rows = cutter.rows(row_count)
+  words = lexicon.words()
+  prove every at in 0..row_count { is_joined_across(rows, words, at) } by {
+    rejoins(rows, words, at)
+  }
+
+  Cut.through(rows, words) else panic("a cut closes straight across")
+}
+
+// Each half has two to four letters, and they're the two ends of an everyday word.
+spec fn is_cut_from_a_word(row: Row) -> Bool {
+  2 <= row.beginning.size <= 4 and 2 <= row.ending.size <= 4 and any word in everyday_words {
+    bridge(row.beginning, row.ending, word) is some(lost) and not lost.is_empty()
+  }
 }
 
 fn Cutter.rows(edit self, count: Size) -> List<Row> {
+  claim result.size == count and every row in result { is_cut_from_a_word(row) }
+
   var rows = List<Row>()
   while rows.size < count {
     row = @cut_a_word() else continue
@@ -63,10 +87,18 @@ fn Cutter.pick<T: Copy>(edit self, items: [T]) -> T? {
 }
 
 fn Cutter.cut_a_word(edit self) -> Row? {
+  claim if result is some(row) { is_cut_from_a_word(row) }
+
   cut_up(try @pick(everyday_words), @half_size(), @half_size())
 }
 
 fn cut_up(word: Str, beginning_size: Int, ending_size: Int) -> Row? {
+  claim if result is some(row) {
+    row.beginning.size == beginning_size
+      and row.ending.size == ending_size
+      and bridge(row.beginning, row.ending, word) == word[beginning_size..word.size - ending_size]
+  }
+
   if not 1 <= word.size - beginning_size - ending_size <= most_letters_lost { return none }
   Row { beginning: word[..beginning_size], ending: word[word.size - ending_size..] }
 }
@@ -74,6 +106,9 @@ fn cut_up(word: Str, beginning_size: Int, ending_size: Int) -> Row? {
 // Two rows taken at random can seldom be joined, so this looks for one with a half that fits a
 // neighbor of row `at`.
 fn Cutter.row_near(edit self, rows: [Row], at: Int) -> Row? {
+  proved require every row in rows { is_cut_from_a_word(row) }
+  claim if result is some(row) { is_cut_from_a_word(row) }
+
   neighbor = try rows.get(at + try @pick([-2, -1, -1, 1, 1, 2]))
   if @rng.float() < 0.5 {
     link = try @pick(starting_with(everyday_words, neighbor.beginning))

@@ -1,7 +1,8 @@
 // Names for cuts. A name is enough to make the same cut again, so it can go in a link.
 import time
-import ./cut { Cut, Row }
+import ./cut { Cut, Row, is_allowed }
 import ./cutter
+import ./joins { Join }
 import ./lexicon
 
 pub table Length | label: Str | rows: Size {
@@ -24,6 +25,16 @@ const practice_rows: List<Row> = [
 ]
 
 pub fn Pattern.cut(self) -> Cut {
+  // Every cut is played with the whole built-in list, rare words too.
+  spec listed = lexicon.everyday_words + lexicon.other_words
+  claim every join: Join {
+    result.gap.choices.has(join) == is_allowed(result.rows, listed, join)
+  }
+
+  claim result.gap.broken_left == result.rows.map(row => not listed.has(row.beginning))
+  claim result.gap.broken_right == result.rows.map(row => not listed.has(row.ending))
+  claim if self is :numbered(length, _) { result.rows.size == length.rows }
+
   match self {
     :practice => Cut.through(practice_rows, lexicon.words()) else panic("the practice cut closes")
     :daily(day) => cutter.make(@length().rows, day.year * 10_000 + day.month * 100 + day.day)

@@ -28,6 +28,21 @@ test "a pattern always gives the same cut, and the next day's is another" {
   expect today.cut() == today.cut() and today.cut().rows != tomorrow.cut().rows
 }
 
+// The lists under the patch and the page's messages name a half only by its letters.
+test "any link gives a cut, with no half twice on one side" (
+  length: Length,
+  seed: Seed,
+  days: u16,
+) {
+  set_time_limit(120s)
+  day = time.Date.parse("2027-01-01")?.plus_days(days) else panic("that's a date")
+  for (pattern, count) in [(Pattern.numbered(length, seed), length.rows), (:daily(day), 7)] {
+    rows = pattern.cut().rows
+    expect Set.of(rows.map(row => row.beginning)).size == count
+    expect Set.of(rows.map(row => row.ending)).size == count
+  }
+}
+
 test "of two words that tie, the finest scar has the plainer" {
   made =
     Cut.through([Row { beginning: "sc", ending: "ter" }], lexicon.words()) else panic("it closes")
