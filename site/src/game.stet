@@ -48,6 +48,9 @@ pub live scene = Scene { mending: @mending, held: @held, draft: @draft, grip: @g
 pub live is_closed = @mending.is_closed()
 pub live is_finest = @mending.is_finest()
 
+// The needle only holds a pair that a word can still join, and a closed cut has no needle.
+tested claim if @held is some(pair) { aim.open_pairs(@mending).has(pair) and not @is_closed }
+
 // Choosing a pair in any way but by hand ends a drag, whose half may no longer be free.
 fn hold(pair: Aim?, by_hand: Bool = false) {
   if not by_hand { @grip = none }
@@ -121,7 +124,7 @@ pub fn take_hold(grip: Grip?) { @grip = grip }
 pub fn drag_to(x: F64, y: F64) {
   edit hand = @grip else return
   hand.move_to(x, y)
-  if hand.pair(@mending) is some(pair) { hold(pair, by_hand: true) }
+  if not @is_closed and hand.pair(@mending) is some(pair) { hold(pair, by_hand: true) }
 }
 
 pub fn let_go() {

@@ -134,8 +134,8 @@ test "the patch is drawn again when the window changes size" {
   expect across_letter(tab, 0.0, -2.0) == "####."
 }
 
-fn point_at(tab: BrowserTab, x: F64, y: F64) {
-  (left, top) = on_canvas(tab, x, y)
+fn point_at(tab: BrowserTab, x: F64, y: F64, rows: Size = 4) {
+  (left, top) = on_canvas(tab, x, y, rows: rows)
   tab.point_at(canvas, left, top)
 }
 
@@ -205,6 +205,31 @@ test "sewing in the middle of a drag ends the drag" {
   point_at(tab, -18.0, 4.0)
   tab.pointer_up()
   expect sewn_words(tab) == ["thread"] and held_rows(tab) == "3-3"
+}
+
+test "dragging a spare half of a closed cut leaves the way on to another" {
+  set_time_limit(120s)
+  tab = open_page("/?cut=nick-68")
+  sew_word(tab, "SMOU", "l", "DER")
+  sew_word(tab, "SHU", "dd", "ER")
+  sew_word(tab, "UP", "he", "AVAL")
+  sew_word(tab, "UPH", "ea", "VAL")
+  wait(200ms)
+  expect tab.is_visible("Another cut")
+
+  // GOO and ILL are whole, and GOODWILL would still fit between the others.
+  point_at(tab, -10.0, 24.0, rows: 5)
+  tab.pointer_down()
+  point_at(tab, -10.0, 27.0, rows: 5)
+  tab.pointer_up()
+  expect tab.is_visible("Another cut") and not tab.is_visible("Sew")
+
+  // Nor does a drag on a sewn word pass for a click, which would unpick it.
+  point_at(tab, -10.0, 0.0, rows: 5)
+  tab.pointer_down()
+  point_at(tab, -10.0, 3.0, rows: 5)
+  tab.pointer_up()
+  expect sewn_words(tab).size == 4
 }
 
 test "a second finger is ignored, and a touch that's interrupted isn't a tap" {
