@@ -1,7 +1,10 @@
 import json
+import random
 import test_tabs { BrowserTab, css, open_blank_tab, open_tab, wait }
 import ./joins { count_letters }
-import ./helpers { held_rows, open_page, open_practice, score, sew_word, sew_finest, sewn_words }
+import ./helpers {
+  held_rows, open_page, open_practice, message, score, sew_word, sew_finest, sewn_on, sewn_words,
+}
 
 with test_tabs
 
@@ -105,6 +108,46 @@ test "starting over can be undone, until something new is sewn" {
   expect not tab.is_visible("Undo") and sewn_words(tab) == ["thrilled"]
 }
 
+test "Undo is withdrawn when the cut changes, or another tab works on it" {
+  set_time_limit(120s)
+  tab = open_practice()
+  sew_word(tab, "NEE", "d", "LE")
+  tab.click("Start over")
+  expect tab.is_visible("Undo")
+  if each(true, false) {
+    choose_cut(tab, "Today's cut")
+  } else {
+    sew_word(open_practice(), "STI", "t", "CH")
+  }
+
+  wait(1s)
+  expect not tab.is_visible("Undo")
+}
+
+test "a save leaves another cut's work alone, even if the tab hasn't heard of it" {
+  set_time_limit(120s)
+  tab = open_practice()
+  var elsewhere = Basket {}
+  elsewhere.keep("2027-01-12", [Join { left: 3, right: 2 }])
+  tab.store(:local, "basket", json.encode(elsewhere), is_heard: false)
+  sew_word(tab, "NEE", "d", "LE")
+  tab.visit("/?cut=2027-01-12")
+  expect sewn_words(tab) == ["over"]
+  tab.visit("/?cut=practice")
+  expect sewn_words(tab) == ["needle"]
+}
+
+test "words that are sewn while the storage is full stay, and are saved once there's room" {
+  tab = open_practice()
+  tab.set_storage_full(true)
+  sew_word(tab, "NEE", "d", "LE")
+  expect sewn_words(tab) == ["needle"]
+  tab.set_storage_full(false)
+  sew_word(tab, "STI", "t", "CH")
+  tab.reload()
+  expect sewn_words(tab) == ["needle", "stitch"]
+}
+
 test "two tabs on one cut follow each other" {
   set_time_limit(120s)
   first = open_practice()
@@ -132,4 +175,64 @@ test "unpicking a word that the cut didn't need leaves it closed, with a finer s
   tab.click("Unpick {advice.word_of(closed, spare)}")
   expect score(tab)[0] == score(tab)[1]
   expect tab.is_visible("Another cut") and not tab.is_visible("Sew")
+}
+
+// Reads back the figures, the words, the warning and the beginnings that are on offer.
+fn expect_shown(tab: BrowserTab, model: Mending) {
+  figures = [model.scar(), count_letters(model.cut.finest), model.loose_halves().size]
+  expect score(tab) == figures.map(figure => "{figure}")
+  expect sewn_words(tab) == model.joins.map(join => model.cut.word(join))
+  expect message(tab).ends_with("to make room.") == (model.best_finish() is none)
+  if tab.is_visible("Sew") {
+    beginnings = model.open_choices().map(join => model.cut.rows[join.left].beginning.upper_ascii())
+    expect tab.texts(css("select.left option")) == Set.of(beginnings).keys()
+  }
+}
+
+// `Mending` is proved, so it's the model here. This tests all that lies between it and the player.
+test "two tabs show and keep just what was sewn on each of two cuts" {
+  set_time_limit(5m)
+
+  // A walk takes seconds in Chromium, which is too slow for generated seeds.
+  seed = each(1, 2, 24)
+  codes = ["2027-01-12", "nick-68"]
+  var models = codes.map(code => sewn_on(code, ""))
+  tabs = [open_page("/?cut={codes[0]}"), open_page("/?cut={codes[0]}")]
+  var cut_in = [0, 0], in_use = 0, rng = random.new(seed)
+  for _ in 0..30 {
+    tab = tabs[in_use]
+    edit model = models[cut_in[in_use]]
+    match rng.below(12) {
+      0..=5 => if tab.is_visible("Sew") and rng.choice(model.open_choices()) is some(join) {
+        rows = model.cut.rows
+        sew_word(
+          tab,
+          rows[join.left].beginning.upper_ascii(),
+          join.letters,
+          rows[join.right].ending.upper_ascii(),
+        )
+        model.sew(join)
+      }
+      6 => if not model.joins.is_empty() {
+        // A name won't do for the button, since nick-68 can have UPHEAVAL twice.
+        at = rng.below(model.joins.size)
+        tab.click(css(".sewn li:nth-child({at + 1}) button"))
+        model.unpick(model.joins[at].left)
+      }
+      7 => if not model.joins.is_empty() {
+        tab.click("Start over")
+        if rng.chance(0.5) { tab.click("Undo") } else { model = Mending(model.cut) }
+      }
+      8 => tab.reload()
+      9 => {
+        cut_in[in_use] = 1 - cut_in[in_use]
+        tab.visit("/?cut={codes[cut_in[in_use]]}")
+      }
+      else => in_use = 1 - in_use
+    }
+
+    for at, each_tab in tabs { expect_shown(each_tab, models[cut_in[at]]) }
+  }
+
+  for at, code in codes { expect_shown(open_page("/?cut={code}"), models[at]) }
 }
