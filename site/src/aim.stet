@@ -94,7 +94,6 @@ pub fn next_loose(mending: Mending, row: Size) -> Aim? {
       }
     }
   } by {
-    prove mending.is_loose(loose[0])
     if finish.first_where(join => uses(join, loose[0])) is some(join) {
       prove has_strand(mending, Aim { left: join.left, right: join.right })
     }

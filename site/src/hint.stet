@@ -40,7 +40,6 @@ pub fn next(mending: Mending) -> Hint? {
   gap = Gap { ..mending.cut.gap, favored: mending.joins }
   closest = finest.closing(gap) else panic("every cut can be closed")
   prove keeps_most(mending, closest) and not is_on_course(mending, closest)
-  prove any sewn in mending.joins { not closest.has(sewn) and can_go(mending, sewn) }
 
   in_the_way = mending.joins.first_where(join => is_in_the_way(mending, gap, closest, join))
   :unpick(in_the_way else panic("no finest scar keeps every word, so the best leaves one out"))

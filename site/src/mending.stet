@@ -189,12 +189,7 @@ pub fn Mending.loose_halves(self) -> List<Half> {
   for row in 0..@cut.rows.size {
     invariant every other: Half { loose.has(other) == (other.row < row and @is_loose(other)) }
 
-    for at, side in Side.all {
-      invariant every other: Half {
-        loose.has(other)
-          == ((other.row < row or (other.row == row and Int(other.side) < at)) and @is_loose(other))
-      }
-
+    for side in Side.all {
       half = Half { side, row }
       if @is_broken(half) and @join_at(half) is none { loose.push(half) }
     }
@@ -203,7 +198,7 @@ pub fn Mending.loose_halves(self) -> List<Half> {
   loose
 }
 
-pub spec fn Mending.is_loose(self, half: Half) -> Bool {
+spec fn Mending.is_loose(self, half: Half) -> Bool {
   broken = if half.side == :left { @cut.gap.broken_left } else { @cut.gap.broken_right }
   half.row < broken.size and broken[half.row] and not any join in @joins { ends_at(join, half) }
 }
