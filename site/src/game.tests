@@ -137,6 +137,23 @@ test "a save leaves another cut's work alone, even if the tab hasn't heard of it
   expect sewn_words(tab) == ["needle"]
 }
 
+// Saves work on the practice patch as another tab would. A tab that's asleep doesn't hear of it.
+fn save_elsewhere(tab: BrowserTab, work: Mending, is_heard: Bool) {
+  var elsewhere = Basket {}
+  elsewhere.keep("practice", work.joins)
+  tab.store(:local, "basket", json.encode(elsewhere), is_heard: is_heard)
+}
+
+test "a word that's sewn in a tab that has missed a save is added to that work" {
+  set_time_limit(120s)
+  tab = open_practice()
+  save_elsewhere(tab, sewn_on("practice", "thr-e-ad sti-t-ch"), false)
+  sew_word(tab, "NEE", "d", "LE")
+  expect sewn_words(tab) == ["needle", "thread", "stitch"]
+  tab.visit("/?cut=practice")
+  expect sewn_words(tab) == ["needle", "thread", "stitch"]
+}
+
 test "words that are sewn while the storage is full stay, and are saved once there's room" {
   tab = open_practice()
   tab.set_storage_full(true)
