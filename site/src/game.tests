@@ -1,5 +1,5 @@
 import json
-import random
+import random { Rng }
 import test_tabs { BrowserTab, css, open_blank_tab, open_tab, wait }
 import ./joins { count_letters }
 import ./helpers {
@@ -252,4 +252,59 @@ test "two tabs show and keep just what was sewn on each of two cuts" {
   }
 
   for at, code in codes { expect_shown(open_page("/?cut={code}"), models[at]) }
+}
+
+type Move = sew | unpick | start_over | start_over_and_undo | late_undo | come_back
+
+// One to three words, which may close the cut or lead to a dead end.
+fn some_work(cut: Cut, edit rng: Rng) -> Mending {
+  var work = Mending(cut)
+  for _ in 0..=rng.below(3) {
+    if not work.is_closed() and rng.choice(work.open_choices()) is some(join) { work.sew(join) }
+  }
+
+  work
+}
+
+test "whatever a tab does after it has missed a save, it does to the newest work" {
+  set_time_limit(5m)
+  move: Move = each(:sew, :unpick, :start_over, :start_over_and_undo, :late_undo, :come_back)
+  made = Pattern.practice.cut()
+  tab = open_page("/?cut=practice")
+  var rng = random.new(7)
+  for _ in 0..if move is :sew | :unpick { 24 } else { 3 } {
+    shown = some_work(made, edit rng)
+    var newest = some_work(made, edit rng)
+    save_elsewhere(tab, shown, true)
+    if move == :late_undo { tab.click("Start over") }
+    if move == :come_back { choose_cut(tab, "Today's cut") }
+    save_elsewhere(tab, newest, false)
+
+    match move {
+      :sew => {
+        if not tab.is_visible("Sew") { continue }
+        join = rng.choice(shown.open_choices()) else panic("the needle holds a pair")
+        (beginning, ending) = (made.rows[join.left].beginning, made.rows[join.right].ending)
+        sew_word(tab, beginning.upper_ascii(), join.letters, ending.upper_ascii())
+        if not newest.is_closed() and newest.open_choices().has(join) { newest.sew(join) }
+      }
+      :unpick => {
+        join = rng.choice(shown.joins) else panic("a word is sewn")
+        tab.click("Unpick {made.word(join).upper_ascii()}")
+        if newest.joins.has(join) { newest.unpick(join.left) }
+      }
+      :start_over => {
+        tab.click("Start over")
+        newest = Mending(made)
+      }
+      :start_over_and_undo => for button in ["Start over", "Undo"] { tab.click(button) }
+      :late_undo => tab.click("Undo")
+      :come_back => tab.back()
+    }
+
+    expect_shown(tab, newest)
+    expect json.decode<Basket>(tab.stored(:local, "basket") else "").joins_for("practice")
+      == newest.joins
+    wait(1s)
+  }
 }
