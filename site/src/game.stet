@@ -98,10 +98,12 @@ pub fn erase() { write(@draft[..max(@draft.size - 1, 0)]) }
 pub fn sew() {
   pair = @held else return
   join = Join { left: pair.left, right: pair.right, letters: @draft }
+  catch_up()
+  if @is_closed { return }
 
-  // A pair is only held if it can meet, so its spelling is all that can be refused.
-  @mending.sew(join) catch _ {
-    @reply = advice.not_a_word(@mending, join)
+  // A pair is only held if it can meet, so any other refusal is for a word that has just appeared.
+  @mending.sew(join) catch refusal {
+    if refusal == :not_a_word { @reply = advice.not_a_word(@mending, join) }
     return
   }
 
@@ -111,6 +113,8 @@ pub fn sew() {
 
 // The letters are left in the needle, so that a word unpicked by mistake is easily sewn again.
 pub fn unpick(join: Join) {
+  catch_up()
+  if not @mending.joins.has(join) { return }
   @mending.unpick(join.left)
 
   // Two whole halves didn't need their join, so the cut may still be closed.
@@ -151,7 +155,7 @@ pub fn give_hint() {
 
 fn save() {
   // The undo that Start over offers would now throw away newer work.
-  start_over.stop()
+  offer_undo.stop()
   store()
 }
 
@@ -171,22 +175,32 @@ fn resume(take cut: Cut, joins: [Join]) {
   @draft = ""
 }
 
-pub action start_over() {
-  restart if running
-
+pub fn start_over() {
+  catch_up()
   joins = copy @mending.joins
   resume(@mending.cut, [])
   store()
-  if await toasts.show_with_button("Every word was unpicked.", "Undo") {
-    resume(@mending.cut, joins)
-    store()
-  }
+  offer_undo(joins)
 }
+
+action offer_undo(joins: List<Join>) {
+  restart if running
+
+  if not await toasts.show_with_button("Every word was unpicked.", "Undo") { return }
+  catch_up()
+  if not @mending.joins.is_empty() { return }
+  resume(@mending.cut, joins)
+  store()
+}
+
+// A tab that was frozen, or in the back/forward cache, may have missed another's saves. A save
+// replaces all of a cut's joins, so call this before changing them. It runs `follow_other_tab`.
+fn catch_up() { @saved.read_again() }
 
 fn follow_other_tab() {
   joins = @saved.value.joins_for(@pattern.code())
   if joins == @mending.joins { return }
-  start_over.stop()
+  offer_undo.stop()
   resume(@mending.cut, joins)
 }
 
@@ -209,7 +223,8 @@ task follow_address {
 
   next = @named else @home
   if next == @pattern { return }
-  start_over.stop()
+  catch_up()
+  offer_undo.stop()
   @pattern = next
   resume(next.cut(), @saved.value.joins_for(next.code()))
 }

@@ -165,6 +165,18 @@ test "words that are sewn while the storage is full stay, and are saved once the
   expect sewn_words(tab) == ["needle", "stitch"]
 }
 
+test "looking for a missed save doesn't drop words that couldn't be saved" {
+  set_time_limit(120s)
+  tab = open_practice()
+  sew_word(tab, "NEE", "d", "LE")
+  tab.set_storage_full(true)
+  sew_word(tab, "STI", "t", "CH")
+  sew_word(tab, "THR", "il", "LED")
+  choose_cut(tab, "Today's cut")
+  tab.back()
+  expect sewn_words(tab) == ["needle", "thrilled", "stitch"]
+}
+
 test "two tabs on one cut follow each other" {
   set_time_limit(120s)
   first = open_practice()
