@@ -188,6 +188,19 @@ test "clicking a sewn word unpicks it, but dragging it doesn't" {
   expect sewn_words(tab).is_empty() and tab.value("Bridging letters") == "d"
 }
 
+test "clicking the far end of a tugged half doesn't unpick the word beside it" {
+  set_time_limit(120s)
+  tab = open_page("/?cut=2027-01-15")
+  sew_word(tab, "GE", "ta", "WAY")
+  wait(200ms)
+
+  // This is the R of WEAR, which lies higher than its W now that WAY has been pulled down to GE.
+  point_at(tab, 30.0, 10.0, rows: 7)
+  tab.pointer_down()
+  tab.pointer_up()
+  expect sewn_words(tab) == ["getaway"]
+}
+
 test "clicking a half that nothing can reach says so" {
   tab = settled_practice()
   sew_word(tab, "THR", "e", "AD")
