@@ -1,6 +1,9 @@
 import ./course { Stitch }
+import ./cut { Cut, Row }
 import ./helpers { chart_of, practice }
 import ./joins { Join }
+import ./mending { uses }
+import ./scene { Scene }
 
 fn knitted(mending: Mending) -> List<Stitch> {
   courses(mending, Pose.at_rest(mending, none), none).flat_map(line => {
@@ -57,4 +60,39 @@ test "only the finest scar puts hearts on the ribbing" {
   mending.sew(Join { left: 1, right: 1, letters: "il" })
   mending.sew(Join { left: 2, right: 2, letters: "he" })
   expect mending.is_closed() and chart_of(knitted(mending), :marigold, -8.0).is_blank()
+}
+
+test "a click on any stitch of a row finds that row's half, however the cloth is tugged" (
+  picks: [u8; 4],
+  held_pick: u8?,
+) {
+  set_time_limit(120s)
+  rows = List.filled(9, Row { beginning: "kn", ending: "it" })
+  var mending = Mending(Cut.through(rows, ["knit", "knobkit"]) else panic("it closes"))
+  for pick in picks {
+    choices = mending.open_choices()
+    if not choices.is_empty() { mending.sew(choices[Int(pick) % choices.size]) }
+  }
+
+  pairs = aim.open_pairs(mending)
+  held = if held_pick is some(pick) and not pairs.is_empty() {
+    pairs[Int(pick) % pairs.size]
+  } else {
+    none
+  }
+
+  pose = Scene { mending, held, draft: "", grip: none }.pose()
+  for line in courses(mending, pose, held) {
+    row = whole(line.rest_y / row_pitch)
+    if not 0 <= row < rows.size or (line.rest_y - F64(row) * row_pitch).abs() > 2.0 { continue }
+    half = Half { side: line.side, row }
+    for count in 0..line.length() {
+      along = F64(count) + 0.5
+      found = pose.half_at(line.x_at(along), line.y_at(along))
+
+      // Either half of a sewn word unpicks it.
+      expect found == half
+        or (mending.join_at(half) is some(join) and found is some(other) and uses(join, other))
+    }
+  }
 }
