@@ -1,15 +1,10 @@
 // A course is one line of stitches, which here runs from the cut out to one side of the patch.
-import math { pi }
 import ./mending { Side }
-import ./pose { half_width }
+import ./pose { half_width, tugged }
 import ./yarn { Wool }
 
 // Enough to reach the side of the patch from wherever the cut is.
 pub const stitches_per_course = 52
-
-// The cloth follows the cut fully for this many stitches, and then less and less toward its sides.
-const fully_tugged = 14.0
-const tug_at_side = 0.2
 
 // `x` and `y` are the stitch's middle.
 pub data Stitch { x: F64, y: F64, wool: Wool }
@@ -19,17 +14,12 @@ pub data Course { side: Side, edge: F64, y: F64, rest_y: F64, height: F64, wools
 
 // How far across the patch the course is, `along` stitches from the cut.
 pub fn Course.x_at(self, along: F64) -> F64 { @edge + outward(@side) * along }
-pub fn Course.y_at(self, along: F64) -> F64 { @rest_y + (@y - @rest_y) * tug_at(@x_at(along)) }
-pub fn Course.height_at(self, along: F64) -> F64 { 1.0 + (@height - 1.0) * tug_at(@x_at(along)) }
+pub fn Course.y_at(self, along: F64) -> F64 { tugged(@rest_y, @y, @x_at(along)) }
+pub fn Course.height_at(self, along: F64) -> F64 { tugged(1.0, @height, @x_at(along)) }
 
 // How many of its stitches are inside the patch.
 pub fn Course.length(self) -> Int {
   min(whole(half_width + 0.5 - @edge * outward(@side)), stitches_per_course)
-}
-
-fn tug_at(x: F64) -> F64 {
-  share = ((x.abs() - fully_tugged) / (half_width - fully_tugged)).clamp(0.0, 1.0)
-  tug_at_side + (1.0 - tug_at_side) * (1.0 + (share * pi).cos()) / 2.0
 }
 
 pub fn outward(side: Side) -> F64 {

@@ -1,4 +1,5 @@
 // Where the cloth lies. Distances are in stitches, from the middle of the top row of words.
+import math { pi }
 import ./alphabet { letter_pitch }
 import ./joins { Join }
 import ./mending { Half, Mending, Side }
@@ -7,6 +8,10 @@ import ./mending { Half, Mending, Side }
 pub const row_pitch = 8.0
 
 pub const half_width = 43.0
+
+// The cloth follows the cut fully for this many stitches, and then less and less toward its sides.
+const fully_tugged = 14.0
+const tug_at_side = 0.2
 
 // How far each edge of the cut stands from its middle.
 const widest_opening = 10.0
@@ -109,10 +114,21 @@ pub fn Pose.places(self, side: Side) -> [Place] {
 
 pub fn Pose.place(self, half: Half) -> Place { @places(half.side)[half.row] }
 
+// What a height or a position comes to at `x`, given what it is at rest and what it is at the cut.
+pub fn tugged(at_rest: F64, at_cut: F64, x: F64) -> F64 {
+  share = ((x.abs() - fully_tugged) / (half_width - fully_tugged)).clamp(0.0, 1.0)
+  tug = tug_at_side + (1.0 - tug_at_side) * (1.0 + (share * pi).cos()) / 2.0
+  at_rest + (at_cut - at_rest) * tug
+}
+
 // The half that's under a point, or none if the point is off the rows of words.
 pub fn Pose.half_at(self, x: F64, y: F64) -> Half? {
   side: Side = if x < 0.0 { :left } else { :right }
-  row = try @places(side).find_min_by(place => (place.y - y).abs())
-  half = Half { side, row }
-  if x.abs() <= half_width and (@place(half).y - y).abs() <= row_pitch * 0.75 { half } else { none }
+  places = @places(side)
+  distances =
+    List.filled_by(places.size, row => (tugged(F64(row) * row_pitch, places[row].y, x) - y).abs())
+
+  row = try distances.find_min_by(distance => distance)
+  if x.abs() > half_width or distances[row] > row_pitch * 0.75 { return none }
+  Half { side, row }
 }
