@@ -125,6 +125,19 @@ test "a hint names the one word that's in the way, and then the pair to sew in i
   expect message(tab) == "Closed with 8 letters. There is no finer scar."
 }
 
+test "when a word is sewn twice, a hint and the buttons say which one they mean" {
+  set_time_limit(120s)
+  tab = open_page("/?cut=2027-05-23")
+  sew_word(tab, "DAR", "k", "EN")
+  sew_word(tab, "DA", "r", "KEN")
+  tab.click("Hint")
+  expect message(tab) == "Unpick DARKEN, from DA to KEN. There's a finer way without it."
+  expect tab.is_visible("Unpick DARKEN, from DAR to EN")
+  tab.click("Unpick DARKEN, from DA to KEN")
+  expect tab.texts(css(".sewn mark")).map(letters => letters.lower_ascii()) == ["k"]
+  expect tab.is_visible("Unpick DARKEN")
+}
+
 test "the practice patch teaches sliding after the first word" {
   tab = open_practice()
   expect message(tab).starts_with("A cut has split these words.")
