@@ -31,3 +31,19 @@ test "the verdict says how many letters could be saved" {
   expect overview(:practice, mending, none).text
     == "Closed with 3 letters. Unpick and sew again, and you could save 1."
 }
+
+// As in every made cut, no half is on one side twice. Many of these pairs spell DARKEN.
+test "a hint to unpick could only mean one of the sewn words" (picks: [u8; 4]) {
+  var mending = mending_of(
+    [("d", "n"), ("da", "ken"), ("dar", "en"), ("dark", "rken"), ("darke", "arken")],
+    ["darken", "darn", "dark", "darke", "rken", "arken"],
+  )
+
+  for pick in picks {
+    choices = mending.open_choices()
+    if not choices.is_empty() { mending.sew(choices[Int(pick) % choices.size]) }
+  }
+
+  hints = mending.joins.map(join => try_unpicking(mending, join).text)
+  expect Set.of(hints).size == hints.size
+}

@@ -206,11 +206,15 @@ test "unpicking a word that the cut didn't need leaves it closed, with a finer s
   expect tab.is_visible("Another cut") and not tab.is_visible("Sew")
 }
 
-// Reads back the figures, the words, the warning and the beginnings that are on offer.
+// Reads back the figures, the words and their buttons, the warning and the beginnings on offer.
 fn expect_shown(tab: BrowserTab, model: Mending) {
   figures = [model.scar(), count_letters(model.cut.finest), model.loose_halves().size]
   expect score(tab) == figures.map(figure => "{figure}")
   expect sewn_words(tab) == model.joins.map(join => model.cut.word(join))
+  buttons =
+    List.filled_by(model.joins.size, at => tab.name_of(css(".sewn li:nth-child({at + 1}) button")))
+
+  expect Set.of(buttons).size == buttons.size
   expect message(tab).ends_with("to make room.") == (model.best_finish() is none)
   if tab.is_visible("Sew") {
     beginnings = model.open_choices().map(join => model.cut.rows[join.left].beginning.upper_ascii())
@@ -243,7 +247,6 @@ test "two tabs show and keep just what was sewn on each of two cuts" {
         model.sew(join)
       }
       6 => if not model.joins.is_empty() {
-        // A name won't do for the button, since nick-68 can have UPHEAVAL twice.
         at = rng.below(model.joins.size)
         tab.click(css(".sewn li:nth-child({at + 1}) button"))
         model.unpick(model.joins[at].left)
