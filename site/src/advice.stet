@@ -13,6 +13,15 @@ pub fn letters(count: Int) -> Text { count.with_noun("letter", "letters") }
 pub fn name_of(mending: Mending, half: Half) -> Text { mending.text(half).upper_ascii() }
 pub fn word_of(mending: Mending, join: Join) -> Text { mending.cut.word(join).upper_ascii() }
 
+// A word can be sewn in two places, and then its halves tell them apart.
+pub fn sewn_name_of(mending: Mending, join: Join) -> Text {
+  word = word_of(mending, join)
+  if mending.joins.all(other => other == join or word_of(mending, other) != word) { return word }
+  beginning = name_of(mending, Half { side: :left, row: join.left })
+  ending = name_of(mending, Half { side: :right, row: join.right })
+  "{word}, from {beginning} to {ending}"
+}
+
 // How things stand, for when there's nothing more pressing to say.
 pub fn overview(pattern: Pattern, mending: Mending, aim: Aim?) -> Message {
   // The page warns of a dead end at once, and never while the cut can still be closed.
@@ -88,7 +97,10 @@ pub fn try_word(mending: Mending, join: Join) -> Message {
 }
 
 pub fn try_unpicking(mending: Mending, join: Join) -> Message {
-  Message { text: "Unpick {word_of(mending, join)}. There's a finer way without it.", tone: :good }
+  Message {
+    text: "Unpick {sewn_name_of(mending, join)}. There's a finer way without it.",
+    tone: :good,
+  }
 }
 
 // A result to send to a friend. It shows the shape of the scar, and none of its words.

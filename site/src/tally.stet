@@ -25,7 +25,7 @@ pub view SewnWords() {
           <span class="cost">"+{join.letters.size}"</span>
           <button
             class="ghost icon small"
-            aria-label="Unpick {advice.word_of(game.mending, join)}"
+            aria-label="Unpick {advice.sewn_name_of(game.mending, join)}"
             on.click={game.unpick(join)}
           >
             <Icon name={icons.scissors}/>
