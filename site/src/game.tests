@@ -49,6 +49,15 @@ test "each cut has its own address and its own work, and Back returns to the las
   expect tab.address() == "/?cut=2027-03-01" and tab.count(css("select.left option")) == 7
 }
 
+test "choosing today's cut gives its link, even if it's already showing" {
+  set_time_limit(120s)
+  tab = open_practice()
+  sew_finest(tab)
+  tab.reload()
+  choose_cut(tab, "Today's cut")
+  expect tab.address() == "/?cut=2027-03-01"
+}
+
 test "a link gives the same cut in the browser as it does here" {
   made = Pattern.numbered(:nick, 12).cut()
   tab = open_tab("/?cut=nick-12")
