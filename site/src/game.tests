@@ -58,6 +58,21 @@ test "choosing today's cut gives its link, even if it's already showing" {
   expect tab.address() == "/?cut=2027-03-01"
 }
 
+test "after any choice from the menu, the address names the cut that's showing" {
+  set_time_limit(120s)
+  start = each("/", "/?cut=gash-x", "/?cut=practice")
+  has_practiced = each(false, true)
+  tab = open_blank_tab()
+  tab.set_reduced_motion(true)
+  tab.store(:local, "basket", json.encode(Basket { has_practiced }))
+  for item in ["Today's cut", "The practice patch", "Nick, 5 rows"] {
+    tab.visit(start)
+    choose_cut(tab, item)
+    linked = Pattern.from_code(tab.address().strip_prefix("/?cut=") else "")
+    expect linked?.title() == title_of(tab)
+  }
+}
+
 test "a link gives the same cut in the browser as it does here" {
   made = Pattern.numbered(:nick, 12).cut()
   tab = open_tab("/?cut=nick-12")
