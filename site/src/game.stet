@@ -210,8 +210,9 @@ pub fn todays_cut() -> Pattern {
 
 pub fn random_cut(length: Length) -> Pattern { :numbered(length, Random.below(seed_count)) }
 
+// A cut that's already showing may not be in the address yet.
 pub fn go_to(next: Pattern) {
-  if next != @pattern { router.push("?cut={next.code()}") }
+  if next != @named { router.push("?cut={next.code()}") }
 }
 
 task follow_address {
