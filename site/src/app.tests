@@ -149,6 +149,13 @@ test "the practice patch teaches sliding after the first word" {
   expect message(tab) == "Type the letters that join STI to CH, or follow another strand."
 }
 
+test "the practice patch doesn't say to drag AD once that's sewn" {
+  tab = open_practice()
+  sew_word(tab, "OVER", "he", "AD")
+  tab.type("Beginning", "THR")
+  expect message(tab) == "Type the letters that join THR to LED, or follow another strand."
+}
+
 test "keys pressed over the help don't reach the patch" {
   tab = open_practice()
   tab.click("How to play")
