@@ -1,4 +1,5 @@
 import ./cut { Cut, Row }
+import ./helpers { practice }
 
 fn mending_of(rows: [(Str, Str)], words: [Text]) -> Mending {
   halves = rows.map(((beginning, ending)) => Row { beginning, ending })
@@ -46,4 +47,28 @@ test "a hint to unpick could only mean one of the sewn words" (picks: [u8; 4]) {
 
   hints = mending.joins.map(join => try_unpicking(mending, join).text)
   expect Set.of(hints).size == hints.size
+}
+
+// Tries this state of the practice patch, and each that has more words sewn below its last.
+fn expect_advice_on_free_halves(mending: Mending) {
+  for pair in aim.open_pairs(mending) {
+    said = overview(:practice, mending, pair).text.replace("…", " ").replace(",", "")
+    for word in said.replace(".", "").words() {
+      for join in mending.joins {
+        expect word != name_of(mending, Half { side: :left, row: join.left })
+        expect word != name_of(mending, Half { side: :right, row: join.right })
+      }
+    }
+  }
+
+  for join in mending.open_choices() {
+    if mending.joins.last() is some(last) and not last.is_above(join) { continue }
+    var further = copy mending
+    further.sew(join)
+    expect_advice_on_free_halves(further)
+  }
+}
+
+test "in no state of the practice patch does the advice name a half that's already sewn" {
+  expect_advice_on_free_halves(practice())
 }
