@@ -31,17 +31,24 @@ pub fn overview(pattern: Pattern, mending: Mending, aim: Aim?) -> Message {
   if mending.is_closed() { return verdict(mending) }
   if mending.best_finish() is none { return dead_end(mending) }
   pair = aim else return Message { text: "Choose a beginning and an ending." }
-  if pattern == :practice and lesson(pair) is some(text) { return Message { text } }
+  if pattern == :practice and lesson(pair, can_join_thread(mending)) is some(text) {
+    return Message { text }
+  }
+
   (beginning, ending) = (name_of(mending, pair.half(:left)), name_of(mending, pair.half(:right)))
   Message { text: "Type the letters that join {beginning} to {ending}, or follow another strand." }
 }
 
 // The practice patch teaches one thing with each of these pairs.
-table lesson(pair: Aim) -> Str? {
-  Aim { left: 0, right: 0 } => "A cut has split these words. Type the letter that NEE…LE has lost, and sew it."
-  Aim { left: 1, right: 1 } => "THR…LED needs two letters. For a finer scar, drag AD up to meet THR."
-  Aim { left: 1, right: 2 } => "One letter joins THR to AD. LED and OVER are whole words, so they can be left."
-  else                      => none
+table lesson(pair: Aim, can_slide: Bool) -> Str? {
+  Aim { left: 0, right: 0 } | _    => "A cut has split these words. Type the letter that NEE…LE has lost, and sew it."
+  Aim { left: 1, right: 1 } | true => "THR…LED needs two letters. For a finer scar, drag AD up to meet THR."
+  Aim { left: 1, right: 2 } | _    => "One letter joins THR to AD. LED and OVER are whole words, so they can be left."
+  _                         | _    => none
+}
+
+fn can_join_thread(mending: Mending) -> Bool {
+  aim.open_pairs(mending).has(Aim { left: 1, right: 2 })
 }
 
 fn verdict(mending: Mending) -> Message {
