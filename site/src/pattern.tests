@@ -63,6 +63,7 @@ test cut_for {
   "practice"    => "nee|le thr|led over|ad sti|ch: 3"
   "2027-01-08"  => "lin|rie ca|er hid|ous st|away pl|mate hesi|ant in|nt: 8"
   "2027-01-12"  => "home|ork gues|work sea|er ov|seen salt|ater sw|el co|en: 6"
+  "2027-09-28"  => "bl|per pl|dder fi|wood rip|er any|ng du|ing no|hing: 7"
   "2027-12-31"  => "ov|oat inn|ng top|er min|al cho|per app|rel ke|nel: 7"
   "2028-02-29"  => "si|late di|nal toge|her pre|er ro|ate in|und out|ng: 6"
   "0000-01-01"  => "sunl|ght base|ss nea|ess dr|all for|nate unbr|ken war|en: 8"
@@ -71,6 +72,7 @@ test cut_for {
   "nick-12"     => "lev|te hes|tate of|ial imp|tant co|end: 8"
   "nick-999999" => "del|ion de|cacy pe|ade for|ve esca|ate: 4"
   "gash-0"      => "pla|room to|ate de|dly re|ent mil|ess wait|ss ha|tone: 7"
+  "gash-191"    => "bli|der re|ate boo|er fore|ord disc|ery po|less sava|nah: 5"
   "gash-4821"   => "coo|ry inq|st wo|orm win|bag un|hed pla|me ref|te: 9"
   "gash-999999" => "wort|ss ti|less di|lve dis|us tel|am des|ise like|se: 11"
   "rent-0"      => "sid|tep ov|step dru|eat an|id con|ble so|ier ca|on gla|ness blo|de: 10"
@@ -97,6 +99,33 @@ test "two hundred more links give the cuts that they always have" {
     }
   })
 
+  expect digest_of(codes.map(code => cut_for(code))) == digest
+}
+
+// The cutter's first try at each of these has a rude half, such as PEDO.
+const recut_codes: List<Text> = ["2027-09-29", "2028-11-23", "nick-735", "gash-96", "gash-190"]
+
+// Every day of a year, or numbers 1 to 1000 of a length.
+fn codes_of(kind: Str) -> List<Text> {
+  first = time.Date.parse("{kind}-01-01") else return List.filled_by(1000, at => "{kind}-{at + 1}")
+  first.through(time.Date { year: first.year, month: 12, day: 31 }).map(day => "{day}")
+}
+
+// Keeping one more half out of the cutter's search moves cuts that never showed it.
+test "five years of days and a thousand numbers of each length keep their cuts, but for five" {
+  set_time_limit(10m)
+  (kind, digest) = each(
+    ("2027", "08ec6d47c15eb376"),
+    ("2028", "a75dcd242fafa340"),
+    ("2029", "aefd9096ab3024db"),
+    ("2030", "2a82dbd343f1e9a1"),
+    ("2031", "115e296ab3e4f752"),
+    ("nick", "706eba011c087531"),
+    ("gash", "d2db0f1bd56d1ddd"),
+    ("rent", "27e31f37f62a0fe0"),
+  )
+
+  codes = codes_of(kind).filter(code => not recut_codes.has(code))
   expect digest_of(codes.map(code => cut_for(code))) == digest
 }
 
