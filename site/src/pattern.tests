@@ -49,6 +49,20 @@ test "of two words that tie, the finest scar has the plainer" {
   expect made.finest.map(join => made.word(join)) == ["scatter"]
 }
 
+// The cutter's first try at each of these has a rude half, such as PEDO.
+const recut_codes: List<Text> = ["2027-09-29", "2028-11-23", "nick-735", "gash-96", "gash-190"]
+
+test "a link that would show a rude half gives another cut of the same length" {
+  at = each(0..recut_codes.size)
+  rows = (Pattern.from_code(recut_codes[at]) else panic("that names a cut")).cut().rows
+  expect rows.size == [7, 7, 5, 7, 7][at]
+  for half in "pedo tard mong abo gyp fuc puss pube perv".words() {
+    expect rows.all(row => row.beginning != half and row.ending != half)
+  }
+}
+
+expect lexicon.is_word("torpedo") and lexicon.is_word("custard")
+
 // Shared links and saved work name a cut only by its code. So if one of the tests below fails, the
 // change has broken links that people already have. Undo it, and don't update the test.
 
@@ -101,9 +115,6 @@ test "two hundred more links give the cuts that they always have" {
 
   expect digest_of(codes.map(code => cut_for(code))) == digest
 }
-
-// The cutter's first try at each of these has a rude half, such as PEDO.
-const recut_codes: List<Text> = ["2027-09-29", "2028-11-23", "nick-735", "gash-96", "gash-190"]
 
 // Every day of a year, or numbers 1 to 1000 of a length.
 fn codes_of(kind: Str) -> List<Text> {
