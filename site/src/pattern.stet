@@ -34,12 +34,25 @@ pub fn Pattern.cut(self) -> Cut {
   claim result.gap.broken_left == result.rows.map(row => not listed.has(row.beginning))
   claim result.gap.broken_right == result.rows.map(row => not listed.has(row.ending))
   claim if self is :numbered(length, _) { result.rows.size == length.rows }
+  claim every row in result.rows {
+    not is_kept_out(row.beginning) and not is_kept_out(row.ending)
+  }
 
   match self {
     :practice => Cut.through(practice_rows, lexicon.words()) else panic("the practice cut closes")
     :daily(day) => cutter.make(@length().rows, day.year * 10_000 + day.month * 100 + day.day)
     :numbered(length, seed) => cutter.make(length.rows, seed * Length.all.size + Int(length))
   }
+}
+
+// The halves that no cut may show. The claim doesn't read the cutter's list, so one that's
+// dropped from that is noticed.
+spec fn is_kept_out(half: Str) -> Bool {
+  half is "abo" | "anal" | "anus" | "arse" | "ass" | "cock" | "coon" | "crap" | "cum" | "cunt"
+    or half is "dick" | "fag" | "fart" | "fuc" | "gook" | "gyp" | "homo" | "jap" | "jew" | "mong"
+    or half is "nazi" | "nig" | "paki" | "pedo" | "perv" | "piss" | "poo" | "porn" | "pube"
+    or half is "puss" | "rape" | "sex" | "shit" | "slut" | "spic" | "tard" | "tit" | "turd"
+    or half is "twat" | "wank" | "wog"
 }
 
 pub fn Pattern.length(self) -> Length {
