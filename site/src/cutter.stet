@@ -16,15 +16,24 @@ const most_letters_lost = 3
 const tries_per_row = 100
 
 // Innocent words can be cut into these, and nobody wants them knitted in large letters.
-const rude_halves =
-  "anal anus arse ass cock coon crap cum cunt dick fag fart gook homo jap jew nazi nig "
-    + "paki piss poo porn rape sex shit slut spic tit turd twat wank wog"
+const rude_halves: List<Text> = [
+  "anal", "anus", "arse", "ass", "cock", "coon", "crap", "cum", "cunt", "dick", "fag", "fart",
+  "gook", "homo", "jap", "jew", "nazi", "nig", "paki", "piss", "poo", "porn", "rape", "sex", "shit",
+  "slut", "spic", "tit", "turd", "twat", "wank", "wog",
+]
+
+// The search steers around the list above, so adding to it would move cuts that never showed the
+// new half. Add it here, where it only turns down a finished cut.
+const more_rude_halves: List<Text> = [
+  "abo", "fuc", "gyp", "mong", "pedo", "perv", "pube", "puss", "tard",
+]
 
 type Cutter { rng: Rng, bridges: Map<(Text, Text), Text?> = Map() }
 
 // The same seed always gives the same cut.
 pub fn make(row_count: Size, seed: Int) -> Cut {
   claim result.rows.size == row_count and every row in result.rows { is_cut_from_a_word(row) }
+  claim every row in result.rows { not is_rude(row.beginning) and not is_rude(row.ending) }
 
   // It can be closed straight across, using every half.
   claim every at in 0..row_count {
@@ -32,7 +41,11 @@ pub fn make(row_count: Size, seed: Int) -> Cut {
   }
 
   var cutter = Cutter { rng: random.new(seed) }
-  rows = cutter.rows(row_count)
+  var rows = cutter.rows(row_count)
+  while rows.any(row => is_rude(row.beginning) or is_rude(row.ending)) {
+    rows = cutter.rows(row_count)
+  }
+
   words = lexicon.words()
   prove every at in 0..row_count { is_joined_across(rows, words, at) } by {
     rejoins(rows, words, at)
@@ -71,8 +84,10 @@ fn Cutter.rows(edit self, count: Size) -> List<Row> {
   rows
 }
 
+pub fn is_rude(half: Str) -> Bool { rude_halves.has(half) or more_rude_halves.has(half) }
+
 fn is_fresh(row: Row, others: [Row]) -> Bool {
-  not rude_halves.words().any(rude => rude == row.beginning or rude == row.ending)
+  not rude_halves.any(rude => rude == row.beginning or rude == row.ending)
     and others.all(other => other.beginning != row.beginning and other.ending != row.ending)
 }
 

@@ -92,6 +92,29 @@ test "a link of each kind gives the beginnings that it always has" {
   expect open_page("/?cut={code}").texts(css("select.left option")).join(" ") == beginnings
 }
 
+test "a link that was recut for a rude half can be closed, and is the same after a reload" {
+  set_time_limit(120s)
+  (code, beginnings) = each(
+    ("2027-09-29", "MI PERM FORT LI TOP UN OVE"),
+    ("2028-11-23", "UP OP OPT PO NU FRE ARCH"),
+    ("nick-735", "ROA FO PART TRE TR"),
+    ("gash-96", "PER DES DE TR WO SU OUT"),
+    ("gash-190", "MAR DEV RU RE DI TA SIT"),
+  )
+
+  tab = open_page("/?cut={code}")
+  expect tab.texts(css("select.left option")).join(" ") == beginnings
+  made = sewn_on(code, "").cut
+  for join in made.finest {
+    (beginning, ending) = (made.rows[join.left].beginning, made.rows[join.right].ending)
+    sew_word(tab, beginning.upper_ascii(), join.letters, ending.upper_ascii())
+  }
+
+  description = tab.name_of(css("canvas"))
+  tab.reload()
+  expect tab.name_of(css("canvas")) == description and message(tab).starts_with("Closed")
+}
+
 test "work that an earlier version saved comes back" {
   tab = open_blank_tab()
   tab.store(

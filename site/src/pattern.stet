@@ -48,6 +48,8 @@ pub fn Pattern.cut(self) -> Cut {
 // The halves that no cut may show. The claim doesn't read the cutter's list, so one that's
 // dropped from that is noticed.
 spec fn is_kept_out(half: Str) -> Bool {
+  claim result == cutter.is_rude(half)
+
   half is "abo" | "anal" | "anus" | "arse" | "ass" | "cock" | "coon" | "crap" | "cum" | "cunt"
     or half is "dick" | "fag" | "fart" | "fuc" | "gook" | "gyp" | "homo" | "jap" | "jew" | "mong"
     or half is "nazi" | "nig" | "paki" | "pedo" | "perv" | "piss" | "poo" | "porn" | "pube"

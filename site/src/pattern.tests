@@ -92,9 +92,20 @@ test cut_for {
   "rent-0"      => "sid|tep ov|step dru|eat an|id con|ble so|ier ca|on gla|ness blo|de: 10"
   "rent-4821"   => "rec|te fr|nt ada|ant lusc|ous fu|us junc|on ten|ion mi|ity mum|le: 8"
   "rent-999999" => "co|er af|rd far|nd door|an ou|ll po|ast ove|ran ov|rate sub|rt: 10"
+
+  // These are second tries.
+  "2027-09-29"  => "mi|on perm|te fort|ate li|ess top|er un|ed ove|oad: 5"
+  "2028-11-23"  => "up|ade op|ism opt|al po|ist nu|ell fre|man arch|ic: 11"
+  "nick-735"    => "roa|way fo|er part|cle tre|ure tr|late: 6"
+  "gash-96"     => "per|ous des|ate de|se tr|top wo|ble su|den out|hine: 7"
+  "gash-190"    => "mar|ee dev|ous ru|an re|ic di|rent ta|ion sit|er: 8"
 }
 
 fn digest_of(lines: [Text]) -> Text { codec.hex(sha256(lines.join("\n"))[..8]) }
+
+fn digest_of_cuts(codes: [Text]) -> Text {
+  digest_of(codes.filter(code => not recut_codes.has(code)).map(code => cut_for(code)))
+}
 
 // A small change to the cutter may move only one cut in many.
 test "two hundred more links give the cuts that they always have" {
@@ -103,7 +114,7 @@ test "two hundred more links give the cuts that they always have" {
     ("nick", "0ea441584e93111d"),
     ("gash", "dfba7863fa1b06d3"),
     ("rent", "98a6b4791a66530b"),
-    ("daily", "c60716e7adab4507"),
+    ("daily", "bfa946ed093c671f"),
   )
   codes = List.filled_by(50, at => {
     if kind == "daily" {
@@ -113,7 +124,7 @@ test "two hundred more links give the cuts that they always have" {
     }
   })
 
-  expect digest_of(codes.map(code => cut_for(code))) == digest
+  expect digest_of_cuts(codes) == digest
 }
 
 // Every day of a year, or numbers 1 to 1000 of a length.
@@ -136,8 +147,7 @@ test "five years of days and a thousand numbers of each length keep their cuts, 
     ("rent", "27e31f37f62a0fe0"),
   )
 
-  codes = codes_of(kind).filter(code => not recut_codes.has(code))
-  expect digest_of(codes.map(code => cut_for(code))) == digest
+  expect digest_of_cuts(codes_of(kind)) == digest
 }
 
 // One word more or less may move no cut above, and still move others or drop someone's saved join.
