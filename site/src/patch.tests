@@ -1,5 +1,7 @@
 import test_tabs { BrowserTab, TestColor, css, wait }
-import ./helpers { held_rows, message, open_page, open_practice, sew_word, sew_finest, sewn_words }
+import ./helpers {
+  held_rows, message, open_page, open_practice, score, sew_word, sew_finest, sewn_words,
+}
 
 with test_tabs
 
@@ -159,6 +161,47 @@ test "clicking a beginning and an ending holds them, ready for typing" {
   expect held_rows(tab) == "1-2" and tab.is_focused("Bridging letters")
   for key in ["e", "enter"] { tab.press(key) }
   expect sewn_words(tab) == ["thread"]
+}
+
+// THR and AD are then level at 12, and their slot runs from -4.5 to 8.5.
+fn thread_typed() -> BrowserTab {
+  tab = open_practice()
+  tab.type("Beginning", "THR")
+  tab.type("Ending", "AD")
+  tab.type("Bridging letters", "e")
+  wait(200ms)
+  tab
+}
+
+fn needle_of(tab: BrowserTab) -> Text { "{held_rows(tab)} {tab.value("Bridging letters")}".trim() }
+
+test "a click on the slot or a held half keeps the pair and its letters" {
+  set_time_limit(120s)
+  tab = thread_typed()
+  for x in [-4.0, 2.0, 8.0, -14.0, 14.0] {
+    click_at(tab, x, 12.0)
+    expect needle_of(tab) == "1-2 e" and tab.is_focused("Bridging letters")
+  }
+
+  tab.press("a")
+  expect needle_of(tab) == "1-2 ea"
+  for key in ["backspace", "enter"] { tab.press(key) }
+  expect sewn_words(tab) == ["thread"] and score(tab)[0] == "1"
+  wait(200ms)
+  click_at(tab, 2.0, 12.0)
+  expect sewn_words(tab).is_empty()
+}
+
+test "a held half can be the first of two clicks that pick another pair" {
+  set_time_limit(120s)
+  (first, second, picked) =
+    each(((-14.0, 12.0), (14.0, 5.3), "1-1"), ((14.0, 12.0), (-14.0, 18.7), "2-2"))
+
+  tab = thread_typed()
+  click_at(tab, first.0, first.1)
+  expect needle_of(tab) == "1-2 e"
+  click_at(tab, second.0, second.1)
+  expect needle_of(tab) == picked
 }
 
 test "dragging an edge slides it past the other, as far as a word can reach" {
