@@ -75,6 +75,30 @@ pub fn choosing(mending: Mending, half: Half, partner: Half?) -> Aim? {
   if wanted is some(pair) { pair } else { nearest(mending, half) }
 }
 
+// The pair to hold once `half` is chosen. An ending goes with the beginning that's held, and a
+// beginning with an ending that was chosen just `earlier`.
+pub fn after_choosing(mending: Mending, held: Aim?, earlier: Half?, half: Half) -> Aim? {
+  claim if result is some(pair) { has_strand(mending, pair) and pair.half(half.side) == half }
+
+  // Choosing a half that's held never changes the pair.
+  claim if held is some(pair) and has_strand(mending, pair) and pair.half(half.side) == half {
+    result == pair
+  }
+
+  // A held half can be the first of two that pick any pair it's in.
+  claim every pair: Aim {
+    first = pair.half(half.side.opposite())
+    if has_strand(mending, pair)
+        and pair.half(half.side) == half
+        and earlier == first
+        and held?.half(first.side) == first {
+      result == pair
+    }
+  }
+
+  choosing(mending, half, if half.side == :right { held?.half(:left) } else { earlier })
+}
+
 // Where to go on from `row`: the next broken half down, or else the first from the top.
 pub fn next_loose(mending: Mending, row: Size) -> Aim? {
   claim if result is some(pair) { has_strand(mending, pair) }

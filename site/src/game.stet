@@ -60,20 +60,17 @@ fn hold(pair: Aim?, by_hand: Bool = false) {
   @reply = none
 }
 
-// An ending goes with the beginning that's held, and a beginning with an ending that was chosen
-// just before it. Choosing a half that's joined unpicks its word.
+// Choosing a half that's joined unpicks its word.
 pub fn choose(half: Half) {
   if @mending.join_at(half) is some(join) { return unpick(join) }
   if @is_closed { return }
 
-  is_second = @first_choice?.side == half.side.opposite()
-  partner = if half.side == :right { @held?.half(:left) } else { @first_choice }
-  pair = aim.choosing(@mending, half, partner) else {
+  pair = aim.after_choosing(@mending, @held, @first_choice, half) else {
     @reply = advice.out_of_reach(@mending, half)
     return
   }
 
-  is_complete = is_second and pair.half(half.side.opposite()) == partner
+  is_complete = pair.half(half.side.opposite()) == @first_choice
   hold(pair)
   if not is_complete { @first_choice = half }
 }

@@ -1,7 +1,9 @@
 import test_tabs { BrowserTab, TestColor, css, wait }
 import ./helpers {
-  held_rows, message, open_page, open_practice, score, sew_word, sew_finest, sewn_words,
+  held_rows, message, open_page, open_practice, score, sew_word, sew_finest, sewn_on, sewn_words,
 }
+import ./scene { Scene }
+import ./aim { Aim }
 
 with test_tabs
 
@@ -141,8 +143,8 @@ fn point_at(tab: BrowserTab, x: F64, y: F64, rows: Size = 4) {
   tab.point_at(canvas, left, top)
 }
 
-fn click_at(tab: BrowserTab, x: F64, y: F64) {
-  point_at(tab, x, y)
+fn click_at(tab: BrowserTab, x: F64, y: F64, rows: Size = 4) {
+  point_at(tab, x, y, rows: rows)
   tab.pointer_down()
   tab.pointer_up()
   wait(200ms)
@@ -202,6 +204,26 @@ test "a held half can be the first of two clicks that pick another pair" {
   expect needle_of(tab) == "1-2 e"
   click_at(tab, second.0, second.1)
   expect needle_of(tab) == picked
+}
+
+// A slide of two rows crowds the others, until they're nearer to the slot's corners than its own.
+test "a click or a tap in a corner of the slot doesn't pick the row beside it" {
+  set_time_limit(120s)
+  pair = Aim { left: 1, right: 3 }
+  at_rest = Scene { mending: sewn_on("2027-01-08", ""), held: pair, draft: "ab", grip: none }.pose()
+  tab = open_page("/?cut=2027-01-08")
+  tab.type("Beginning", "CA")
+  tab.type("Ending", "AWAY")
+  tab.type("Bridging letters", "ab")
+  wait(200ms)
+
+  (left, right) = (at_rest.left[pair.left], at_rest.right[pair.right])
+  click_at(tab, left.x + 0.3, left.y + 3.2, rows: 7)
+  expect needle_of(tab) == "1-3 ab"
+  (x, y) = on_canvas(tab, right.x - 0.3, right.y - 3.2, rows: 7)
+  tab.finger_down(canvas, x, y)
+  tab.finger_up()
+  expect needle_of(tab) == "1-3 ab"
 }
 
 test "dragging an edge slides it past the other, as far as a word can reach" {
