@@ -75,7 +75,7 @@ pub fn choosing(mending: Mending, half: Half, partner: Half?) -> Aim? {
   if wanted is some(pair) { pair } else { nearest(mending, half) }
 }
 
-// The pair to hold once `half` is chosen. An ending goes with the beginning that's held, and a
+// The pair to hold once `half` is chosen. An ending goes with the beginning that's held, and a new
 // beginning with an ending that was chosen just `earlier`.
 pub fn after_choosing(mending: Mending, held: Aim?, earlier: Half?, half: Half) -> Aim? {
   claim if result is some(pair) { has_strand(mending, pair) and pair.half(half.side) == half }
@@ -96,7 +96,8 @@ pub fn after_choosing(mending: Mending, held: Aim?, earlier: Half?, half: Half) 
     }
   }
 
-  choosing(mending, half, if half.side == :right { held?.half(:left) } else { earlier })
+  keeps_partner = half.side == :right or held?.half(:left) == half
+  choosing(mending, half, if keeps_partner { held?.half(half.side.opposite()) } else { earlier })
 }
 
 // Where to go on from `row`: the next broken half down, or else the first from the top.

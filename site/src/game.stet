@@ -70,9 +70,10 @@ pub fn choose(half: Half) {
     return
   }
 
-  is_complete = pair.half(half.side.opposite()) == @first_choice
+  // A pair that still has letters was settled before they were typed, so this starts a new one.
+  is_second = pair.half(half.side.opposite()) == @first_choice
   hold(pair)
-  if not is_complete { @first_choice = half }
+  if not is_second or not @draft.is_empty() { @first_choice = half }
 }
 
 pub fn step(side: Side, by: Int) {
@@ -130,7 +131,10 @@ pub fn drag_to(x: F64, y: F64) {
 
 pub fn let_go() {
   hand = @grip.take() else return
-  if not hand.has_moved { choose(hand.half) }
+  if hand.has_moved { return }
+
+  // A tap in the slot settles on the pair, so the next click starts a new one.
+  if hand.tapped is some(half) { choose(half) } else { @first_choice = none }
 }
 
 pub fn give_hint() {

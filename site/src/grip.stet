@@ -1,7 +1,7 @@
 // Sliding an edge of the cut by hand. Positions are in stitches.
 import ./aim { Aim }
 import ./mending { Half, Mending }
-import ./pose { Pose, row_pitch }
+import ./pose { Pose, is_in_slot, row_pitch }
 
 // A press that strays further than this is a drag, and not a tap.
 const tap_radius = 1.5
@@ -9,17 +9,28 @@ const tap_radius = 1.5
 // How far past its last partner a half can be pulled, in rows.
 const give = 0.35
 
+// A drag moves `half`, and a tap chooses `tapped`, which is none between the held halves.
 pub type Grip {
   pub readonly half: Half,
+  pub readonly tapped: Half?,
   pub readonly has_moved: Bool = false,
   pressed_at: (F64, F64),
   start_y: F64,
   y: F64,
 }
 
-pub fn Grip.at(pose: Pose, x: F64, y: F64) -> Grip? {
+pub fn Grip.at(pose: Pose, held: Aim?, x: F64, y: F64) -> Grip? {
   half = try pose.half_at(x, y)
-  Grip { half, pressed_at: (x, y), start_y: pose.place(half).y, y: pose.place(half).y }
+  tapped = tapped_at(pose, held, x, y)
+  Grip { half, tapped, pressed_at: (x, y), start_y: pose.place(half).y, y: pose.place(half).y }
+}
+
+// The slot comes first, since a crowded row can be nearer to a corner of it than the held one is.
+fn tapped_at(pose: Pose, held: Aim?, x: F64, y: F64) -> Half? {
+  pair = held else return pose.half_at(x, y)
+  (left, right) = (pose.left[pair.left], pose.right[pair.right])
+  if not is_in_slot(left, right, x, y) { return pose.half_at(x, y) }
+  if x < left.x { pair.half(:left) } else if x > right.x { pair.half(:right) } else { none }
 }
 
 pub fn Grip.move_to(edit self, x: F64, y: F64) {

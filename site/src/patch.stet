@@ -65,7 +65,7 @@ pub view Patch() {
     if event.button != 0 or (@pointer is some(id) and id != event.id) { return }
     @pointer = event.id
     (x, y) = on_patch(event)
-    game.take_hold(Grip.at(@motion.pose, x, y))
+    game.take_hold(Grip.at(@motion.pose, game.held, x, y))
   }
 
   fn drag(event: PointerEvent) {

@@ -206,6 +206,26 @@ test "a held half can be the first of two clicks that pick another pair" {
   expect needle_of(tab) == picked
 }
 
+// OVER's nearest ending is AD, so it only gets LED if that counts as the first of two.
+test "a held ending starts a new pair once letters are typed, or the slot has been clicked" {
+  set_time_limit(120s)
+  tab = settled_practice()
+  click_at(tab, -18.0, 8.0)
+  if each(true, false) { tab.press("i") } else { click_at(tab, 0.0, 8.0) }
+  click_at(tab, 18.0, 8.0)
+  click_at(tab, -18.0, 16.0)
+  expect needle_of(tab) == "2-1"
+}
+
+test "a drag that starts in the slot still slides the edge" {
+  tab = thread_typed()
+  point_at(tab, -2.0, 12.0)
+  tab.pointer_down()
+  point_at(tab, -2.0, 8.0)
+  tab.pointer_up()
+  expect needle_of(tab) == "1-1"
+}
+
 // A slide of two rows crowds the others, until they're nearer to the slot's corners than its own.
 test "a click or a tap in a corner of the slot doesn't pick the row beside it" {
   set_time_limit(120s)

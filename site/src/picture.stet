@@ -4,7 +4,7 @@ import math { tau }
 import ./cloth
 import ./frame { Frame }
 import ./loom { Loom }
-import ./pose { Place, Pose }
+import ./pose { Place, Pose, slot_outline, slot_rise, slot_tuck }
 import ./scar
 import ./scene { Scene }
 import ./threads { Thread }
@@ -36,14 +36,14 @@ fn draw_slot(pen: CanvasRenderingContext2D, frame: Frame, left: Place, right: Pl
   pen.save()
   pen.set_transform(frame.stitch_width, 0, 0, frame.stitch_height, frame.x, frame.y)
   pen.begin_path()
-  pen.move_to(left.x - 3.0, left.y - 3.4)
-  pen.line_to(right.x + 3.0, right.y - 3.4)
-  pen.line_to(right.x + 3.0, right.y + 3.4)
-  pen.line_to(left.x - 3.0, left.y + 3.4)
+  pen.move_to(left.x - slot_tuck, left.y - slot_rise)
+  pen.line_to(right.x + slot_tuck, right.y - slot_rise)
+  pen.line_to(right.x + slot_tuck, right.y + slot_rise)
+  pen.line_to(left.x - slot_tuck, left.y + slot_rise)
   pen.fill_style = Yarn.blush.color(opacity: 0.35)
   pen.fill()
   pen.set_line_dash([0.7, 0.6])
-  pen.line_width = 0.22
+  pen.line_width = slot_outline
   pen.stroke_style = Yarn.pearl.color()
   pen.stroke()
   pen.restore()

@@ -21,6 +21,11 @@ const opening_per_row = 3.0
 // What's left of the cut beside a whole half, once it has closed.
 const seam_width = 3.0
 
+// The held pair's slot reaches this far above and below its row, and this far under each half.
+pub const slot_rise = 3.4
+pub const slot_tuck = 3.0
+pub const slot_outline = 0.22
+
 // Where a half meets the cut. `sewn` goes from 0 to 1 as its bridge is knitted.
 pub data Place { x: F64 = 0.0, y: F64 = 0.0, sewn: F64 = 0.0 }
 pub Place is vector
@@ -119,6 +124,13 @@ pub fn tugged(at_rest: F64, at_cut: F64, x: F64) -> F64 {
   share = ((x.abs() - fully_tugged) / (half_width - fully_tugged)).clamp(0.0, 1.0)
   tug = tug_at_side + (1.0 - tug_at_side) * (1.0 + (share * pi).cos()) / 2.0
   at_rest + (at_cut - at_rest) * tug
+}
+
+// Whether a point is in the slot between two halves. That slants while they're sliding level.
+pub fn is_in_slot(left: Place, right: Place, x: F64, y: F64) -> Bool {
+  share = (x - left.x + slot_tuck) / (right.x - left.x + 2.0 * slot_tuck)
+  middle = left.y + share * (right.y - left.y)
+  0.0 <= share <= 1.0 and (y - middle).abs() <= slot_rise + slot_outline / 2.0
 }
 
 // The half that's under a point, or none if the point is off the rows of words.
