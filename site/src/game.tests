@@ -139,6 +139,55 @@ test "a damaged link or damaged storage still gives a cut to play" {
   expect sewn_words(tab) == ["needle"]
 }
 
+const warning = "Some saved work couldn't be read."
+
+fn open_with_saved(text: Str, address: Str) -> BrowserTab {
+  tab = open_blank_tab()
+  tab.set_reduced_motion(true)
+  tab.set_frame_rate(10)
+  tab.store(:local, "basket", text)
+  tab.visit(address)
+  tab
+}
+
+const damaged_work = `{"pieces":[{"code":"practice","joins":[{"left":0,"right":0,"letters":"d"},`
+  + `{"left":-1,"right":3,"letters":"t"}]},{"code":"nick-12","joins":7},`
+  + `{"code":"2027-01-08","joins":[{"left":4,"right":5,"letters":""}]}],"has_practiced":true}`
+
+test "a damaged join or entry loses only itself, with a warning until the next save" {
+  set_time_limit(120s)
+  tab = open_with_saved(damaged_work, "/?cut=2027-01-08")
+  expect sewn_words(tab) == ["plant"] and score(tab) == ["0", "8", "8"]
+  expect tab.is_visible(warning)
+  tab.reload()
+  expect tab.is_visible(warning)
+
+  sew_word(tab, "CA", "p", "ER")
+  tab.reload()
+  expect sewn_words(tab) == ["caper", "plant"] and not tab.is_visible(warning)
+  tab.visit("/?cut=practice")
+  expect sewn_words(tab) == ["needle"]
+  tab.visit("/?cut=nick-12")
+  expect sewn_words(tab).is_empty()
+}
+
+test "saved text that can't be told apart starts afresh, with a warning until the next save" {
+  set_time_limit(120s)
+  tab = open_with_saved(each("[not json", damaged_work[..damaged_work.size - 1]), "/")
+  expect title_of(tab) == "A practice patch" and sewn_words(tab).is_empty()
+  expect tab.is_visible(warning)
+  sew_word(tab, "NEE", "d", "LE")
+  tab.visit("/?cut=practice")
+  expect sewn_words(tab) == ["needle"] and not tab.is_visible(warning)
+}
+
+test "a first visit has no warning, and nor does a join that the rules refuse" {
+  expect not open_practice().is_visible(warning)
+  refused = `{"left":0,"right":0,"letters":"x"},{"left":90,"right":90,"letters":""}`
+  tab = open_with_saved(`{"pieces":[{"code":"practice","joins":[` + refused + "]}]}", "/")
+  expect sewn_words(tab).is_empty() and not tab.is_visible(warning)
+}
+
 test "starting over can be undone, until something new is sewn" {
   tab = open_practice()
   expect tab.is_disabled("Start over")
