@@ -44,6 +44,9 @@ pub fn Basket.joins_for(self, code: Str) -> List<Join> {
   @pieces.first_where(piece => piece.code == code)?.joins else []
 }
 
+// All that can be read of saved text, or none if it can't be told apart into cuts.
+pub fn read(text: Str) -> Basket? { json.try_decode<Basket>(text) }
+
 // Saved joins are sewn afresh, so one that the rules don't allow is left out.
 pub fn resume(take cut: Cut, joins: [Join]) -> Mending {
   claim never panics

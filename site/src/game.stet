@@ -18,7 +18,7 @@ import ./scene { Scene }
 // The longest listed word has nine letters, and its two halves have at least four of them.
 pub const longest_bridge = 5
 
-live saved = storage.slot("basket", Basket {}, on.outside_change: follow_other_tab())
+live saved = storage.slot("basket", Basket {}, from_text: basket.read, on.outside_change: follow_other_tab())
 
 // The cut for an address that doesn't name one.
 var home = if @saved.value.has_practiced { todays_cut() } else { Pattern.practice }
