@@ -1,5 +1,5 @@
 // The work that's kept in the browser between visits.
-import json { Json }
+import json { Json, RawJson }
 import ./cut { Cut }
 import ./joins { Join, are_in_order }
 import ./mending { Mending }
@@ -31,21 +31,95 @@ pub fn Basket.keep(edit self, code: Str, joins: [Join]) {
   @pieces.retain(piece => piece.code != code)
   if not joins.is_empty() { @pieces.push(Piece { code, joins: joins.list() }) }
   if @pieces.size > most_pieces { @pieces.remove_range(0, @pieces.size - most_pieces) }
+  prove every other: Text {
+    if other != code {
+      others.flat_map(piece => piece.joins_on(other))
+        == (old @pieces).flat_map(piece => piece.joins_on(other))
+    }
+  } by {
+    if other != code {
+      filter_flat_map(old @pieces, piece => piece.code != code, piece => piece.joins_on(other))
+    }
+  }
 }
 
 pub fn Basket.joins_for(self, code: Str) -> List<Join> {
   // A cut never gets another's joins.
-  claim if @pieces.any(piece => piece.code == code) {
-    any piece in @pieces { piece.code == code and piece.joins == result }
-  } else {
-    result.is_empty()
+  claim every join: Join {
+    result.has(join) == any piece in @pieces { piece.code == code and piece.joins.has(join) }
   }
 
-  @pieces.first_where(piece => piece.code == code)?.joins else []
+  claim every piece in @pieces {
+    if piece.code == code and @pieces.count(other => other.code == code) == 1 {
+      result == piece.joins
+    }
+  }
+
+  proof filter_flat_map(@pieces, piece => piece.code == code, piece => piece.joins_on(code))
+
+  // Damage can turn another entry's code into this one, and that mustn't hide the real entry.
+  @pieces.flat_map(piece => piece.joins_on(code))
 }
 
-// All that can be read of saved text, or none if it can't be told apart into cuts.
-pub fn read(text: Str) -> Basket? { json.try_decode<Basket>(text) }
+fn Piece.joins_on(self, code: Str) -> List<Join> {
+  if @code == code { @joins } else { [] }
+}
+
+// Saved text as far as it can be told apart, with each cut's entry and each join still unread.
+data Entries is Json { pieces: List<RawJson> }
+data Entry is Json { code: Text, joins: List<RawJson> }
+data Progress is Json { has_practiced: Bool = false }
+
+// All that can be read of saved text, or none if it can't be told apart into cuts. The first
+// try is strict, so that a list of cuts whose name is damaged doesn't pass for an empty basket.
+pub fn read(text: Str) -> Basket? {
+  json.decode_strict<Basket>(text) catch _ { salvage(text) }
+}
+
+// A name that's only unknown isn't damage, since a later version may have saved it.
+pub fn is_damaged(text: Str) -> Bool { read(text) is none or json.try_decode<Basket>(text) is none }
+
+fn salvage(text: Str) -> Basket? {
+  claim (result is none) == (json.try_decode<Entries>(text) is none)
+
+  // Every join that can be read is kept for its cut, whatever the rest of the text holds.
+  claim if json.try_decode<Entries>(text) is some(entries) and result is some(basket) {
+    every raw in entries.pieces {
+      if json.try_decode<Entry>(raw.text()) is some(entry) {
+        every part in entry.joins {
+          if json.try_decode<Join>(part.text()) is some(join) {
+            basket.joins_for(entry.code).has(join)
+          }
+        }
+      }
+    }
+  }
+
+  // None is invented, or moved to another cut.
+  claim if json.try_decode<Entries>(text) is some(entries) and result is some(basket) {
+    every piece in basket.pieces {
+      any raw in entries.pieces {
+        json.try_decode<Entry>(raw.text()) is some(entry)
+          and entry.code == piece.code
+          and every join in piece.joins {
+            any part in entry.joins { json.try_decode<Join>(part.text()) == join }
+          }
+      }
+    }
+  }
+
+  entries = try json.try_decode<Entries>(text)
+  Basket {
+    pieces: entries.pieces.filter_map(entry => salvage_piece(entry.text())),
+    has_practiced: json.try_decode<Progress>(text)?.has_practiced else false,
+  }
+}
+
+fn salvage_piece(text: Str) -> Piece? {
+  entry = try json.try_decode<Entry>(text)
+  joins = entry.joins.filter_map(join => json.try_decode<Join>(join.text()))
+  if joins.is_empty() { none } else { Piece { code: entry.code, joins } }
+}
 
 // Saved joins are sewn afresh, so one that the rules don't allow is left out.
 pub fn resume(take cut: Cut, joins: [Join]) -> Mending {
@@ -76,6 +150,6 @@ pub fn resume(take cut: Cut, joins: [Join]) -> Mending {
 // saved.
 pub proof fn work_comes_back(basket: Basket, code: Str, sewn: Mending) {
   require basket.joins_for(code) == sewn.joins
-  claim json.try_decode<Basket>(json.encode(basket)) == basket
+  claim read(json.encode(basket)) == basket and not is_damaged(json.encode(basket))
   claim resume(sewn.cut, basket.joins_for(code)) == sewn
 }

@@ -84,6 +84,7 @@ test "any joins and entries that can't be read are lost, and nothing else is" (
 
   found = read(text_of(entries))
   expect found?.has_practiced == true
+  expect is_damaged(text_of(entries)) == (entries != whole_entries())
   for cut, code in codes { expect found?.joins_for(code) == expected[cut] }
 }
 
@@ -106,5 +107,24 @@ test "one wrong character in a cut's entry never costs another cut, while the en
 
 test "text that's cut short anywhere isn't repaired" {
   text = text_of(whole_entries())
-  for size in 0..text.size { expect read(text[..size]) is none }
+  for size in 0..text.size {
+    expect read(text[..size]) is none and is_damaged(text[..size])
+  }
+}
+
+test is_damaged {
+  `{"pieces":[],"has_practiced":true}`  => false
+  `{"has_practiced":true}`              => false
+  `{"pieces":[{"code":"practice","joins":[]}],"later":1}` => false
+  `{"pieces":[],"has_practiced":"yes"}` => true
+  `{"piecez":[{"code":"practice","joins":[]}]}` => true
+  `{"pieces":null}`                     => true
+  `{"pieces":7}`                        => true
+  "[]"                                  => true
+  "null"                                => true
+}
+
+test "damage outside the list of cuts loses none of them" {
+  text = text_of(whole_entries()).replace("true", each(junk[1..]))
+  expect read(text)?.pieces == read(text_of(whole_entries()))?.pieces
 }

@@ -18,7 +18,10 @@ import ./scene { Scene }
 // The longest listed word has nine letters, and its two halves have at least four of them.
 pub const longest_bridge = 5
 
-live saved = storage.slot("basket", Basket {}, from_text: basket.read, on.outside_change: follow_other_tab())
+const saved_key = "basket"
+
+live saved =
+  storage.slot(saved_key, Basket {}, from_text: basket.read, on.outside_change: follow_other_tab())
 
 // The cut for an address that doesn't name one.
 var home = if @saved.value.has_practiced { todays_cut() } else { Pattern.practice }
@@ -203,6 +206,13 @@ fn follow_other_tab() {
   if joins == @mending.joins { return }
   offer_undo.stop()
   resume(@mending.cut, joins)
+}
+
+// A save writes back only what could be read, so the warning ends with the next one.
+task warn_of_damage {
+  if Storage.get(:local, saved_key) is some(text) and basket.is_damaged(text) {
+    toasts.show("Some saved work couldn't be read.", kind: :warning)
+  }
 }
 
 pub fn todays_cut() -> Pattern {

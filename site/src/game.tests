@@ -181,6 +181,32 @@ test "saved text that can't be told apart starts afresh, with a warning until th
   expect sewn_words(tab) == ["needle"] and not tab.is_visible(warning)
 }
 
+test "the warning outlasts a save that fails, and ends with any that succeeds" {
+  set_time_limit(120s)
+  tab = open_with_saved(damaged_work, "/?cut=practice")
+  tab.set_storage_full(true)
+  sew_word(tab, "STI", "t", "CH")
+  tab.reload()
+  expect sewn_words(tab) == ["needle"] and tab.is_visible(warning)
+
+  // This save leaves just what was read, and still has to replace the damaged text.
+  sew_word(tab, "STI", "t", "CH")
+  tab.set_storage_full(false)
+  tab.click("Unpick STITCH")
+  tab.reload()
+  expect sewn_words(tab) == ["needle"] and not tab.is_visible(warning)
+}
+
+test "damage that's done while the page is open costs no other work either" {
+  set_time_limit(120s)
+  tab = open_page("/?cut=practice")
+  tab.store(:local, "basket", damaged_work, is_heard: each(true, false))
+  sew_word(tab, "STI", "t", "CH")
+  expect sewn_words(tab) == ["needle", "stitch"]
+  tab.visit("/?cut=2027-01-08")
+  expect sewn_words(tab) == ["plant"]
+}
+
 test "a first visit has no warning, and nor does a join that the rules refuse" {
   expect not open_practice().is_visible(warning)
   refused = `{"left":0,"right":0,"letters":"x"},{"left":90,"right":90,"letters":""}`

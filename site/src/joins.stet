@@ -1,7 +1,9 @@
 // Joins, and what it means for a set of them to close a gap. Rows count from 0 at the top.
+import json { Json }
 
 // A bridge of letters from the beginning on row `left` to the ending on row `right`.
 pub data Join { left: Size, right: Size, letters: Text = "" }
+Join is Json
 
 pub fn Join.is_above(self, other: Join) -> Bool { @left < other.left and @right < other.right }
 
