@@ -215,8 +215,12 @@ task warn_of_damage {
   }
 }
 
-pub fn todays_cut() -> Pattern {
-  :daily(locale.local_date(Clock.now()) else time.date(Clock.now()))
+fn today() -> time.Date { locale.local_date(Clock.now()) else time.date(Clock.now()) }
+
+pub fn todays_cut() -> Pattern { :daily(today()) }
+
+pub fn yesterdays_cut() -> Pattern {
+  :daily(today().plus_days(-1) else panic("today isn't the first day of year 0"))
 }
 
 pub fn random_cut(length: Length) -> Pattern { :numbered(length, Random.below(seed_count)) }

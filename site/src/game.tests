@@ -1,6 +1,7 @@
+import clock { FakeClock }
 import json
 import random { Rng }
-import test_tabs { BrowserTab, css, open_blank_tab, open_tab, wait }
+import test_tabs { BrowserTab, css, open_blank_tab, open_tab, role, wait }
 import ./joins { count_letters }
 import ./helpers {
   held_rows, open_page, open_practice, message, score, sew_word, sew_finest, sewn_on, sewn_words,
@@ -65,12 +66,66 @@ test "after any choice from the menu, the address names the cut that's showing" 
   tab = open_blank_tab()
   tab.set_reduced_motion(true)
   tab.store(:local, "basket", json.encode(Basket { has_practiced }))
-  for item in ["Today's cut", "The practice patch", "Nick, 5 rows"] {
+  for item in ["Today's cut", "Yesterday's cut", "The practice patch", "Nick, 5 rows"] {
     tab.visit(start)
     choose_cut(tab, item)
     linked = Pattern.from_code(tab.address().strip_prefix("/?cut=") else "")
     expect linked?.title() == title_of(tab)
   }
+}
+
+// Opens the bare address for someone who has played before.
+fn come_back_in(zone: Str) -> BrowserTab {
+  tab = open_blank_tab()
+  tab.set_time_zone(zone)
+  tab.set_reduced_motion(true)
+  tab.store(:local, "basket", json.encode(Basket { has_practiced: true }))
+  tab.visit("/")
+  tab
+}
+
+fn clock_at(moment: Str) -> FakeClock {
+  FakeClock { ms: (time.parse(moment) else panic("that's a time")).ms() }
+}
+
+test "after midnight, Yesterday's cut has the work that was done at the bare address" {
+  set_time_limit(120s)
+  with Clock = clock_at("2027-01-08T23:50:00-10:00") {
+    tab = come_back_in("Pacific/Honolulu")
+    sew_word(tab, "PL", "", "ANT")
+    wait(20m)
+    if each(true, false) {
+      tab.reload()
+      expect title_of(tab) == "The cut of 9 January 2027" and sewn_words(tab).is_empty()
+    }
+
+    choose_cut(tab, "Yesterday's cut")
+    expect title_of(tab) == "The cut of 8 January 2027" and sewn_words(tab) == ["plant"]
+    expect tab.address() == "/?cut=2027-01-08"
+  }
+}
+
+// In New York, 14 March 2027 has 23 hours, and 7 November has 25.
+test "Yesterday's cut is that of the calendar day before the player's own" {
+  set_time_limit(120s)
+  (zone, now, yesterday) = each(
+    ("UTC", "2028-03-01T12:00:00Z", "2028-02-29"),
+    ("Asia/Tokyo", "2028-01-01T00:10:00+09:00", "2027-12-31"),
+    ("America/New_York", "2027-03-15T00:30:00-04:00", "2027-03-14"),
+    ("America/New_York", "2027-11-07T23:30:00-05:00", "2027-11-06"),
+  )
+
+  with Clock = clock_at(now) {
+    tab = come_back_in(zone)
+    choose_cut(tab, "Yesterday's cut")
+    expect tab.address() == "/?cut={yesterday}"
+  }
+}
+
+test "Yesterday's cut is offered just under Today's, even on a first visit" {
+  tab = open_practice()
+  tab.click("New cut")
+  expect tab.texts(role(:menuitem))[..2] == ["Today's cut", "Yesterday's cut"]
 }
 
 test "a link gives the same cut in the browser as it does here" {
