@@ -76,7 +76,8 @@ pub fn read(text: Str) -> Basket? {
   json.decode_strict<Basket>(text) catch _ { salvage(text) }
 }
 
-// A name that's only unknown isn't damage, since a later version may have saved it.
+// Whether `read` had to leave anything out. An extra field isn't damage, since a later version may
+// have saved it.
 pub fn is_damaged(text: Str) -> Bool { read(text) is none or json.try_decode<Basket>(text) is none }
 
 fn salvage(text: Str) -> Basket? {

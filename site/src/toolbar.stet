@@ -15,7 +15,9 @@ pub view Toolbar() {
         <span class="wide-only">"New cut"</span>
       }
       <menus.MenuItem on.click={game.go_to(game.todays_cut())}>"Today's cut"</menus.MenuItem>
-      <menus.MenuItem on.click={game.go_to(game.yesterdays_cut())}>"Yesterday's cut"</menus.MenuItem>
+      <menus.MenuItem on.click={game.go_to(game.yesterdays_cut())}>
+        "Yesterday's cut"
+      </menus.MenuItem>
       for length in Length.all {
         <menus.MenuItem on.click={game.go_to(game.random_cut(length))}>
           "{length.label}, {length.rows} rows"
