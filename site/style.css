@@ -121,6 +121,7 @@ aside ul { margin: 0; padding: 0; list-style: none }
 aside .legend { margin-top: auto; font-size: 0.85rem; color: var(--muted-foreground) }
 .legend .broken { color: var(--marigold) }
 .legend .whole { color: var(--mist) }
+.legend .stranded { color: var(--coral) }
 .legend .strand { color: #7fb6f0 }
 .legend .added { padding: 1px 4px; border-radius: 3px; background: var(--blush); color: var(--pearl) }
 

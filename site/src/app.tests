@@ -66,6 +66,10 @@ test "a dead end is pointed out, and unpicking gets out of it" {
   expect score(tab) == ["3", "3", "0"]
 }
 
+test "the legend says what a pink half is" {
+  expect open_practice().texts(css(".legend li")).has("Pink ones are those that nothing can reach.")
+}
+
 test "a word that's unpicked by mistake is sewn again with one key" {
   tab = open_practice()
   sew_finest(tab)

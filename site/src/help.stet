@@ -9,6 +9,7 @@ pub view Legend() {
   <ul class="legend">
     <li><b class="broken">"Gold"</b> " halves are broken. Join each one once."</li>
     <li><b class="whole">"Gray"</b> " ones are still words. Join or leave them."</li>
+    <li><b class="stranded">"Pink"</b> " ones are those that nothing can reach."</li>
     <li><b class="strand">"Strands"</b> " link halves that can still be joined."</li>
     <li><b class="added">"Pale"</b> " letters are your scar. Fewer is finer."</li>
   </ul>

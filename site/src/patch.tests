@@ -4,6 +4,7 @@ import ./helpers {
 }
 import ./scene { Scene }
 import ./aim { Aim }
+import ./threads
 
 with test_tabs
 
@@ -127,6 +128,31 @@ test "a join with no letters shows a cross stitch above and below it" {
     // It isn't a bar, which would be the top or the foot of an I.
     for x in [-4.0, 0.0] { expect color_of(tab, x, y, rows: 7) != "blush" }
   }
+}
+
+// The opacity of the most solid pixel near the middle of a strand.
+fn solidity_of(tab: BrowserTab, strand: threads.Thread) -> Int {
+  (first, second) = strand.bends
+  (x, y) = on_canvas(
+    tab,
+    (strand.from.x + 3.0 * (first.x + second.x) + strand.to.x) / 8.0,
+    (strand.from.y + 3.0 * (first.y + second.y) + strand.to.y) / 8.0,
+  )
+
+  [-1.0, 0.0, 1.0].map(offset => tab.color_at(canvas, x, y + offset).a).max() else 0
+}
+
+test "on a phone, a held half's strand is solid, and another's is fainter but still there" {
+  tab = open_practice()
+  tab.resize(390, 800)
+  wait(500ms)
+  held = Aim { left: 0, right: 0 }
+  scene = Scene { mending: sewn_on("practice", ""), held, draft: "", grip: none }
+  drawn = threads.strands(scene.mending, scene.pose(), held)
+  of_nee = drawn.max_by(strand => -strand.from.y) else panic("NEE can reach LED")
+  of_sti = drawn.max_by(strand => strand.from.y + strand.to.y) else panic("STI can reach CH")
+  expect solidity_of(tab, of_nee) == 255
+  expect 70 <= solidity_of(tab, of_sti) <= 170
 }
 
 test "the patch is drawn again when the window changes size" {

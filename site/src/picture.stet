@@ -80,16 +80,17 @@ fn draw_thread(pen: CanvasRenderingContext2D, frame: Frame, thread: Thread, thic
   pen.move_to(from_x, from_y)
   pen.bezier_curve_to(first_x, first_y, second_x, second_y, to_x, to_y)
 
-  width = max(thickness * frame.stitch_width, 1.2)
+  emphasis = thread.emphasis
+  width = max(thickness * frame.stitch_width, 1.2) * emphasis.width
   pen.line_cap = :round
   pen.line_width = width
-  pen.stroke_style = thread.yarn.color(light: 1.15)
+  pen.stroke_style = thread.yarn.color(light: 1.15 * emphasis.light, opacity: emphasis.opacity)
   pen.stroke()
 
   pen.save()
   pen.set_line_dash([width * 0.8, width * 1.6])
   pen.line_width = width * 0.7
-  pen.stroke_style = thread.yarn.color(light: 1.7)
+  pen.stroke_style = thread.yarn.color(light: 1.7 * emphasis.light, opacity: emphasis.opacity)
   pen.stroke()
   pen.restore()
 }

@@ -8,15 +8,29 @@ import ./yarn { Yarn, noise, stripe }
 
 pub data Point { x: F64, y: F64 }
 
+// How much a thread stands out. `width` and `light` multiply its usual ones.
+pub table Emphasis | width: F64 | light: F64 | opacity: F64 {
+  dim              | 1.0        | 1.0        | 0.5
+  plain            | 1.0        | 1.0        | 1.0
+  bold             | 1.9        | 1.45       | 1.0
+}
+
 // A curve from `from` to `to`, which is drawn toward the two `bends`.
-pub data Thread { from: Point, bends: (Point, Point), to: Point, yarn: Yarn }
+pub data Thread {
+  from: Point,
+  bends: (Point, Point),
+  to: Point,
+  yarn: Yarn,
+  emphasis: Emphasis = :plain,
+}
 
 const ends_per_half = 3
 
 // A cross stitch is this far from the middle of its row, which keeps it clear of the letters.
 const cross_rise = 3.3
 
-// The `held` pair has the slot for its letters in place of a strand.
+// The `held` pair has the slot for its letters in place of a strand. Its halves' other strands come
+// last, so that they lie over the rest.
 pub fn strands(mending: Mending, pose: Pose, held: Aim?) -> List<Thread> {
   var threads = List<Thread>()
   for pair in aim.open_pairs(mending) {
@@ -30,10 +44,15 @@ pub fn strands(mending: Mending, pose: Pose, held: Aim?) -> List<Thread> {
     sag = 0.8 + F64(noise(left, right) % 10) * 0.1
     middle = (from.x + to.x) / 2.0
     bends = (Point { x: middle, y: from.y + sag }, Point { x: middle, y: to.y + sag })
-    threads.push(Thread { from, bends, to, yarn: stripe(left) })
+    threads.push(Thread { from, bends, to, yarn: stripe(left), emphasis: emphasis_of(pair, held) })
   }
 
-  threads
+  threads.sorted_by(strand => Int(strand.emphasis))
+}
+
+fn emphasis_of(strand: Aim, held: Aim?) -> Emphasis {
+  pair = held else return :plain
+  if strand.left == pair.left or strand.right == pair.right { :bold } else { :dim }
 }
 
 // The `held` pair's ends are tucked away, to leave room for its letters.

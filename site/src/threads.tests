@@ -19,6 +19,22 @@ test "a join takes away the strands that it uses or crosses" {
   expect linked_rows(mending) == [(0, 0), (0, 1), (3, 3)]
 }
 
+test "the strands of the two held halves are bold, and lie over the rest, which are dim" {
+  mending = sewn_on("rent-4821", "")
+  pose = Pose.at_rest(mending, none)
+  expect strands(mending, pose, none).all(strand => strand.emphasis == :plain)
+  for held in aim.open_pairs(mending) {
+    drawn = strands(mending, pose, held)
+    expect drawn.size == aim.open_pairs(mending).size - 1
+    for at, strand in drawn {
+      is_held = pose.half_at(strand.from.x, strand.from.y)?.row == held.left
+        or pose.half_at(strand.to.x, strand.to.y)?.row == held.right
+      expect strand.emphasis == if is_held { :bold } else { :dim }
+      expect is_held or drawn[..at].all(under => under.emphasis == :dim)
+    }
+  }
+}
+
 test "only the broken halves that aren't joined are frayed" {
   var mending = practice()
   expect frayed_ends(mending, Pose.at_rest(mending, none), none).size == 6 * ends_per_half
