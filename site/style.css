@@ -41,18 +41,15 @@ main > header { grid-area: header; padding-top: 1rem }
 h1 { margin: 0; font-size: 2.6rem; font-weight: 600; line-height: 1.05; color: var(--pearl) }
 .pattern { margin: 0.6rem 0 0; color: var(--muted-foreground) }
 
-.score {
-  grid-area: score;
-  display: flex;
-  justify-content: space-between;
-  margin: 1.25rem 0;
-  padding: 0.9rem 0;
-  border-block: 2px dashed var(--seam);
-}
-
-.score dt { font-size: 0.8rem; color: var(--muted-foreground) }
+.figures { grid-area: score; margin: 1.25rem 0; padding: 0.9rem 0; border-block: 2px dashed var(--seam) }
+.score { display: flex; justify-content: space-between; margin: 0 }
+.figures dt { font-size: 0.8rem; color: var(--muted-foreground) }
 .score dd { margin: 0; font: 600 2rem / 1.15 var(--font-heading); font-variant-numeric: lining-nums }
 .score .yours { color: var(--marigold) }
+
+.best { display: flex; flex-wrap: wrap; align-items: center; justify-content: space-between; gap: 0 0.4rem; min-height: 2rem; margin-top: 0.4rem }
+.best dl { display: flex; align-items: baseline; gap: 0.4rem; margin: 0 }
+.best dd { margin: 0; font: 600 1.3rem / 1.15 var(--font-heading); font-variant-numeric: lining-nums }
 
 .stage { grid-area: stage; position: relative }
 .stage canvas { position: absolute; inset: 0; width: 100%; height: 100%; cursor: grab; touch-action: pinch-zoom }
@@ -170,7 +167,8 @@ aside .legend { margin-top: auto; font-size: 0.85rem; color: var(--muted-foregro
   nav { gap: 0; height: auto; align-self: center; justify-self: end }
   nav > button { justify-content: center; padding-inline: 0.7rem }
 
-  .score { margin: 0.3rem 0.25rem; padding: 0.2rem 0; border-block-width: 1px }
+  .figures { margin: 0.3rem 0.25rem; padding: 0.2rem 0; border-block-width: 1px }
+  .best { margin-top: 0 }
   .score div { display: flex; align-items: baseline; gap: 0.4rem }
   .score dd { font-size: 1.3rem }
 

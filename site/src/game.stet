@@ -13,6 +13,7 @@ import ./hint
 import ./joins { Join }
 import ./mending { Half, Mending, Side }
 import ./pattern { Length, Pattern, seed_count }
+import ./results
 import ./scene { Scene }
 
 // The longest listed word has nine letters, and its two halves have at least four of them.
@@ -50,6 +51,7 @@ pub live message = @reply else advice.overview(@pattern, @mending, @held)
 pub live scene = Scene { mending: @mending, held: @held, draft: @draft, grip: @grip }
 pub live is_closed = @mending.is_closed()
 pub live is_finest = @mending.is_finest()
+pub live best = results.kept.outcome_of(@pattern, @mending.cut).best
 
 // The needle only holds a pair that a word can still join, and a closed cut has no needle.
 tested claim if @held is some(pair) { aim.open_pairs(@mending).has(pair) and not @is_closed }
@@ -164,6 +166,7 @@ fn save() {
 }
 
 fn store() {
+  results.note(@pattern, @mending, :changed)
   (code, joins) = (@pattern.code(), @mending.joins)
   is_practiced = @is_closed or @pattern != :practice
   @saved.change(it => {
@@ -199,7 +202,10 @@ action offer_undo(joins: List<Join>) {
 
 // A tab that was frozen, or in the back/forward cache, may have missed another's saves. A save
 // replaces all of a cut's joins, so call this before changing them. It runs `follow_other_tab`.
-fn catch_up() { @saved.read_again() }
+fn catch_up() {
+  @saved.read_again()
+  results.catch_up()
+}
 
 fn follow_other_tab() {
   joins = @saved.value.joins_for(@pattern.code())
@@ -238,9 +244,12 @@ task follow_address {
   }
 
   next = @named else @home
-  if next == @pattern { return }
-  catch_up()
-  offer_undo.stop()
-  @pattern = next
-  resume(next.cut(), @saved.value.joins_for(next.code()))
+  if next != @pattern {
+    catch_up()
+    offer_undo.stop()
+    @pattern = next
+    resume(next.cut(), @saved.value.joins_for(next.code()))
+  }
+
+  results.look_at(@pattern, @mending)
 }

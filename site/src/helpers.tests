@@ -57,6 +57,7 @@ pub fn open_page(address: Str, animated: Bool = false) -> BrowserTab {
 
 // The size of the scar, the finest possible, and the number of loose halves.
 pub fn score(tab: BrowserTab) -> List<Text> { tab.texts(css(".score dd")) }
+pub fn best(tab: BrowserTab) -> Text { tab.texts(css(".best dd")).join("") }
 pub fn message(tab: BrowserTab) -> Text { tab.texts(css(".message")).join("") }
 
 pub fn sewn_words(tab: BrowserTab) -> List<Text> {
@@ -85,3 +86,16 @@ pub fn sew_straight_across(tab: BrowserTab) {
   sew_word(tab, "OVER", "he", "AD")
   sew_word(tab, "STI", "t", "CH")
 }
+
+// Sews some words, each given by its `spelling`.
+pub fn sew_all(tab: BrowserTab, words: Str) {
+  for word in words.words() {
+    [beginning, letters, ending] = word.split('-').list() else panic("{word} isn't a spelling")
+    sew_word(tab, beginning.upper_ascii(), letters, ending.upper_ascii())
+  }
+}
+
+// Three ways to close nick-12, named for their letters. The last is a finest scar.
+pub const eleven = "lev-ita-te hes-i-tate of-fic-ial imp-or-tant co-mm-end"
+pub const nine = "lev-ita-te hes-i-tate of-fic-ial co-ns-tant"
+pub const eight = "lev-ita-te hes-i-tate imp-er-ial co-ns-tant"

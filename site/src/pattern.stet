@@ -81,6 +81,12 @@ pub fn Pattern.from_code(code: Str) -> Pattern? {
   :numbered(try Length.from_name(name), try Seed.of(try (try number).to_int()))
 }
 
+// A pattern is saved as its code.
+pub Pattern is Shown, FromText {
+  fn text(self) -> Text { @code() }
+  fn read(text: Str) -> Pattern? { Pattern.from_code(text) }
+}
+
 // A link leads back to its own cut, and no two cuts share a code for their saved work.
 pub proof fn code_reads_back(pattern: Pattern) {
   claim Pattern.from_code(pattern.code()) == pattern

@@ -5,11 +5,18 @@ import ./game
 import ./joins { Join, count_letters }
 
 pub view Score() {
-  <dl class="score">
-    <div><dt>"Your scar"</dt><dd class="yours">"{game.mending.scar()}"</dd></div>
-    <div><dt>"Finest"</dt><dd>"{count_letters(game.mending.cut.finest)}"</dd></div>
-    <div><dt>"Loose halves"</dt><dd>"{game.mending.loose_halves().size}"</dd></div>
-  </dl>
+  <div class="figures">
+    <dl class="score">
+      <div><dt>"Your scar"</dt><dd class="yours">"{game.mending.scar()}"</dd></div>
+      <div><dt>"Finest"</dt><dd>"{count_letters(game.mending.cut.finest)}"</dd></div>
+      <div><dt>"Loose halves"</dt><dd>"{game.mending.loose_halves().size}"</dd></div>
+    </dl>
+    if game.best is some(best) {
+      <div class="best">
+        <dl><dt>"Your best"</dt><dd>"{best.letters()}"</dd></dl>
+      </div>
+    }
+  </div>
 }
 
 pub view SewnWords() {

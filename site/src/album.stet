@@ -1,0 +1,45 @@
+// The outcome of every cut that has been played. Unlike the basket, it forgets none.
+import json { Json }
+import ./cut { Cut }
+import ./joins { count_letters }
+import ./mending { Mending }
+import ./outcome { Best, Outcome }
+import ./pattern { Pattern }
+
+// The cut that was sewn or unpicked last is at the end.
+pub data Album { outcomes: List<Outcome> = [] }
+Album is Json
+
+// What has just happened to a cut. It's `changed` if its sewn words have.
+pub type Event = opened | changed
+
+// What's known of a cut, without any best that doesn't close it. Damage can give another cut's
+// outcome this one's name, and that mustn't hide the real one.
+pub fn Album.outcome_of(self, pattern: Pattern, cut: Cut) -> Outcome {
+  found = @outcomes.filter(it => it.pattern == pattern)
+  bests = found
+    .filter_map(it => it.best)
+    .filter(best => best.closes(cut))
+    .map(best => Best { ..best, finest: count_letters(cut.finest) })
+
+  Outcome { pattern, best: bests.min_by(best => best.letters()) }
+}
+
+// `mending` is how the cut stands after the event.
+pub fn Album.note(edit self, pattern: Pattern, mending: Mending, event: Event) {
+  var outcome = @outcome_of(pattern, mending.cut)
+  outcome.offer(mending)
+
+  place = @outcomes.find_last_where(it => it.pattern == pattern)
+  if place is none and outcome == (Outcome { pattern }) and event == :opened { return }
+  @put(outcome, if event == :opened { place else @outcomes.size } else { @outcomes.size })
+}
+
+// Replaces all that there is for this cut, just before the outcome that's `at` this place.
+fn Album.put(edit self, outcome: Outcome, at: Size) {
+  require at <= @outcomes.size
+
+  earlier = @outcomes[..at].filter(it => it.pattern != outcome.pattern)
+  later = @outcomes[at..].filter(it => it.pattern != outcome.pattern)
+  @outcomes = earlier + [outcome] + later
+}

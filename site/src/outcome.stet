@@ -1,0 +1,35 @@
+// What's remembered of one cut for good, however its sewn words change.
+import json { Json }
+import ./basket
+import ./cut { Cut }
+import ./joins { Join, count_letters, letters_in }
+import ./mending { Mending }
+import ./pattern { Pattern }
+
+// `finest` is the size of the cut's finest scar. It's saved too, since making a cut is slow.
+pub data Best { joins: List<Join>, finest: Int }
+Best is Json
+
+pub data Outcome { pattern: Pattern, best: Best? = none }
+Outcome is Json
+
+pub fn Best.letters(self) -> Int { count_letters(@joins) }
+
+pub fn Best.closes(self, cut: Cut) -> Bool {
+  claim result == cut.gap.is_closed_by(@joins)
+
+  mending = basket.resume(cut, @joins)
+  mending.joins == @joins and mending.is_closed()
+}
+
+// Takes the sewn words as the best, if they close the cut and beat the best so far.
+pub fn Outcome.offer(edit self, mending: Mending) {
+  spec is_better = mending.cut.gap.is_closed_by(mending.joins)
+    and if old @best is some(best) { letters_in(mending.joins) < letters_in(best.joins) }
+  claim if is_better { @best?.joins == mending.joins } else { @best == old @best }
+  claim self == Outcome { ..old self, best: @best }
+
+  if not mending.is_closed() { return }
+  if @best is some(best) and best.letters() <= mending.scar() { return }
+  @best = Best { joins: mending.joins, finest: count_letters(mending.cut.finest) }
+}

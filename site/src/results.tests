@@ -1,0 +1,76 @@
+import test_tabs { BrowserTab, css, open_blank_tab }
+import ./helpers {
+  best, eleven, nine, open_page, open_practice, score, sew_all, sew_finest, sew_word, sewn_words,
+}
+
+with test_tabs
+
+test "the first scar is the best, through a tie, Start over and a reload" {
+  set_time_limit(120s)
+  tab = open_page("/?cut=nick-12")
+  expect best(tab) == ""
+  sew_all(tab, eleven)
+  expect best(tab) == "11"
+  tab.click("Unpick COMMEND")
+  expect best(tab) == "11"
+  sew_all(tab, "co-nt-end")
+  expect score(tab) == ["11", "8", "0"]
+  tab.click("Start over")
+  tab.reload()
+  expect sewn_words(tab).is_empty() and best(tab) == "11"
+}
+
+test "unpicking a word that the cut didn't need makes a finer best" {
+  set_time_limit(120s)
+  tab = open_page("/?cut=nick-8")
+  sew_all(tab, "har-n-ess re-p-ack hi-ghb-row prof-e-ss hot-hou-se")
+  expect best(tab) == "9"
+  tab.click("Unpick HIGHBROW")
+  expect best(tab) == "6"
+}
+
+test "opening a cut saves nothing, and the practice patch has a best too" {
+  tab = open_practice()
+  expect tab.stored(:local, "album") is none
+  sew_finest(tab)
+  expect best(tab) == "3"
+}
+
+// Takes some steps in another tab, whose saves this one misses.
+fn miss(tab: BrowserTab, address: Str, steps: fn(BrowserTab)) {
+  other = open_blank_tab(browser: "elsewhere")
+  other.set_reduced_motion(true)
+  other.set_frame_rate(10)
+  for key in ["album", "basket"] { other.store(:local, key, tab.stored(:local, key)) }
+  other.visit(address)
+  steps(other)
+  for key in ["album", "basket"] {
+    tab.store(:local, key, other.stored(:local, key), is_heard: false)
+  }
+}
+
+test "a tab that has missed a finer best doesn't replace it" {
+  set_time_limit(120s)
+  tab = open_page("/?cut=nick-12")
+  miss(tab, "/?cut=nick-12", other => {
+    sew_all(other, nine)
+    other.click("Start over")
+  })
+
+  sew_all(tab, eleven)
+  expect score(tab)[0] == "11" and best(tab) == "9"
+  tab.reload()
+  expect best(tab) == "9"
+}
+
+test "a best that's made while the storage is full stays, and is saved once there's room" {
+  set_time_limit(120s)
+  tab = open_practice()
+  tab.set_storage_full(true)
+  sew_finest(tab)
+  expect best(tab) == "3"
+  tab.set_storage_full(false)
+  tab.click("Start over")
+  tab.visit("/?cut=practice")
+  expect best(tab) == "3"
+}
