@@ -160,7 +160,7 @@ pub fn give_hint() {
 }
 
 fn save() {
-  // The undo that Start over offers would now throw away newer work.
+  // Any undo that's on offer would now throw away newer work.
   offer_undo.stop()
   store()
 }
@@ -184,19 +184,29 @@ fn resume(take cut: Cut, joins: [Join]) {
 
 pub fn start_over() {
   catch_up()
-  joins = copy @mending.joins
-  resume(@mending.cut, [])
-  store()
-  offer_undo(joins)
+  replace_words([], "Every word was unpicked.")
 }
 
-action offer_undo(joins: List<Join>) {
+pub fn go_back_to_best() {
+  catch_up()
+  joins = @best?.joins else return
+  if joins != @mending.joins { replace_words(joins, "Your best is sewn again.") }
+}
+
+fn replace_words(joins: List<Join>, notice: Str) {
+  before = copy @mending.joins
+  resume(@mending.cut, joins)
+  store()
+  offer_undo(notice, before, joins)
+}
+
+action offer_undo(notice: Text, before: List<Join>, after: List<Join>) {
   restart if running
 
-  if not await toasts.show_with_button("Every word was unpicked.", "Undo") { return }
+  if not await toasts.show_with_button(notice, "Undo") { return }
   catch_up()
-  if not @mending.joins.is_empty() { return }
-  resume(@mending.cut, joins)
+  if @mending.joins != after { return }
+  resume(@mending.cut, before)
   store()
 }
 

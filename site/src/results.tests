@@ -1,23 +1,44 @@
-import test_tabs { BrowserTab, css, open_blank_tab }
+import test_tabs { BrowserTab, css, open_blank_tab, wait }
 import ./helpers {
   best, eleven, nine, open_page, open_practice, score, sew_all, sew_finest, sew_word, sewn_words,
 }
 
 with test_tabs
 
-test "the first scar is the best, through a tie, Start over and a reload" {
+test "the first scar is the best through a tie, Start over and a reload, and can be gone back to" {
   set_time_limit(120s)
   tab = open_page("/?cut=nick-12")
   expect best(tab) == ""
   sew_all(tab, eleven)
-  expect best(tab) == "11"
+  expect best(tab) == "11" and not tab.is_visible("Back to my best")
   tab.click("Unpick COMMEND")
   expect best(tab) == "11"
   sew_all(tab, "co-nt-end")
-  expect score(tab) == ["11", "8", "0"]
+  expect score(tab) == ["11", "8", "0"] and tab.is_visible("Back to my best")
   tab.click("Start over")
   tab.reload()
   expect sewn_words(tab).is_empty() and best(tab) == "11"
+
+  sew_all(tab, "lev-ita-te")
+  tab.click("Back to my best")
+  expect sewn_words(tab) == ["levitate", "hesitate", "official", "important", "commend"]
+  expect score(tab) == ["11", "8", "0"] and not tab.is_visible("Back to my best")
+  tab.click("Undo")
+  expect sewn_words(tab) == ["levitate"] and best(tab) == "11"
+}
+
+test "going back to the best is saved, and its Undo is withdrawn at the next move" {
+  set_time_limit(120s)
+  tab = open_page("/?cut=practice")
+  sew_finest(tab)
+  tab.click("Start over")
+  tab.click("Back to my best")
+  wait(1s)
+  expect tab.count("Undo") == 1
+  expect sewn_words(open_page("/?cut=practice")) == ["needle", "thread", "stitch"]
+  tab.click("Unpick THREAD")
+  wait(1s)
+  expect not tab.is_visible("Undo")
 }
 
 test "unpicking a word that the cut didn't need makes a finer best" {
@@ -61,6 +82,22 @@ test "a tab that has missed a finer best doesn't replace it" {
   expect score(tab)[0] == "11" and best(tab) == "9"
   tab.reload()
   expect best(tab) == "9"
+}
+
+test "a tab that has missed a save goes back to the newest best, and Undo to the newest work" {
+  set_time_limit(120s)
+  tab = open_page("/?cut=nick-12")
+  sew_all(tab, eleven)
+  tab.click("Start over")
+  miss(tab, "/?cut=nick-12", other => {
+    sew_all(other, nine)
+    other.click("Unpick CONSTANT")
+  })
+
+  tab.click("Back to my best")
+  expect score(tab) == ["9", "8", "0"]
+  tab.click("Undo")
+  expect sewn_words(tab) == ["levitate", "hesitate", "official"]
 }
 
 test "a best that's made while the storage is full stays, and is saved once there's room" {

@@ -14,6 +14,9 @@ pub view Score() {
     if game.best is some(best) {
       <div class="best">
         <dl><dt>"Your best"</dt><dd>"{best.letters()}"</dd></dl>
+        if best.joins != game.mending.joins {
+          <button class="small" on.click={game.go_back_to_best()}>"Back to my best"</button>
+        }
       </div>
     }
   </div>
