@@ -50,6 +50,7 @@ h1 { margin: 0; font-size: 2.6rem; font-weight: 600; line-height: 1.05; color: v
 .best { display: flex; flex-wrap: wrap; align-items: center; justify-content: space-between; gap: 0 0.4rem; min-height: 2rem; margin-top: 0.4rem }
 .best dl { display: flex; align-items: baseline; gap: 0.4rem; margin: 0 }
 .best dd { margin: 0; font: 600 1.3rem / 1.15 var(--font-heading); font-variant-numeric: lining-nums }
+.best small { font: 400 0.8rem var(--font-sans); color: var(--muted-foreground) }
 
 .stage { grid-area: stage; position: relative }
 .stage canvas { position: absolute; inset: 0; width: 100%; height: 100%; cursor: grab; touch-action: pinch-zoom }

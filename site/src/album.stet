@@ -11,7 +11,7 @@ pub data Album { outcomes: List<Outcome> = [] }
 Album is Json
 
 // What has just happened to a cut. It's `changed` if its sewn words have.
-pub type Event = opened | changed
+pub type Event = opened | helped | changed
 
 // What's known of a cut, without any best that doesn't close it. Damage can give another cut's
 // outcome this one's name, and that mustn't hide the real one.
@@ -22,17 +22,22 @@ pub fn Album.outcome_of(self, pattern: Pattern, cut: Cut) -> Outcome {
     .filter(best => best.closes(cut))
     .map(best => Best { ..best, finest: count_letters(cut.finest) })
 
-  Outcome { pattern, best: bests.min_by(best => best.letters()) }
+  Outcome {
+    pattern,
+    best: bests.min_by(best => best.letters()),
+    is_helped: found.any(it => it.is_helped),
+  }
 }
 
 // `mending` is how the cut stands after the event.
 pub fn Album.note(edit self, pattern: Pattern, mending: Mending, event: Event) {
   var outcome = @outcome_of(pattern, mending.cut)
   outcome.offer(mending)
+  if event == :helped { outcome.is_helped = true }
 
   place = @outcomes.find_last_where(it => it.pattern == pattern)
   if place is none and outcome == (Outcome { pattern }) and event == :opened { return }
-  @put(outcome, if event == :opened { place else @outcomes.size } else { @outcomes.size })
+  @put(outcome, if event is :opened | :helped { place else @outcomes.size } else { @outcomes.size })
 }
 
 // Replaces all that there is for this cut, just before the outcome that's `at` this place.

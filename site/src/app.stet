@@ -32,7 +32,8 @@ view Page() {
     </div>
     <aside>
       <SewnWords/>
-      if game.is_closed and not game.is_finest { <FinestWords/> }
+      // The key folds it again for another cut, whose words would otherwise show unasked.
+      if game.is_closed and not game.is_finest { <FinestWords key={game.pattern.code()}/> }
       if not game.is_closed { <Legend/> }
     </aside>
     <toasts.ToastList/>

@@ -5,6 +5,7 @@ import widgets/toasts
 import ./advice
 import ./game
 import ./needle { HintButton }
+import ./results
 import ./tally { Spelling }
 
 pub view NextSteps() {
@@ -23,7 +24,7 @@ pub view NextSteps() {
 
 // This is folded away, since some players would rather go on looking.
 pub view FinestWords() {
-  <details class="finest">
+  <details class="finest" on.toggle={game.take_help()}>
     <summary>"Show the finest scar"</summary>
     <ul>
       for join in game.mending.cut.finest key join.left { <li><Spelling join={join}/></li> }
@@ -33,7 +34,9 @@ pub view FinestWords() {
 
 fn share() {
   link = "{window.location.origin}{window.location.pathname}?cut={game.pattern.code()}"
-  if await Clipboard.write(advice.summary(game.pattern.title(), game.mending, link)) {
+  results.catch_up()
+  text = advice.summary(game.pattern.title(), game.mending, game.best?.is_helped == true, link)
+  if await Clipboard.write(text) {
     toasts.show("Your scar and a link to this cut are copied.", kind: :success)
   } else {
     toasts.show("This browser wouldn't copy it. The link is {link}", kind: :error, duration: 0s)

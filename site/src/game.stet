@@ -142,7 +142,10 @@ pub fn let_go() {
   if hand.tapped is some(half) { choose(half) } else { @first_choice = none }
 }
 
+pub fn take_help() { results.note(@pattern, @mending, :helped) }
+
 pub fn give_hint() {
+  take_help()
   match hint.next(@mending) else return {
     :unpick(join) => @reply = advice.try_unpicking(@mending, join)
     :sew(join) => {

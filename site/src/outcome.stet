@@ -7,10 +7,10 @@ import ./mending { Mending }
 import ./pattern { Pattern }
 
 // `finest` is the size of the cut's finest scar. It's saved too, since making a cut is slow.
-pub data Best { joins: List<Join>, finest: Int }
+pub data Best { joins: List<Join>, finest: Int, is_helped: Bool }
 Best is Json
 
-pub data Outcome { pattern: Pattern, best: Best? = none }
+pub data Outcome { pattern: Pattern, best: Best? = none, is_helped: Bool = false }
 Outcome is Json
 
 pub fn Best.letters(self) -> Int { count_letters(@joins) }
@@ -27,9 +27,10 @@ pub fn Outcome.offer(edit self, mending: Mending) {
   spec is_better = mending.cut.gap.is_closed_by(mending.joins)
     and if old @best is some(best) { letters_in(mending.joins) < letters_in(best.joins) }
   claim if is_better { @best?.joins == mending.joins } else { @best == old @best }
+  claim if is_better { @best?.is_helped == @is_helped }
   claim self == Outcome { ..old self, best: @best }
 
   if not mending.is_closed() { return }
   if @best is some(best) and best.letters() <= mending.scar() { return }
-  @best = Best { joins: mending.joins, finest: count_letters(mending.cut.finest) }
+  @best = Best { joins: mending.joins, finest: count_letters(mending.cut.finest), is_helped: @is_helped }
 }

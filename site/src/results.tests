@@ -1,6 +1,7 @@
 import test_tabs { BrowserTab, css, open_blank_tab, wait }
 import ./helpers {
-  best, eleven, nine, open_page, open_practice, score, sew_all, sew_finest, sew_word, sewn_words,
+  best, eight, eleven, nine, open_page, open_practice, score, sew_all, sew_finest,
+  sew_straight_across, sewn_words,
 }
 
 with test_tabs
@@ -110,4 +111,66 @@ test "a best that's made while the storage is full stays, and is saved once ther
   tab.click("Start over")
   tab.visit("/?cut=practice")
   expect best(tab) == "3"
+}
+
+// The last three lines that Share copies, with just the end of the link.
+fn shared(tab: BrowserTab) -> List<Text> {
+  tab.click("Share")
+  lines = (tab.copied() else "").lines()
+  lines[lines.size - 3..].map(line => Text(line.cut('?').1 else line))
+}
+
+test "showing the finest scar leaves the best as it was, and marks the next one" {
+  set_time_limit(120s)
+  tab = open_page("/?cut=nick-12")
+  sew_all(tab, nine)
+  tab.click("Show the finest scar")
+  expect best(tab) == "9"
+  expect shared(tab) == ["🟨⬜⬜🟨", "My scar: 9 letters. The finest: 8.", "cut=nick-12"]
+  tab.click("Start over")
+  tab.reload()
+  sew_all(tab, eight)
+  expect best(tab) == "8 with help"
+  expect shared(tab) == ["My scar: 8 letters. The finest: 8.", "With help.", "cut=nick-12"]
+}
+
+test "a hint counts in a tab that has missed it" {
+  set_time_limit(120s)
+  tab = open_page("/?cut=nick-12")
+  if each(true, false) {
+    miss(tab, "/?cut=nick-12", other => other.click("Hint"))
+  } else {
+    open_page("/?cut=nick-12").click("Hint")
+  }
+
+  sew_all(tab, nine)
+  expect best(tab) == "9 with help"
+  tab.reload()
+  expect best(tab) == "9 with help" and best(open_page("/?cut=nick-12")) == "9 with help"
+}
+
+test "a hint in a tab that has missed a best neither undoes nor marks it" {
+  set_time_limit(120s)
+  tab = open_page("/?cut=nick-12")
+  miss(tab, "/?cut=nick-12", other => sew_all(other, nine))
+  tab.click("Hint")
+  expect best(tab) == "9"
+  tab.reload()
+  expect best(tab) == "9" and score(tab) == ["9", "8", "0"]
+}
+
+test "one cut's finest scar doesn't stay open for the next" {
+  set_time_limit(120s)
+  tab = open_page("/?cut=nick-12")
+  sew_all(tab, nine)
+  tab.click("New cut")
+  tab.click("The practice patch")
+  sew_straight_across(tab)
+  tab.click("Show the finest scar")
+  expect tab.texts(css(".finest .spelling")).size == 3
+  tab.back()
+  expect tab.is_visible("Show the finest scar") and tab.texts(css(".finest .spelling")).is_empty()
+  tab.click("Unpick OFFICIAL")
+  sew_all(tab, "imp-er-ial")
+  expect best(tab) == "8"
 }
