@@ -229,7 +229,8 @@ fn follow_other_tab() {
 
 // A save writes back only what could be read, so the warning ends with the next one.
 task warn_of_damage {
-  if Storage.get(:local, saved_key) is some(text) and basket.is_damaged(text) {
+  is_basket_damaged = Storage.get(:local, saved_key) is some(text) and basket.is_damaged(text)
+  if is_basket_damaged or results.kept.was_damaged {
     toasts.show("Some saved work couldn't be read.", kind: :warning)
   }
 }

@@ -7,7 +7,7 @@ import ./pattern { Pattern }
 
 const saved_key = "album"
 
-live saved = storage.slot(saved_key, Album {})
+live saved = storage.slot(saved_key, Album {}, from_text: album.read)
 
 pub live kept = @saved.value
 

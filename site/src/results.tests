@@ -1,7 +1,8 @@
+import json
 import test_tabs { BrowserTab, css, open_blank_tab, wait }
 import ./helpers {
   best, eight, eleven, nine, open_page, open_practice, score, sew_all, sew_finest,
-  sew_straight_across, sewn_words,
+  sew_straight_across, sewn_on, sewn_words,
 }
 
 with test_tabs
@@ -173,4 +174,52 @@ test "one cut's finest scar doesn't stay open for the next" {
   tab.click("Unpick OFFICIAL")
   sew_all(tab, "imp-er-ial")
   expect best(tab) == "8"
+}
+
+const warning = "Some saved work couldn't be read."
+
+// Nick no. 12 has the best of nine letters, and the practice patch has its finest.
+fn saved_album() -> Text {
+  var made = Album {}
+  made.note(:numbered(:nick, 12), sewn_on("nick-12", nine), :changed)
+  made.note(:practice, sewn_on("practice", "nee-d-le thr-e-ad sti-t-ch"), :changed)
+  json.encode(made)
+}
+
+fn open_with_album(text: Str, address: Str) -> BrowserTab {
+  tab = open_blank_tab()
+  tab.set_reduced_motion(true)
+  tab.set_frame_rate(10)
+  tab.store(:local, "album", text)
+  tab.visit(address)
+  tab
+}
+
+test "damage loses only one cut's result, with a warning until the next word is saved" {
+  set_time_limit(120s)
+  tab = open_with_album(saved_album().replace(`"ita"`, each("7", `"ita`)), "/?cut=nick-12")
+  expect best(tab) == "" and tab.is_visible(warning)
+  tab.click("Hint")
+  tab.visit("/?cut=practice")
+  expect best(tab) == "3" and tab.is_visible(warning)
+  sew_all(tab, "nee-d-le")
+  tab.reload()
+  expect best(tab) == "3" and not tab.is_visible(warning)
+}
+
+test "a basket that's beyond reading costs no best" {
+  tab = open_with_album(saved_album(), "/?cut=nick-12")
+  tab.store(:local, "basket", "[not json")
+  tab.reload()
+  expect best(tab) == "9" and tab.is_visible(warning)
+}
+
+test "a best that doesn't close its cut is dropped as that's opened, with no warning" {
+  set_time_limit(120s)
+  tab = open_with_album(saved_album().replace(`"ita"`, `""`), "/?cut=nick-12")
+  expect best(tab) == "" and not tab.is_visible(warning)
+  stored = json.decode<Album>(tab.stored(:local, "album") else "")
+  expect stored.outcomes.map(it => it.best?.letters()) == [none, 3]
+  sew_all(tab, eleven)
+  expect best(tab) == "11"
 }
