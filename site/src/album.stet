@@ -1,9 +1,10 @@
 // The outcome of every cut that has been played. Unlike the basket, it forgets none.
 import json { Json, RawJson }
+import ./basket { Basket }
 import ./cut { Cut }
 import ./joins { count_letters }
 import ./mending { Mending }
-import ./outcome { Best, Outcome }
+import ./outcome { Best, Outcome, gist }
 import ./pattern { Pattern }
 
 // The cut that was sewn or unpicked last is at the end. The page saves the album by itself at
@@ -14,8 +15,8 @@ Album is Json
 // What has just happened to a cut. It's `changed` if its sewn words have.
 pub type Event = opened | helped | changed
 
-// What's known of a cut, without any best that doesn't close it. Damage can give another cut's
-// outcome this one's name, and that mustn't hide the real one.
+// What's known of a cut, without any best that doesn't close it. A cut has several outcomes after
+// `take_in`, or if damage gives it another's, and none of them may hide the rest.
 pub fn Album.outcome_of(self, pattern: Pattern, cut: Cut) -> Outcome {
   found = @outcomes.filter(it => it.pattern == pattern)
   bests = found
@@ -23,10 +24,31 @@ pub fn Album.outcome_of(self, pattern: Pattern, cut: Cut) -> Outcome {
     .filter(best => best.closes(cut))
     .map(best => Best { ..best, finest: count_letters(cut.finest) })
 
-  Outcome {
+  var outcome = Outcome {
     pattern,
     best: bests.min_by(best => best.letters()),
     is_helped: found.any(it => it.is_helped),
+    seen: found.last()?.seen else "",
+  }
+
+  for each in found {
+    if not each.unchecked.is_empty() { outcome.offer(basket.resume(copy cut, each.unchecked)) }
+  }
+
+  outcome
+}
+
+// Copies any work that was saved by a page with no album, before the basket can forget it. Such a
+// page may still be open in another tab, so this isn't done just once.
+pub fn Album.take_in(edit self, work: Basket) {
+  claim @outcomes.starts_with(old @outcomes)
+
+  seen = Map.of(@outcomes, it => (it.pattern, it.seen))
+  for piece in work.pieces {
+    pattern = Pattern.from_code(piece.code) else continue
+    joins = work.joins_for(pattern.code())
+    if joins.is_empty() or seen.get(pattern) == gist(joins) { continue }
+    @outcomes.push(Outcome { pattern, seen: gist(joins), unchecked: joins })
   }
 }
 
@@ -35,7 +57,10 @@ pub fn Album.note(edit self, pattern: Pattern, mending: Mending, event: Event) {
   var outcome = @outcome_of(pattern, mending.cut)
   outcome.offer(mending)
   if event == :helped { outcome.is_helped = true }
-  if event == :changed { @was_damaged = false }
+  if event == :changed {
+    outcome.seen = gist(mending.joins)
+    @was_damaged = false
+  }
 
   place = @outcomes.find_last_where(it => it.pattern == pattern)
   if place is none and outcome == (Outcome { pattern }) and event == :opened { return }

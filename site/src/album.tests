@@ -90,3 +90,34 @@ test "an outcome that can't be read is lost alone, however the text is laid out"
   expected = Album { outcomes: [outcomes[0], outcomes[2]], was_damaged: true }
   expect read(text) == expected and read(json.pretty(text)) == expected
 }
+
+test "work from a page with no album is taken in once, and gives a best only if it's closed" {
+  (words, letters) = each((nine, some(9)), ("lev-ita-te", none))
+  var work = Basket {}, album = Album {}
+
+  // The page opens such work without the join that the rules refuse.
+  work.keep("nick-12", sewn_on("nick-12", words).joins + [Join { left: 90, right: 90 }])
+  work.keep("tear-1", [Join { left: 0, right: 0 }])
+  for _ in 0..2 { album.take_in(work) }
+  expect album.outcomes.size == 1
+
+  // Help that comes before the check is still later than the scar.
+  album.note(nick_12, sewn_on("nick-12", ""), :helped)
+  album.take_in(work)
+  [outcome] = album.outcomes else panic("one cut has one outcome")
+  expect outcome.best?.letters() == letters and outcome.best?.is_helped != true
+  expect outcome.unchecked.is_empty()
+}
+
+test "what such a page sews later is taken in too, and what this one sews isn't" {
+  var work = Basket {}, album = Album {}
+  album.note(nick_12, sewn_on("nick-12", eleven), :changed)
+  work.keep("nick-12", sewn_on("nick-12", eleven).joins)
+  album.take_in(work)
+  expect album.outcomes.size == 1
+
+  album.note(nick_12, sewn_on("nick-12", eleven), :helped)
+  work.keep("nick-12", sewn_on("nick-12", nine).joins)
+  album.take_in(work)
+  expect best_in(album)?.letters() == 9 and best_in(album)?.is_helped == true
+}

@@ -222,10 +222,15 @@ fn catch_up() {
 
 fn follow_other_tab() {
   joins = @saved.value.joins_for(@pattern.code())
-  if joins == @mending.joins { return }
-  offer_undo.stop()
-  resume(@mending.cut, joins)
+  if joins != @mending.joins {
+    offer_undo.stop()
+    resume(@mending.cut, joins)
+  }
+
+  update_album()
 }
+
+fn update_album() { results.look_at(@pattern, @mending, work: @saved.value) }
 
 // A save writes back only what could be read, so the warning ends with the next one.
 task warn_of_damage {
@@ -258,12 +263,12 @@ task follow_address {
   }
 
   next = @named else @home
+  catch_up()
   if next != @pattern {
-    catch_up()
     offer_undo.stop()
     @pattern = next
     resume(next.cut(), @saved.value.joins_for(next.code()))
   }
 
-  results.look_at(@pattern, @mending)
+  update_album()
 }

@@ -99,3 +99,12 @@ pub fn sew_all(tab: BrowserTab, words: Str) {
 pub const eleven = "lev-ita-te hes-i-tate of-fic-ial imp-or-tant co-mm-end"
 pub const nine = "lev-ita-te hes-i-tate of-fic-ial co-ns-tant"
 pub const eight = "lev-ita-te hes-i-tate imp-er-ial co-ns-tant"
+
+// The page saved this on 9 January 2027, before it had an album. The first two cuts are closed.
+pub const earlier_work = `{"pieces":[{"code":"nick-12","joins":[`
+  + `{"left":0,"right":0,"letters":"ita"},{"left":1,"right":1,"letters":"i"},`
+  + `{"left":2,"right":2,"letters":"fic"},{"left":4,"right":3,"letters":"ns"}]},`
+  + `{"code":"2027-01-07","joins":[{"left":0,"right":1,"letters":"m"},`
+  + `{"left":2,"right":2,"letters":"ea"},{"left":3,"right":4,"letters":"n"},`
+  + `{"left":4,"right":5,"letters":""},{"left":6,"right":6,"letters":"ter"}]},`
+  + `{"code":"2027-01-08","joins":[{"left":4,"right":5,"letters":""}]}],"has_practiced":true}`

@@ -10,8 +10,21 @@ import ./pattern { Pattern }
 pub data Best { joins: List<Join>, finest: Int, is_helped: Bool }
 Best is Json
 
-pub data Outcome { pattern: Pattern, best: Best? = none, is_helped: Bool = false }
+pub data Outcome {
+  pattern: Pattern,
+  best: Best? = none,
+  is_helped: Bool = false,
+  // The `gist` of the cut's joins in the basket, when the album last heard of them.
+  seen: Text = "",
+  // Joins that a page with no album saved, until the cut has been made to see if they close it.
+  unchecked: List<Join> = [],
+}
 Outcome is Json
+
+// A short text that tells one set of joins from another.
+pub fn gist(joins: [Join]) -> Text {
+  joins.map(join => "{join.left}{join.letters}{join.right}").join(" ")
+}
 
 pub fn Best.letters(self) -> Int { count_letters(@joins) }
 

@@ -1,7 +1,9 @@
 // The album, as the browser keeps it. It has a key of its own, so that nothing that happens to the
 // basket can touch it.
 import storage
+import worker
 import ./album { Album, Event }
+import ./basket { Basket }
 import ./mending { Mending }
 import ./pattern { Pattern }
 
@@ -21,10 +23,25 @@ pub fn note(pattern: Pattern, mending: Mending, event: Event) {
 type NothingNew {}
 
 // Looking at a cut seldom changes the album, and a needless save could cross another tab's.
-pub fn look_at(pattern: Pattern, mending: Mending) {
+pub fn look_at(pattern: Pattern, mending: Mending, work: Basket = Basket {}) {
   @saved.change(it => {
     before = copy it
+    it.take_in(work)
     it.note(pattern, mending, :opened)
     if it == before { fail NothingNew {} }
   }) catch _ {}
+}
+
+live next_unchecked = @kept.outcomes.last_where(it => not it.unchecked.is_empty())?.pattern
+
+// A full basket's cuts take many seconds to make, so that's done in a worker, the newest first.
+task check_older_work {
+  restart on @next_unchecked
+
+  pattern = @next_unchecked else return
+
+  // A hidden tab gets no frames, which leaves the saving to the one that's in use.
+  _ = await Window.next_frame()
+  cut = (await worker.run(() => pattern.cut())) else pattern.cut()
+  look_at(pattern, Mending(cut))
 }

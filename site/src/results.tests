@@ -1,9 +1,10 @@
 import json
-import test_tabs { BrowserTab, css, open_blank_tab, wait }
+import test_tabs { BrowserTab, becomes_true, css, open_blank_tab, wait }
 import ./helpers {
-  best, eight, eleven, nine, open_page, open_practice, score, sew_all, sew_finest,
+  best, earlier_work, eight, eleven, nine, open_page, open_practice, score, sew_all, sew_finest,
   sew_straight_across, sewn_on, sewn_words,
 }
+import ./joins { Join }
 
 with test_tabs
 
@@ -186,18 +187,18 @@ fn saved_album() -> Text {
   json.encode(made)
 }
 
-fn open_with_album(text: Str, address: Str) -> BrowserTab {
+fn open_with(key: Str, text: Str, address: Str) -> BrowserTab {
   tab = open_blank_tab()
   tab.set_reduced_motion(true)
   tab.set_frame_rate(10)
-  tab.store(:local, "album", text)
+  tab.store(:local, key, text)
   tab.visit(address)
   tab
 }
 
 test "damage loses only one cut's result, with a warning until the next word is saved" {
   set_time_limit(120s)
-  tab = open_with_album(saved_album().replace(`"ita"`, each("7", `"ita`)), "/?cut=nick-12")
+  tab = open_with("album", saved_album().replace(`"ita"`, each("7", `"ita`)), "/?cut=nick-12")
   expect best(tab) == "" and tab.is_visible(warning)
   tab.click("Hint")
   tab.visit("/?cut=practice")
@@ -208,18 +209,44 @@ test "damage loses only one cut's result, with a warning until the next word is 
 }
 
 test "a basket that's beyond reading costs no best" {
-  tab = open_with_album(saved_album(), "/?cut=nick-12")
+  tab = open_with("album", saved_album(), "/?cut=nick-12")
   tab.store(:local, "basket", "[not json")
   tab.reload()
   expect best(tab) == "9" and tab.is_visible(warning)
 }
 
+fn stored_bests(tab: BrowserTab) -> List<Int?> {
+  json.decode<Album>(tab.stored(:local, "album") else "").outcomes.map(it => it.best?.letters())
+}
+
 test "a best that doesn't close its cut is dropped as that's opened, with no warning" {
   set_time_limit(120s)
-  tab = open_with_album(saved_album().replace(`"ita"`, `""`), "/?cut=nick-12")
+  tab = open_with("album", saved_album().replace(`"ita"`, `""`), "/?cut=nick-12")
   expect best(tab) == "" and not tab.is_visible(warning)
-  stored = json.decode<Album>(tab.stored(:local, "album") else "")
-  expect stored.outcomes.map(it => it.best?.letters()) == [none, 3]
+  expect stored_bests(tab) == [none, 3]
   sew_all(tab, eleven)
   expect best(tab) == "11"
+}
+
+test "cuts that an earlier version left closed get their bests without being opened" {
+  set_time_limit(120s)
+  tab = open_with("basket", earlier_work, "/?cut=practice")
+  expect becomes_true(10s, () => stored_bests(tab) == [9, 7, none])
+  tab.visit("/?cut=nick-12")
+  tab.click("Hint")
+  tab.click("Start over")
+  expect best(tab) == "9" and not tab.is_visible(warning)
+}
+
+test "an earlier version's scar is kept, even if the basket drops it before it's checked" {
+  set_time_limit(120s)
+  var work = Basket {}
+  work.keep("nick-12", sewn_on("nick-12", nine).joins)
+  for number in 0..199 { work.keep("gash-{number}", [Join { left: 0, right: 0 }]) }
+  tab = open_with("basket", json.encode(work), "/?cut=practice")
+  tab.set_frame_rate(1)
+  sew_all(tab, "nee-d-le")
+  expect stored_bests(tab)[0] is none
+  tab.visit("/?cut=nick-12")
+  expect sewn_words(tab).is_empty() and best(tab) == "9"
 }
