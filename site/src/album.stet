@@ -1,5 +1,6 @@
 // The outcome of every cut that has been played. Unlike the basket, it forgets none.
 import json { Json, RawJson }
+import time
 import ./basket { Basket }
 import ./cut { Cut }
 import ./joins { count_letters }
@@ -12,8 +13,10 @@ import ./pattern { Pattern }
 pub data Album { outcomes: List<Outcome> = [], was_damaged: Bool = false }
 Album is Json
 
-// What has just happened to a cut. It's `changed` if its sewn words have.
-pub type Event = opened | helped | changed
+// What has just happened to a cut. It's `changed` if its words have, in any way but by sewing one.
+pub type Event = opened | helped | changed | sewn(today: time.Date)
+
+fn Event.is_work(self) -> Bool { self is :changed | :sewn(_) }
 
 // What's known of a cut, without any best that doesn't close it. A cut has several outcomes after
 // `take_in`, or if damage gives it another's, and none of them may hide the rest.
@@ -28,6 +31,7 @@ pub fn Album.outcome_of(self, pattern: Pattern, cut: Cut) -> Outcome {
     pattern,
     best: bests.min_by(best => best.letters()),
     is_helped: found.any(it => it.is_helped),
+    is_counted: found.any(it => it.is_counted),
     seen: found.last()?.seen else "",
   }
 
@@ -57,14 +61,25 @@ pub fn Album.note(edit self, pattern: Pattern, mending: Mending, event: Event) {
   var outcome = @outcome_of(pattern, mending.cut)
   outcome.offer(mending)
   if event == :helped { outcome.is_helped = true }
-  if event == :changed {
+  if event is :sewn(today) and pattern == :daily(today) and mending.is_closed() {
+    outcome.is_counted = true
+  }
+
+  if event.is_work() {
     outcome.seen = gist(mending.joins)
     @was_damaged = false
   }
 
   place = @outcomes.find_last_where(it => it.pattern == pattern)
-  if place is none and outcome == (Outcome { pattern }) and event == :opened { return }
-  @put(outcome, if event is :opened | :helped { place else @outcomes.size } else { @outcomes.size })
+  if place is none and outcome == (Outcome { pattern }) { return }
+  @put(outcome, if event.is_work() { @outcomes.size } else { place else @outcomes.size })
+}
+
+// The number of each day that counts.
+pub fn Album.counted_days(self) -> Set<Int> {
+  Set.of(@outcomes.filter_map(it => {
+    if it.is_counted and it.pattern is :daily(day) { Int(day.day_number()) } else { none }
+  }))
 }
 
 // Replaces all that there is for this cut, just before the outcome that's `at` this place.

@@ -121,3 +121,23 @@ test "what such a page sews later is taken in too, and what this one sews isn't"
   album.take_in(work)
   expect best_in(album)?.letters() == 9 and best_in(album)?.is_helped == true
 }
+
+test "a day counts only when sewing closes its cut on that date, and then for good" {
+  day = time.Date.parse("2027-01-07") else panic("that's a date")
+  (before, after) = (day.with_day(6), day.with_day(8))
+  open = sewn_on("2027-01-07", "")
+  closed = basket.resume(open.cut, open.cut.finest)
+  var album = Album {}
+  album.note(:daily(day), open, :sewn(day))
+  for event in [Event.sewn(before), :sewn(after), :changed, :opened, :helped] {
+    album.note(:daily(day), closed, event)
+  }
+
+  album.note(nick_12, sewn_on("nick-12", nine), :sewn(day))
+  expect album.counted_days().is_empty()
+
+  album.note(:daily(day), closed, :sewn(day))
+  album.note(:daily(day), open, :changed)
+  album.note(:daily(day), closed, :sewn(after))
+  expect album.counted_days().keys() == [day.day_number()]
+}

@@ -6,6 +6,7 @@ import time
 import widgets/toasts
 import ./advice { Message }
 import ./aim { Aim }
+import ./album { Event }
 import ./basket { Basket }
 import ./cut { Cut }
 import ./grip { Grip }
@@ -111,7 +112,7 @@ pub fn sew() {
   }
 
   hold(aim.next_loose(@mending, pair.left))
-  save()
+  save(:sewn(today()))
 }
 
 // The letters are left in the needle, so that a word unpicked by mistake is easily sewn again.
@@ -123,7 +124,7 @@ pub fn unpick(join: Join) {
   // Two whole halves didn't need their join, so the cut may still be closed.
   hold(if @is_closed { none } else { Aim { left: join.left, right: join.right } })
   write(join.letters)
-  save()
+  save(:changed)
 }
 
 pub fn take_hold(grip: Grip?) { @grip = grip }
@@ -162,14 +163,15 @@ pub fn give_hint() {
   }
 }
 
-fn save() {
+fn save(event: Event) {
   // Any undo that's on offer would now throw away newer work.
   offer_undo.stop()
-  store()
+  store(event)
 }
 
-fn store() {
-  results.note(@pattern, @mending, :changed)
+// The album goes first, so that no other tab finds work that it doesn't know of.
+fn store(event: Event = :changed) {
+  results.note(@pattern, @mending, event)
   (code, joins) = (@pattern.code(), @mending.joins)
   is_practiced = @is_closed or @pattern != :practice
   @saved.change(it => {

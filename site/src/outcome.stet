@@ -14,6 +14,8 @@ pub data Outcome {
   pattern: Pattern,
   best: Best? = none,
   is_helped: Bool = false,
+  // Whether it's a daily cut, and sewing a word closed it on its own date.
+  is_counted: Bool = false,
   // The `gist` of the cut's joins in the basket, when the album last heard of them.
   seen: Text = "",
   // Joins that a page with no album saved, until the cut has been made to see if they close it.
