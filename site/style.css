@@ -50,6 +50,7 @@ h1 { margin: 0; font-size: 2.6rem; font-weight: 600; line-height: 1.05; color: v
 .best { display: flex; flex-wrap: wrap; align-items: center; justify-content: space-between; gap: 0 0.4rem; min-height: 2rem; margin-top: 0.4rem }
 .best dl { display: flex; align-items: baseline; gap: 0.4rem; margin: 0 }
 .best dd { margin: 0; font: 600 1.3rem / 1.15 var(--font-heading); font-variant-numeric: lining-nums }
+.best button { height: 2rem; min-height: 0; padding-inline: 0.6rem }
 .best small { font: 400 0.8rem var(--font-sans); color: var(--muted-foreground) }
 
 .stage { grid-area: stage; position: relative }
@@ -129,6 +130,34 @@ aside .legend { margin-top: auto; font-size: 0.85rem; color: var(--muted-foregro
 .help .legend { margin-bottom: 1rem }
 .help .example { font-size: 1.5rem; text-align: center }
 
+/* My cuts is knitted from the patch's yarns. */
+.knitted { background: url(/stitch.svg) var(--yarn); color: var(--pearl); text-shadow: 0 1px 2px #000 }
+.mark-untouched { --yarn: #282538 }
+:is(.mark-begun, .mark-unchecked) { --yarn: #2e427a }
+.mark-closed { --yarn: #18626c }
+.mark-finest { --yarn: #962c36 }
+.mark-finest svg { fill: var(--marigold); color: var(--marigold) }
+
+.my-cuts { display: flex; flex-direction: column; width: 50rem; max-width: calc(100vw - 0.5rem); max-height: calc(100dvh - 1rem); padding: 0; overflow: hidden; background: var(--raised) }
+.my-cuts > header { --yarn: #683066; display: flex; align-items: center; gap: 1.5rem; margin: 0; padding: 0.7rem 0.75rem 0.7rem 1.25rem; border-bottom: 2px dashed var(--marigold) }
+.my-cuts h2 { margin: 0 auto 0 0; font: 600 1.7rem var(--font-heading); white-space: nowrap }
+.my-cuts h3 { margin: 0; font: 600 1.15rem / 2.25rem var(--font-heading) }
+.my-cuts > header button { color: inherit }
+
+.streaks { display: flex; gap: inherit; margin: 0; text-align: center }
+.streaks dt { font-size: 0.8rem; color: inherit }
+.streaks dd { margin: 0; font: 600 1.7rem / 1.1 var(--font-heading); font-variant-numeric: lining-nums; color: var(--marigold) }
+
+.swatches { display: grid; grid-template-columns: 3fr 2fr; gap: 1rem 1.25rem; margin: 0; padding: 0.75rem 1.25rem 1.25rem; overflow-y: auto }
+
+.numbered { display: flex; flex-direction: column; min-width: 0; min-height: 20rem }
+.numbered ul { flex: 1 1 0; margin: 0 -4px; padding: 4px; overflow-y: auto; list-style: none }
+.numbered li { margin: 0; padding-bottom: 4px }
+.numbered button { display: grid; grid-template-columns: auto 1fr; align-items: center; gap: 0 0.6rem; width: 100%; min-height: 52px; padding: 0.3rem 0.6rem; border-radius: 6px; text-align: left }
+.numbered svg { grid-row: span 2; width: 1.3rem; height: 1.3rem }
+.numbered small { font-size: 0.8rem; color: inherit }
+.swatches .knitted:enabled:hover { filter: brightness(1.2) }
+
 .keypad { display: grid; gap: 5px; width: 100%; max-width: 34rem; margin: 0.6rem 0 0; padding: 0; border: 0 }
 .keypad div { display: flex; justify-content: center; gap: 4px }
 
@@ -162,11 +191,11 @@ aside .legend { margin-top: auto; font-size: 0.85rem; color: var(--muted-foregro
   }
 
   main > header { align-self: center; padding: 0 0 0 0.25rem }
-  h1 { font-size: 1.35rem }
+  h1 { font-size: min(1.35rem, 5vw) }
   main .wide-only { display: none }
   .pattern { margin: 0; font-size: 0.8rem }
   nav { gap: 0; height: auto; align-self: center; justify-self: end }
-  nav > button { justify-content: center; padding-inline: 0.7rem }
+  nav > button { justify-content: center; width: min(2.75rem, 11vw); min-width: 0; padding-inline: 0 }
 
   .figures { margin: 0.3rem 0.25rem; padding: 0.2rem 0; border-block-width: 1px }
   .best { margin-top: 0 }
@@ -184,13 +213,20 @@ aside .legend { margin-top: auto; font-size: 0.85rem; color: var(--muted-foregro
   aside { position: absolute; grid-area: auto; inset: 100% 0 auto; padding: 1rem 1rem 2rem }
 }
 
+@media (width < 44rem) {
+  .my-cuts > header { gap: 0.9rem; padding: 0.5rem 0.25rem 0.5rem 0.75rem }
+  .swatches { display: block; padding: 0.5rem }
+  .numbered { min-height: 0 }
+  .numbered ul { flex: none; overflow-y: visible }
+}
+
 /* A phone on its side has the patch on the left, and everything else on the right. */
 @media (height < 30rem) and (orientation: landscape) {
   main {
     grid-template:
       "stage header nav" auto
       "stage score  score" auto
-      "stage bench  bench" 1fr / minmax(0, 1fr) 14rem 8.5rem;
+      "stage bench  bench" 1fr / minmax(0, 1fr) 12.5rem 11rem;
   }
 
   .bench { align-content: end }

@@ -25,6 +25,8 @@ const saved_key = "basket"
 live saved =
   storage.slot(saved_key, Basket {}, from_text: basket.read, on.outside_change: follow_other_tab())
 
+pub live saved_work = @saved.value
+
 // The cut for an address that doesn't name one.
 var home = if @saved.value.has_practiced { todays_cut() } else { Pattern.practice }
 live named = Pattern.from_code(router.query("cut") else "")
@@ -232,6 +234,12 @@ fn follow_other_tab() {
   update_album()
 }
 
+// Brings all that My cuts shows up to date.
+pub fn look_back() {
+  catch_up()
+  update_album()
+}
+
 fn update_album() { results.look_at(@pattern, @mending, work: @saved.value) }
 
 // A save writes back only what could be read, so the warning ends with the next one.
@@ -242,7 +250,7 @@ task warn_of_damage {
   }
 }
 
-fn today() -> time.Date { locale.local_date(Clock.now()) else time.date(Clock.now()) }
+pub fn today() -> time.Date { locale.local_date(Clock.now()) else time.date(Clock.now()) }
 
 pub fn todays_cut() -> Pattern { :daily(today()) }
 

@@ -1,10 +1,9 @@
-import clock { FakeClock }
 import json
 import random { Rng }
 import test_tabs { BrowserTab, css, open_blank_tab, open_tab, role, wait }
 import ./joins { count_letters }
 import ./helpers {
-  held_rows, open_page, open_practice, message, score, sew_word, sew_finest, sewn_on, sewn_words,
+  clock_at, held_rows, open_page, open_practice, message, score, sew_word, sew_finest, sewn_on, sewn_words,
 }
 
 with test_tabs
@@ -82,10 +81,6 @@ fn come_back_in(zone: Str) -> BrowserTab {
   tab.store(:local, "basket", json.encode(Basket { has_practiced: true }))
   tab.visit("/")
   tab
-}
-
-fn clock_at(moment: Str) -> FakeClock {
-  FakeClock { ms: (time.parse(moment) else panic("that's a time")).ms() }
 }
 
 test "after midnight, Yesterday's cut has the work that was done at the bare address" {

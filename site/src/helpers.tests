@@ -1,3 +1,5 @@
+import clock { FakeClock }
+import time
 import test_tabs { BrowserTab, css, open_blank_tab }
 import ./course { Stitch, whole }
 import ./joins { Join }
@@ -108,3 +110,29 @@ pub const earlier_work = `{"pieces":[{"code":"nick-12","joins":[`
   + `{"left":2,"right":2,"letters":"ea"},{"left":3,"right":4,"letters":"n"},`
   + `{"left":4,"right":5,"letters":""},{"left":6,"right":6,"letters":"ter"}]},`
   + `{"code":"2027-01-08","joins":[{"left":4,"right":5,"letters":""}]}],"has_practiced":true}`
+
+// Takes some steps in another tab, whose saves this one misses.
+pub fn miss(tab: BrowserTab, address: Str, steps: fn(BrowserTab)) {
+  other = open_blank_tab(browser: "elsewhere")
+  other.set_reduced_motion(true)
+  other.set_frame_rate(10)
+  for key in ["album", "basket"] { other.store(:local, key, tab.stored(:local, key)) }
+  other.visit(address)
+  steps(other)
+  for key in ["album", "basket"] {
+    tab.store(:local, key, other.stored(:local, key), is_heard: false)
+  }
+}
+
+pub fn open_with(key: Str, text: Str, address: Str) -> BrowserTab {
+  tab = open_blank_tab()
+  tab.set_reduced_motion(true)
+  tab.set_frame_rate(10)
+  tab.store(:local, key, text)
+  tab.visit(address)
+  tab
+}
+
+pub fn clock_at(moment: Str) -> FakeClock {
+  FakeClock { ms: (time.parse(moment) else panic("that's a time")).ms() }
+}

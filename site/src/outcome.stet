@@ -21,6 +21,7 @@ pub data Outcome {
   // Joins that a page with no album saved, until the cut has been made to see if they close it.
   unchecked: List<Join> = [],
 }
+
 Outcome is Json
 
 // A short text that tells one set of joins from another.
@@ -47,5 +48,9 @@ pub fn Outcome.offer(edit self, mending: Mending) {
 
   if not mending.is_closed() { return }
   if @best is some(best) and best.letters() <= mending.scar() { return }
-  @best = Best { joins: mending.joins, finest: count_letters(mending.cut.finest), is_helped: @is_helped }
+  @best = Best {
+    joins: mending.joins,
+    finest: count_letters(mending.cut.finest),
+    is_helped: @is_helped,
+  }
 }

@@ -1,7 +1,7 @@
 import json
-import test_tabs { BrowserTab, becomes_true, css, open_blank_tab, wait }
+import test_tabs { BrowserTab, becomes_true, css, wait }
 import ./helpers {
-  best, earlier_work, eight, eleven, nine, open_page, open_practice, score, sew_all, sew_finest,
+  best, earlier_work, eight, eleven, miss, nine, open_page, open_practice, open_with, score, sew_all, sew_finest,
   sew_straight_across, sewn_on, sewn_words,
 }
 import ./joins { Join }
@@ -58,19 +58,6 @@ test "opening a cut saves nothing, and the practice patch has a best too" {
   expect tab.stored(:local, "album") is none
   sew_finest(tab)
   expect best(tab) == "3"
-}
-
-// Takes some steps in another tab, whose saves this one misses.
-fn miss(tab: BrowserTab, address: Str, steps: fn(BrowserTab)) {
-  other = open_blank_tab(browser: "elsewhere")
-  other.set_reduced_motion(true)
-  other.set_frame_rate(10)
-  for key in ["album", "basket"] { other.store(:local, key, tab.stored(:local, key)) }
-  other.visit(address)
-  steps(other)
-  for key in ["album", "basket"] {
-    tab.store(:local, key, other.stored(:local, key), is_heard: false)
-  }
 }
 
 test "a tab that has missed a finer best doesn't replace it" {
@@ -185,15 +172,6 @@ fn saved_album() -> Text {
   made.note(:numbered(:nick, 12), sewn_on("nick-12", nine), :changed)
   made.note(:practice, sewn_on("practice", "nee-d-le thr-e-ad sti-t-ch"), :changed)
   json.encode(made)
-}
-
-fn open_with(key: Str, text: Str, address: Str) -> BrowserTab {
-  tab = open_blank_tab()
-  tab.set_reduced_motion(true)
-  tab.set_frame_rate(10)
-  tab.store(:local, key, text)
-  tab.visit(address)
-  tab
 }
 
 test "damage loses only one cut's result, with a warning until the next word is saved" {

@@ -15,7 +15,9 @@ pub view Score() {
       <div class="best">
         <dl>
           <dt>"Your best"</dt>
-          <dd>"{best.letters()}" if best.is_helped { <small>" with help"</small> }</dd>
+          <dd>
+            "{best.letters()}" if best.is_helped { <small>" with help"</small> }
+          </dd>
         </dl>
         if best.joins != game.mending.joins {
           <button class="small" on.click={game.go_back_to_best()}>"Back to my best"</button>

@@ -1,11 +1,13 @@
-// The buttons for choosing a cut, starting it over and getting help.
+// The buttons for choosing a cut, looking back at others, starting it over and getting help.
 import icons { Icon }
 import widgets/menus
 import ./game
 import ./help { Help }
+import ./my_cuts { MyCuts }
 import ./pattern { Length }
 
 pub view Toolbar() {
+  var shows_my_cuts = false
   var shows_help = false
 
   <nav aria-label="Cuts">
@@ -26,6 +28,17 @@ pub view Toolbar() {
       <menus.MenuItem on.click={game.go_to(:practice)}>"The practice patch"</menus.MenuItem>
     </menus.Menu>
     <button
+      class="ghost"
+      aria-label="My cuts"
+      on.click={
+        game.look_back()
+        @shows_my_cuts = true
+      }
+    >
+      <Icon name={icons.calendar_heart}/>
+      <span class="wide-only">"My cuts"</span>
+    </button>
+    <button
       class="ghost icon"
       aria-label="Start over"
       data-tip="Start over"
@@ -42,6 +55,7 @@ pub view Toolbar() {
     >
       <Icon name={icons.circle_question_mark}/>
     </button>
+    if @shows_my_cuts { <MyCuts on.close={@shows_my_cuts = false}/> }
     if @shows_help { <Help on.close={@shows_help = false}/> }
   </nav>
 }

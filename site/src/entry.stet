@@ -1,0 +1,56 @@
+// What My cuts says of each cut. It makes none of them, which would be far too slow.
+import ./advice
+import ./album { Album }
+import ./basket { Basket }
+import ./outcome { Best }
+import ./pattern { Pattern }
+
+// A cut is `unchecked` only for a while, if it was sewn before the page had an album.
+pub table Mark | label: Str {
+  untouched | "Untouched"
+  begun | "Begun"
+  unchecked | "Being checked"
+  closed | "Closed"
+  finest | "Finest"
+}
+
+pub data Entry {
+  key pattern: Pattern,
+  best: Best? = none,
+  has_words: Bool = false,
+  is_unchecked: Bool = false,
+}
+
+pub fn Entry.mark(self) -> Mark {
+  if @best is some(best) {
+    return if best.letters() == best.finest { :finest } else { :closed }
+  }
+
+  if @is_unchecked { return :unchecked }
+  if @has_words { :begun } else { :untouched }
+}
+
+// Such as "Closed, 9 letters with help. The finest: 8".
+pub fn Entry.summary(self) -> Text {
+  best = @best else return @mark().label
+  help = if best.is_helped { " with help" } else { "" }
+  "{@mark().label}, {advice.letters(best.letters())}{help}. The finest: {best.finest}"
+}
+
+// An entry for each cut in the album. The one that was sewn or unpicked last comes first.
+pub fn entries_of(kept: Album, work: Basket) -> Map<Pattern, Entry> {
+  begun = Set.of(work.pieces.filter(piece => not piece.joins.is_empty()).map(piece => piece.code))
+  var entries = Map<Pattern, Entry>()
+  for outcome in reverse kept.outcomes {
+    blank = Entry { pattern: outcome.pattern, has_words: begun.has(outcome.pattern.code()) }
+    edit entry = entries.get_or_insert(outcome.pattern, blank)
+    if entry.best is none { entry.best = outcome.best }
+    if not outcome.unchecked.is_empty() { entry.is_unchecked = true }
+  }
+
+  entries
+}
+
+pub fn numbered(entries: Map<Pattern, Entry>) -> List<Entry> {
+  entries.values().filter(entry => entry.pattern is :numbered(_, _) and entry.mark() != :untouched)
+}

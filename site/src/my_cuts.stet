@@ -1,0 +1,65 @@
+// The panel with the streak and the cuts that have been played.
+import icons { Icon }
+import widgets/dialog
+import ./badge { Badge }
+import ./entry { Entry }
+import ./game
+import ./pattern { Pattern }
+import ./results
+import ./streak
+
+pub view MyCuts(on.close) {
+  var today = game.today()
+
+  live entries = entry.entries_of(results.kept, game.saved_work)
+  live days = results.kept.counted_days()
+
+  task follow_the_date {
+    loop {
+      await sleep(10s)
+      @today = game.today()
+    }
+  }
+
+  fn choose(chosen: Pattern) {
+    game.go_to(chosen)
+    on.close()
+  }
+
+  <dialog.Dialog class="my-cuts" aria-labelledby="my-cuts-title" on.close={on.close()}>
+    <header class="knitted">
+      <h2 id="my-cuts-title">"My cuts"</h2>
+      <dl class="streaks">
+        <div><dt>"Streak"</dt><dd>"{streak.current(@days, @today.day_number())}"</dd></div>
+        <div><dt>"Longest"</dt><dd>"{streak.longest(@days)}"</dd></div>
+      </dl>
+      <button class="ghost icon" aria-label="Close" on.click={on.close()}>
+        <Icon name={icons.x}/>
+      </button>
+    </header>
+    <div class="swatches">
+      <NumberedCuts entries={entry.numbered(@entries)} on.choose={choose(value)}/>
+    </div>
+  </dialog.Dialog>
+}
+
+view NumberedCuts(entries: List<Entry>, on.choose: Pattern) {
+  <section class="numbered" aria-labelledby="numbered-title">
+    <h3 id="numbered-title">"Numbered cuts"</h3>
+    if entries.is_empty() {
+      <p class="muted">"None yet. Choose a nick, a gash or a rent from New cut, and sew a word."</p>
+    }
+    <ul>
+      for each in entries row_height 56 {
+        <li>
+          <button class="plain knitted mark-{each.mark().name}" on.click={on.choose(each.pattern)}>
+            <Badge mark={each.mark()}/>
+            <b>{each.pattern.title()}</b>
+            " "
+            <small>{each.summary()}</small>
+          </button>
+        </li>
+      }
+    </ul>
+  </section>
+}
