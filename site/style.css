@@ -132,13 +132,13 @@ aside .legend { margin-top: auto; font-size: 0.85rem; color: var(--muted-foregro
 
 /* My cuts is knitted from the patch's yarns. */
 .knitted { background: url(/stitch.svg) var(--yarn); color: var(--pearl); text-shadow: 0 1px 2px #000 }
-.mark-untouched { --yarn: #282538 }
+.mark-untouched { --yarn: #3e3a54 }
 :is(.mark-begun, .mark-unchecked) { --yarn: #2e427a }
 .mark-closed { --yarn: #18626c }
 .mark-finest { --yarn: #962c36 }
 .mark-finest svg { fill: var(--marigold); color: var(--marigold) }
 
-.my-cuts { display: flex; flex-direction: column; width: 50rem; max-width: calc(100vw - 0.5rem); max-height: calc(100dvh - 1rem); padding: 0; overflow: hidden; background: var(--raised) }
+.my-cuts { display: flex; flex-direction: column; width: 50rem; max-width: calc(100vw - 0.5rem); max-height: calc(100dvh - 1rem); padding: 0; overflow: hidden; background: var(--felt) }
 .my-cuts > header { --yarn: #683066; display: flex; align-items: center; gap: 1.5rem; margin: 0; padding: 0.7rem 0.75rem 0.7rem 1.25rem; border-bottom: 2px dashed var(--marigold) }
 .my-cuts h2 { margin: 0 auto 0 0; font: 600 1.7rem var(--font-heading); white-space: nowrap }
 .my-cuts h3 { margin: 0; font: 600 1.15rem / 2.25rem var(--font-heading) }
@@ -149,6 +149,28 @@ aside .legend { margin-top: auto; font-size: 0.85rem; color: var(--muted-foregro
 .streaks dd { margin: 0; font: 600 1.7rem / 1.1 var(--font-heading); font-variant-numeric: lining-nums; color: var(--marigold) }
 
 .swatches { display: grid; grid-template-columns: 3fr 2fr; gap: 1rem 1.25rem; margin: 0; padding: 0.75rem 1.25rem 1.25rem; overflow-y: auto }
+
+.months { display: flex; align-items: center; text-align: center }
+.months h3 { flex: 1; white-space: nowrap }
+.months button { min-width: 0; width: 2.25rem }
+.months [aria-disabled=true] { opacity: 0.35 }
+
+/* Every month has room for six weeks, so that its buttons hold still. */
+.days { display: grid; grid-template: auto repeat(6, minmax(3.75rem, auto)) / repeat(7, minmax(0, 1fr)); gap: 3px; margin-top: 0.25rem }
+.days abbr { font-size: 0.75rem; text-align: center; color: var(--muted-foreground) }
+.days button { display: flex; flex-direction: column; align-items: center; justify-content: start; gap: 1px; width: auto; min-width: 0; height: auto; padding: 3px 0; border-radius: 5px; line-height: 1.1 }
+.days button:disabled { opacity: 0.5 }
+.days button:focus-visible { z-index: 1 }
+.days [aria-current=date] { box-shadow: inset 0 0 0 2px var(--marigold) }
+.days b { font-size: min(0.95rem, 3.6vw) }
+.days small { font-size: min(0.7rem, 2.8vw); text-align: center; color: inherit }
+.date { display: flex; align-items: center; justify-content: space-between; align-self: stretch; height: 1rem; padding-inline: 4px; font-size: 0.8rem }
+:is(.date, .key) svg { flex: none; width: 0.9rem; height: 0.9rem }
+
+.key { display: flex; flex-wrap: wrap; gap: 0.3rem 0.75rem; margin: 0.7rem 0 0; padding: 0; list-style: none; font-size: 0.8rem; color: var(--muted-foreground) }
+.key li { display: flex; align-items: center; gap: 0.3rem; margin: 0 }
+.key span { display: grid; place-items: center; width: 1.3rem; height: 1.3rem; border-radius: 4px }
+.key b { color: var(--pearl) }
 
 .numbered { display: flex; flex-direction: column; min-width: 0; min-height: 20rem }
 .numbered ul { flex: 1 1 0; margin: 0 -4px; padding: 4px; overflow-y: auto; list-style: none }
@@ -216,7 +238,7 @@ aside .legend { margin-top: auto; font-size: 0.85rem; color: var(--muted-foregro
 @media (width < 44rem) {
   .my-cuts > header { gap: 0.9rem; padding: 0.5rem 0.25rem 0.5rem 0.75rem }
   .swatches { display: block; padding: 0.5rem }
-  .numbered { min-height: 0 }
+  .numbered { min-height: 0; margin-top: 0.75rem }
   .numbered ul { flex: none; overflow-y: visible }
 }
 

@@ -7,11 +7,11 @@ import ./pattern { Pattern }
 
 // A cut is `unchecked` only for a while, if it was sewn before the page had an album.
 pub table Mark | label: Str {
-  untouched | "Untouched"
-  begun | "Begun"
-  unchecked | "Being checked"
-  closed | "Closed"
-  finest | "Finest"
+  untouched    | "Untouched"
+  begun        | "Begun"
+  unchecked    | "Being checked"
+  closed       | "Closed"
+  finest       | "Finest"
 }
 
 pub data Entry {

@@ -1,6 +1,6 @@
 import clock { FakeClock }
-import time
 import test_tabs { BrowserTab, css, open_blank_tab }
+import time
 import ./course { Stitch, whole }
 import ./joins { Join }
 import ./mending { Mending }
@@ -60,6 +60,16 @@ pub fn open_page(address: Str, animated: Bool = false) -> BrowserTab {
 // The size of the scar, the finest possible, and the number of loose halves.
 pub fn score(tab: BrowserTab) -> List<Text> { tab.texts(css(".score dd")) }
 pub fn best(tab: BrowserTab) -> Text { tab.texts(css(".best dd")).join("") }
+
+// What each day of the calendar's month says of its cut, from the 1st on.
+pub fn day_summaries(tab: BrowserTab) -> List<Text> {
+  List.filled_by(tab.count(css(".days button")), at => {
+    Text(tab.name_of(day_button(at + 1)).cut_text(": ").1 else "")
+  })
+}
+
+pub fn day_button(day: Int) -> Text { css(".days button:nth-of-type({day})") }
+
 pub fn message(tab: BrowserTab) -> Text { tab.texts(css(".message")).join("") }
 
 pub fn sewn_words(tab: BrowserTab) -> List<Text> {

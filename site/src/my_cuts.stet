@@ -2,6 +2,7 @@
 import icons { Icon }
 import widgets/dialog
 import ./badge { Badge }
+import ./calendar { Calendar }
 import ./entry { Entry }
 import ./game
 import ./pattern { Pattern }
@@ -38,6 +39,7 @@ pub view MyCuts(on.close) {
       </button>
     </header>
     <div class="swatches">
+      <Calendar today={@today} entries={@entries} on.choose={choose(value)}/>
       <NumberedCuts entries={entry.numbered(@entries)} on.choose={choose(value)}/>
     </div>
   </dialog.Dialog>

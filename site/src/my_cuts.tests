@@ -3,8 +3,8 @@ import test_tabs { BrowserTab, css, open_blank_tab, wait }
 import ./album { Album }
 import ./basket { Basket }
 import ./helpers {
-  best, clock_at, eight, miss, nine, open_page, open_practice, sew_all, sew_finest, sewn_on,
-  sewn_words, spelling,
+  best, clock_at, day_summaries, eight, miss, nine, open_page, open_practice, sew_all, sew_finest,
+  sewn_on, sewn_words, spelling,
 }
 import ./joins { Join }
 import ./outcome { Outcome, gist }
@@ -139,6 +139,9 @@ test "the streak counts the days whose cut was closed on the day" {
     expect streaks(tab) == ["1", "2"]
     wait(24h)
     expect streaks(tab) == ["0", "2"]
+    tab.click("My cuts")
+    expect day_summaries(tab)[2..9].map(summary => Text(summary.cut(',').0))
+      == ["Untouched", "Finest", "Finest", "Finest", "Finest", "Finest", "Untouched"]
 
     tab.visit("/?cut=2027-01-09")
     tab.click("Hint")

@@ -1,8 +1,8 @@
 import json
 import test_tabs { BrowserTab, becomes_true, css, wait }
 import ./helpers {
-  best, earlier_work, eight, eleven, miss, nine, open_page, open_practice, open_with, score, sew_all, sew_finest,
-  sew_straight_across, sewn_on, sewn_words,
+  best, earlier_work, eight, eleven, miss, nine, open_page, open_practice, open_with, score,
+  sew_all, sew_finest, sew_straight_across, sewn_on, sewn_words,
 }
 import ./joins { Join }
 
