@@ -60,5 +60,5 @@ async function* problems() {
 }
 
 const found = await Array.fromAsync(problems()).catch(error => [`${error}`]);
-fetch("/lists-fit", { method: "POST", body: JSON.stringify(found) });
+fetch("/check", { method: "POST", body: JSON.stringify(found) });
 </script>

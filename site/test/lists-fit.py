@@ -4,64 +4,14 @@
 A page test can't see this, since a <select> that cuts its text short reports no overflow. So this
 serves the built site beside lists-fit.html, which measures the lists in Chromium and posts back.
 """
-import functools, http.server, json, os, pathlib, queue, shutil, signal, subprocess, sys, tempfile
-import threading
+import json, sys
 
-site = pathlib.Path(__file__).resolve().parent.parent
+sys.dont_write_bytecode = True
+from harness import check, site
+
 families = (site / "src/words.txt").read_text().splitlines()
 everyday = [family.split()[0].upper() for family in families if not family.startswith("?")]
 
 # A half has at most four letters, and leaves at least three for the bridge and the other half.
 halves = sorted({half for word in everyday if len(word) >= 7 for half in (word[:4], word[-4:])})
-reports = queue.Queue()
-
-
-class Handler(http.server.SimpleHTTPRequestHandler):
-    def do_GET(self):
-        if self.path != "/lists-fit":
-            return super().do_GET()
-        page = (site / "test/lists-fit.html").read_text()
-        self.reply(page.replace("HALVES", json.dumps(halves)).encode())
-
-    def do_POST(self):
-        reports.put(json.loads(self.rfile.read(int(self.headers["Content-Length"]))))
-        self.reply(b"")
-
-    def reply(self, body):
-        self.send_response(200)
-        self.send_header("Content-Type", "text/html; charset=utf-8")
-        self.end_headers()
-        self.wfile.write(body)
-
-    def log_message(self, *_):
-        pass
-
-
-handler = functools.partial(Handler, directory=os.environ["SITE"])
-server = http.server.ThreadingHTTPServer(("127.0.0.1", 0), handler)
-threading.Thread(target=server.serve_forever, daemon=True).start()
-
-chromium = os.environ.get("CHROME_PATH") or os.environ.get("CHROME") or shutil.which("chromium")
-if not chromium:
-    sys.exit("This needs Chromium, on PATH or in CHROME_PATH.")
-
-with tempfile.TemporaryDirectory(ignore_cleanup_errors=True) as profile:
-    flags = ["--headless", "--hide-scrollbars", "--disable-background-networking"]
-    if os.environ.get("STET_NO_BROWSER_SANDBOX") == "1":  # The page tests go by this too.
-        flags.append("--no-sandbox")
-    address = f"http://127.0.0.1:{server.server_port}/lists-fit"
-    browser = subprocess.Popen(
-        [chromium, *flags, f"--user-data-dir={profile}", address],
-        stdout=subprocess.DEVNULL,
-        stderr=subprocess.DEVNULL,
-        start_new_session=True,
-    )
-    try:
-        problems = reports.get(timeout=120)
-    except queue.Empty:
-        problems = ["Chromium sent no measurements."]
-    finally:
-        os.killpg(browser.pid, signal.SIGKILL)
-        browser.wait()
-
-sys.exit("\n".join(problems) or None)
+check((site / "test/lists-fit.html").read_text().replace("HALVES", json.dumps(halves)))
