@@ -145,7 +145,11 @@ pub fn let_go() {
   if hand.tapped is some(half) { choose(half) } else { @first_choice = none }
 }
 
-pub fn take_help() { results.note(@pattern, @mending, :helped) }
+// Any scar that was made before this has to reach the album first.
+pub fn take_help() {
+  catch_up()
+  results.note(@pattern, @mending, :helped)
+}
 
 pub fn give_hint() {
   take_help()

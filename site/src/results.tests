@@ -228,3 +228,11 @@ test "an earlier version's scar is kept, even if the basket drops it before it's
   tab.visit("/?cut=nick-12")
   expect sewn_words(tab).is_empty() and best(tab) == "9"
 }
+
+test "a hint doesn't mark a scar that an earlier version has just made in another tab" {
+  tab = open_page("/?cut=nick-12")
+  tab.store(:local, "basket", earlier_work, is_heard: false)
+  tab.click("Hint")
+  tab.reload()
+  expect best(tab) == "9"
+}
