@@ -112,6 +112,8 @@ pub fn try_unpicking(mending: Mending, join: Join) -> Message {
 
 // A result to send to a friend. It shows the shape of the scar, and none of its words.
 pub fn summary(title: Str, mending: Mending, is_helped: Bool, link: Str) -> Text {
+  claim if is_helped { result.ends_with("\nWith help.\n" + link) }
+
   var lines: List<Text> = ["Words Knit the Cut", title]
   for join in mending.joins { lines.push("🟨{"⬜".repeat(join.letters.size)}🟨") }
   lines.push("My scar: {letters(mending.scar())}. The finest: {count_letters(mending.cut.finest)}.")

@@ -3,7 +3,7 @@ import json { Json, RawJson }
 import time
 import ./basket { Basket }
 import ./cut { Cut }
-import ./joins { count_letters }
+import ./joins { count_letters, letters_in }
 import ./mending { Mending }
 import ./outcome { Best, Outcome, gist }
 import ./pattern { Pattern }
@@ -21,25 +21,87 @@ fn Event.is_work(self) -> Bool { self is :changed | :sewn(_) }
 // What's known of a cut, without any best that doesn't close it. A cut has several outcomes after
 // `take_in`, or if damage gives it another's, and none of them may hide the rest.
 pub fn Album.outcome_of(self, pattern: Pattern, cut: Cut) -> Outcome {
-  found = @outcomes.filter(it => it.pattern == pattern)
-  bests = found
-    .filter_map(it => it.best)
-    .filter(best => best.closes(cut))
-    .map(best => Best { ..best, finest: count_letters(cut.finest) })
+  claim result.pattern == pattern and result.unchecked.is_empty()
+  claim result.is_helped == any it in @outcomes { it.pattern == pattern and it.is_helped }
+  claim result.is_counted == any it in @outcomes { it.pattern == pattern and it.is_counted }
+  claim if result.best is some(best) {
+    cut.gap.is_closed_by(best.joins) and best.finest == letters_in(cut.finest)
+  }
 
+  // No scar that closes the cut is lost for a worse one.
+  claim every it in @outcomes {
+    if it.pattern == pattern and it.best is some(best) and cut.gap.is_closed_by(best.joins) {
+      result.is_as_fine_as(best.joins)
+    }
+  }
+
+  claim every it in @outcomes {
+    if it.pattern == pattern
+        and not it.unchecked.is_empty()
+        and cut.gap.is_closed_by(it.unchecked) {
+      result.is_as_fine_as(it.unchecked)
+    }
+  }
+
+  // None is invented, and none sheds its help.
+  claim if result.best is some(best) {
+    any it in @outcomes {
+      it.pattern == pattern and comes_from(best, it, result.is_helped)
+    }
+  }
+
+  found = @outcomes.filter(it => it.pattern == pattern)
   var outcome = Outcome {
     pattern,
-    best: bests.min_by(best => best.letters()),
+    best: finest_saved(found, cut),
     is_helped: found.any(it => it.is_helped),
     is_counted: found.any(it => it.is_counted),
     seen: found.last()?.seen else "",
   }
 
-  for each in found {
+  spec first = outcome
+  for at, each in found {
+    invariant outcome == Outcome { ..first, best: outcome.best }
+    invariant if first.best is some(best) { outcome.is_as_fine_as(best.joins) }
+    invariant every it in found[..at] {
+      if not it.unchecked.is_empty() and cut.gap.is_closed_by(it.unchecked) {
+        outcome.is_as_fine_as(it.unchecked)
+      }
+    }
+
+    invariant if outcome.best is some(best) {
+      any it in found { comes_from(best, it, outcome.is_helped) }
+    }
+
     if not each.unchecked.is_empty() { outcome.offer(basket.resume(copy cut, each.unchecked)) }
   }
 
   outcome
+}
+
+fn finest_saved(outcomes: [Outcome], cut: Cut) -> Best? {
+  claim every it in outcomes {
+    if it.best is some(saved) and cut.gap.is_closed_by(saved.joins) {
+      result is some(best) and letters_in(best.joins) <= letters_in(saved.joins)
+    }
+  }
+
+  claim if result is some(best) {
+    cut.gap.is_closed_by(best.joins)
+      and best.finest == letters_in(cut.finest)
+      and any it in outcomes {
+        it.best is some(saved) and saved.joins == best.joins and saved.is_helped == best.is_helped
+      }
+  }
+
+  closing = outcomes.filter_map(it => it.best).filter(best => best.closes(cut))
+  best = try closing.min_by(it => it.letters())
+  Best { ..best, finest: count_letters(cut.finest) }
+}
+
+spec fn comes_from(best: Best, source: Outcome, is_helped: Bool) -> Bool {
+  (source.best is some(saved) and saved.joins == best.joins and saved.is_helped == best.is_helped)
+    or (best.is_helped == is_helped and every join in best.joins { source.unchecked.has(join) })
 }
 
 // Copies any work that was saved by a page with no album, before the basket can forget it. Such a
@@ -58,6 +120,53 @@ pub fn Album.take_in(edit self, work: Basket) {
 
 // `mending` is how the cut stands after the event.
 pub fn Album.note(edit self, pattern: Pattern, mending: Mending, event: Event) {
+  spec before = (old self).outcome_of(pattern, mending.cut)
+  spec is_closed = mending.cut.gap.is_closed_by(mending.joins)
+  spec is_new_best = is_closed and not before.is_as_fine_as(mending.joins)
+  spec is_on_the_day = event is :sewn(today) and pattern == :daily(today)
+  spec is_helped = before.is_helped or event == :helped
+  spec is_counted = before.is_counted or (is_closed and is_on_the_day)
+  spec best = if is_new_best {
+    some(Best {
+      joins: mending.joins,
+      finest: count_letters(mending.cut.finest),
+      is_helped: before.is_helped,
+    })
+  } else {
+    before.best
+  }
+
+  claim every it in @outcomes {
+    if it.pattern == pattern {
+      it.best == best
+        and it.is_helped == is_helped
+        and it.is_counted == is_counted
+        and it.unchecked.is_empty()
+    }
+  }
+
+  claim if best is not none or is_helped or is_counted {
+    any it in @outcomes { it.pattern == pattern }
+  }
+
+  // Every other cut's outcome stays, in its order.
+  claim others(@outcomes, pattern) == others(old @outcomes, pattern)
+  claim if event.is_work() and not gist(mending.joins).is_empty() {
+    @outcomes.last()?.pattern == pattern
+  }
+
+  // Whatever happens, no cut loses its help mark, its day or its scar.
+  claim every was in old @outcomes {
+    any now in @outcomes {
+      now.pattern == was.pattern
+        and (now.is_helped or not was.is_helped)
+        and (now.is_counted or not was.is_counted)
+        and if was.best is some(scar) and mending.cut.gap.is_closed_by(scar.joins) {
+          now.is_as_fine_as(scar.joins)
+        }
+    }
+  }
+
   var outcome = @outcome_of(pattern, mending.cut)
   outcome.offer(mending)
   if event == :helped { outcome.is_helped = true }
@@ -77,6 +186,12 @@ pub fn Album.note(edit self, pattern: Pattern, mending: Mending, event: Event) {
 
 // The number of each day that counts.
 pub fn Album.counted_days(self) -> Set<Int> {
+  claim every number: Int {
+    result.has(number) == any it in @outcomes {
+      it.is_counted and it.pattern is :daily(day) and day.day_number() == number
+    }
+  }
+
   Set.of(@outcomes.filter_map(it => {
     if it.is_counted and it.pattern is :daily(day) { Int(day.day_number()) } else { none }
   }))
@@ -85,15 +200,28 @@ pub fn Album.counted_days(self) -> Set<Int> {
 // Replaces all that there is for this cut, just before the outcome that's `at` this place.
 fn Album.put(edit self, outcome: Outcome, at: Size) {
   require at <= @outcomes.size
+  claim others(@outcomes, outcome.pattern) == others(old @outcomes, outcome.pattern)
+  claim every it: Outcome {
+    @outcomes.has(it)
+      == (it == outcome or (it.pattern != outcome.pattern and (old @outcomes).has(it)))
+  }
+
+  claim if at == old @outcomes.size { @outcomes.last() == outcome }
 
   earlier = @outcomes[..at].filter(it => it.pattern != outcome.pattern)
   later = @outcomes[at..].filter(it => it.pattern != outcome.pattern)
   @outcomes = earlier + [outcome] + later
 }
 
+spec fn others(outcomes: [Outcome], pattern: Pattern) -> [Outcome] {
+  outcomes.filter(it => it.pattern != pattern)
+}
+
 // All that can be read of saved text. The first try is strict, so that a field whose name is
 // damaged isn't lost with no warning.
 pub fn read(text: Str) -> Album? {
+  claim result is not none
+
   json.decode_strict<Album>(text) catch _ {
     Album {
       outcomes: entries_in(text).filter_map(entry => json.try_decode<Outcome>(entry)),
@@ -101,6 +229,8 @@ pub fn read(text: Str) -> Album? {
     }
   }
 }
+
+pub proof fn album_comes_back(album: Album) { claim read(json.encode(album)) == album }
 
 data Entries is Json { outcomes: List<RawJson> }
 

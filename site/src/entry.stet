@@ -39,6 +39,18 @@ pub fn Entry.summary(self) -> Text {
 
 // An entry for each cut in the album. The one that was sewn or unpicked last comes first.
 pub fn entries_of(kept: Album, work: Basket) -> Map<Pattern, Entry> {
+  // Each best is shown for its own cut, just as it was saved, and no cut with a best goes without.
+  claim every pattern, entry in result {
+    entry.pattern == pattern
+      and if entry.best is not none {
+        any it in kept.outcomes { it.pattern == pattern and it.best == entry.best }
+      }
+  }
+
+  claim every it in kept.outcomes {
+    result.get(it.pattern) is some(entry) and (it.best is none or entry.best is not none)
+  }
+
   begun = Set.of(work.pieces.filter(piece => not piece.joins.is_empty()).map(piece => piece.code))
   var entries = Map<Pattern, Entry>()
   for outcome in reverse kept.outcomes {

@@ -38,12 +38,20 @@ pub fn Best.closes(self, cut: Cut) -> Bool {
   mending.joins == @joins and mending.is_closed()
 }
 
+// Whether there's a best, with no more letters than these joins.
+pub spec fn Outcome.is_as_fine_as(self, joins: [Join]) -> Bool {
+  @best is some(best) and letters_in(best.joins) <= letters_in(joins)
+}
+
 // Takes the sewn words as the best, if they close the cut and beat the best so far.
 pub fn Outcome.offer(edit self, mending: Mending) {
-  spec is_better = mending.cut.gap.is_closed_by(mending.joins)
-    and if old @best is some(best) { letters_in(mending.joins) < letters_in(best.joins) }
+  spec is_better =
+    mending.cut.gap.is_closed_by(mending.joins) and not (old self).is_as_fine_as(mending.joins)
   claim if is_better { @best?.joins == mending.joins } else { @best == old @best }
-  claim if is_better { @best?.is_helped == @is_helped }
+  claim if is_better {
+    @best?.is_helped == @is_helped and @best?.finest == letters_in(mending.cut.finest)
+  }
+
   claim self == Outcome { ..old self, best: @best }
 
   if not mending.is_closed() { return }
