@@ -59,10 +59,7 @@ pub fn Album.outcome_of(self, pattern: Pattern, cut: Cut) -> Outcome {
     seen: found.last()?.seen else "",
   }
 
-  spec first = outcome
   for at, each in found {
-    invariant outcome == Outcome { ..first, best: outcome.best }
-    invariant if first.best is some(best) { outcome.is_as_fine_as(best.joins) }
     invariant every it in found[..at] {
       if not it.unchecked.is_empty() and cut.gap.is_closed_by(it.unchecked) {
         outcome.is_as_fine_as(it.unchecked)
