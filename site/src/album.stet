@@ -19,7 +19,7 @@ pub type Event = opened | helped | changed | sewn(today: time.Date)
 fn Event.is_work(self) -> Bool { self is :changed | :sewn(_) }
 
 // What's known of a cut, without any best that doesn't close it. A cut has several outcomes after
-// `take_in`, or if damage gives it another's, and none of them may hide the rest.
+// `take_in` or `merged_with`, or if damage gives it another's, and none of them may hide the rest.
 pub fn Album.outcome_of(self, pattern: Pattern, cut: Cut) -> Outcome {
   claim result.pattern == pattern and result.unchecked.is_empty()
   claim result.is_helped == any it in @outcomes { it.pattern == pattern and it.is_helped }
@@ -113,6 +113,15 @@ pub fn Album.take_in(edit self, work: Basket) {
     if joins.is_empty() or seen.get(pattern) == gist(joins) { continue }
     @outcomes.push(Outcome { pattern, seen: gist(joins), unchecked: joins })
   }
+}
+
+pub fn Album.merged_with(self, other: Album) -> Album {
+  claim every it: Outcome {
+    result.outcomes.has(it) == (@outcomes.has(it) or other.outcomes.has(it))
+  }
+
+  own = Set.of(@outcomes)
+  Album { ..self, outcomes: other.outcomes.filter(it => not own.has(it)) + @outcomes }
 }
 
 // `mending` is how the cut stands after the event.

@@ -18,6 +18,14 @@ pub fn catch_up() { @saved.read_again() }
 // The event is added to the newest album, so a tab that has missed a save undoes nothing.
 pub fn note(pattern: Pattern, mending: Mending, event: Event) {
   @saved.change(it => it.note(pattern, mending, event))
+  if @saved.has_failed { save_merged() }
+}
+
+// Once a save has failed, the slot refuses to save over another tab's. The basket may be saving
+// again by then, and its words mustn't outlast the help mark that goes with them.
+fn save_merged() {
+  theirs = album.read(Storage.get(:local, saved_key) else return) else return
+  @saved.set(@kept.merged_with(theirs))
 }
 
 type NothingNew {}

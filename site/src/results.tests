@@ -102,6 +102,24 @@ test "a best that's made while the storage is full stays, and is saved once ther
   expect best(tab) == "3"
 }
 
+test "a hint that couldn't be saved still counts, even after another tab has saved" {
+  set_time_limit(120s)
+  tab = open_page("/?cut=nick-12")
+  tab.set_storage_full(true)
+  tab.click("Hint")
+  tab.set_storage_full(false)
+  miss(tab, "/?cut=practice", other => {
+    sew_finest(other)
+    other.click("Start over")
+  })
+
+  sew_all(tab, nine)
+  tab.reload()
+  expect best(tab) == "9 with help"
+  tab.visit("/?cut=practice")
+  expect best(tab) == "3"
+}
+
 // The last three lines that Share copies, with just the end of the link.
 fn shared(tab: BrowserTab) -> List<Text> {
   tab.click("Share")
