@@ -56,7 +56,8 @@ pub fn entries_of(kept: Album, work: Basket) -> Map<Pattern, Entry> {
   for outcome in reverse kept.outcomes {
     blank = Entry { pattern: outcome.pattern, has_words: begun.has(outcome.pattern.code()) }
     edit entry = entries.get_or_insert(outcome.pattern, blank)
-    if outcome.best is some(best) and best.letters() <= (entry.best?.letters() else best.letters()) {
+    if outcome.best is some(best)
+        and best.letters() <= (entry.best?.letters() else best.letters()) {
       entry.best = best
     }
 
