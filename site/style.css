@@ -174,8 +174,9 @@ aside .legend { margin-top: auto; font-size: 0.85rem; color: var(--muted-foregro
 
 .numbered { display: flex; flex-direction: column; min-width: 0; min-height: 20rem }
 .numbered ul { flex: 1 1 0; margin: 0 -4px; padding: 4px; overflow-y: auto; list-style: none }
-.numbered li { margin: 0; padding-bottom: 4px }
-.numbered button { display: grid; grid-template-columns: auto 1fr; align-items: center; gap: 0 0.6rem; width: 100%; min-height: 52px; padding: 0.3rem 0.6rem; border-radius: 6px; text-align: left }
+.numbered li { display: flex; gap: 4px; margin: 0; padding-bottom: 4px }
+.numbered .knitted { display: grid; grid-template-columns: auto 1fr; align-items: center; gap: 0 0.6rem; flex: 1; min-width: 0; min-height: 52px; padding: 0.3rem 0.6rem; border-radius: 6px; text-align: left }
+.numbered .icon { flex: none; width: 2.75rem; height: auto; border-radius: 6px }
 .numbered svg { grid-row: span 2; width: 1.3rem; height: 1.3rem }
 .numbered small { font-size: 0.8rem; color: inherit }
 .swatches .knitted:enabled:hover { filter: brightness(1.2) }

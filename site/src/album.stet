@@ -5,7 +5,7 @@ import ./basket { Basket }
 import ./cut { Cut }
 import ./joins { count_letters, letters_in }
 import ./mending { Mending }
-import ./outcome { Best, Outcome, gist }
+import ./outcome { Best, Outcome, gist, removed }
 import ./pattern { Pattern }
 
 // The cut that was sewn or unpicked last is at the end. The page saves the album by itself at
@@ -180,14 +180,23 @@ pub fn Album.note(edit self, pattern: Pattern, mending: Mending, event: Event) {
     outcome.is_counted = true
   }
 
-  if event.is_work() {
-    outcome.seen = gist(mending.joins)
-    @was_damaged = false
-  }
+  // A tab that has missed a removal can still start the cut over, which changes no words.
+  is_changed = event.is_work() and not (outcome.is_removed() and mending.joins.is_empty())
+  if is_changed { outcome.seen = gist(mending.joins) }
+  if event.is_work() { @was_damaged = false }
 
   place = @outcomes.find_last_where(it => it.pattern == pattern)
   if place is none and outcome == (Outcome { pattern }) { return }
-  @put(outcome, if event.is_work() { @outcomes.size } else { place else @outcomes.size })
+  @put(outcome, if is_changed { @outcomes.size } else { place else @outcomes.size })
+}
+
+// Takes a cut off the list. Its result stays, and so does its place among the others.
+pub fn Album.remove(edit self, pattern: Pattern) {
+  for edit it in @outcomes {
+    if it.pattern == pattern { it.seen = removed }
+  }
+
+  @was_damaged = false
 }
 
 // The number of each day that counts.

@@ -141,3 +141,14 @@ test "a day counts only when sewing closes its cut on that date, and then for go
   album.note(:daily(day), closed, :sewn(after))
   expect album.counted_days().keys() == [day.day_number()]
 }
+
+test "a cut that's removed before it's checked still gets its best, and stays removed" {
+  var work = Basket {}, album = Album {}
+  work.keep("nick-12", sewn_on("nick-12", nine).joins)
+  album.take_in(work)
+  work.remove("nick-12")
+  album.remove(nick_12)
+  album.take_in(work)
+  album.note(nick_12, sewn_on("nick-12", ""), :opened)
+  expect best_in(album)?.letters() == 9 and album.outcomes.all(it => it.is_removed())
+}

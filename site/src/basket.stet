@@ -43,6 +43,8 @@ pub fn Basket.keep(edit self, code: Str, joins: [Join]) {
   }
 }
 
+pub fn Basket.remove(edit self, code: Str) { @pieces.retain(piece => piece.code != code) }
+
 pub fn Basket.joins_for(self, code: Str) -> List<Join> {
   // A cut never gets another's joins.
   claim every join: Join {

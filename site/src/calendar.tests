@@ -19,13 +19,13 @@ test "an earlier version's work is all in My cuts, and each cut opens from there
     expect day_summaries(tab)[6..9] == ["Finest, 7 letters. The finest: 7", "Begun", "Untouched"]
     expect tab.texts(day_button(7)) == ["7 7/7"]
     expect tab.is_enabled(day_button(9)) and tab.is_disabled(day_button(10))
-    expect tab.texts(css(".numbered button")) == ["Nick no. 12 Closed, 9 letters. The finest: 8"]
+    expect tab.texts(css(".numbered .knitted")) == ["Nick no. 12 Closed, 9 letters. The finest: 8"]
     expect tab.texts(css(".streaks dd")) == ["0", "0"]
 
     tab.click(day_button(8))
     expect sewn_words(tab) == ["plant"] and tab.address() == "/?cut=2027-01-08"
     tab.click("My cuts")
-    tab.click(css(".numbered button"))
+    tab.click(css(".numbered .knitted"))
     tab.click("Start over")
     expect tab.address() == "/?cut=nick-12" and best(tab) == "9"
   }

@@ -19,6 +19,7 @@ pub data Entry {
   best: Best? = none,
   has_words: Bool = false,
   is_unchecked: Bool = false,
+  is_removed: Bool = false,
 }
 
 pub fn Entry.mark(self) -> Mark {
@@ -54,7 +55,12 @@ pub fn entries_of(kept: Album, work: Basket) -> Map<Pattern, Entry> {
   begun = Set.of(work.pieces.filter(piece => not piece.joins.is_empty()).map(piece => piece.code))
   var entries = Map<Pattern, Entry>()
   for outcome in reverse kept.outcomes {
-    blank = Entry { pattern: outcome.pattern, has_words: begun.has(outcome.pattern.code()) }
+    blank = Entry {
+      pattern: outcome.pattern,
+      has_words: begun.has(outcome.pattern.code()),
+      is_removed: outcome.is_removed(),
+    }
+
     edit entry = entries.get_or_insert(outcome.pattern, blank)
     if outcome.best is some(best)
         and best.letters() <= (entry.best?.letters() else best.letters()) {
@@ -68,5 +74,7 @@ pub fn entries_of(kept: Album, work: Basket) -> Map<Pattern, Entry> {
 }
 
 pub fn numbered(entries: Map<Pattern, Entry>) -> List<Entry> {
-  entries.values().filter(entry => entry.pattern is :numbered(_, _) and entry.mark() != :untouched)
+  entries.values().filter(entry => {
+    entry.pattern is :numbered(_, _) and entry.mark() != :untouched and not entry.is_removed
+  })
 }

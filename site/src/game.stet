@@ -9,6 +9,7 @@ import ./aim { Aim }
 import ./album { Event }
 import ./basket { Basket }
 import ./cut { Cut }
+import ./entry
 import ./grip { Grip }
 import ./hint
 import ./joins { Join }
@@ -209,6 +210,21 @@ fn replace_words(joins: List<Join>, notice: Str) {
   resume(@mending.cut, joins)
   store()
   offer_undo(notice, before, joins)
+}
+
+// Takes a cut off the list in My cuts, and unpicks all of its words.
+pub fn remove(chosen: Pattern) {
+  look_back()
+  listed = entry.numbered(entry.entries_of(results.kept, @saved.value))
+  if not listed.any(each => each.pattern == chosen) { return }
+
+  // Here the basket goes first, or another tab could find these words and take them for new work.
+  code = chosen.code()
+  @saved.change(it => it.remove(code))
+  results.remove(chosen)
+  if chosen == @pattern { resume(@mending.cut, []) }
+  offer_undo.stop()
+  toasts.show("{chosen.title()} was removed.")
 }
 
 action offer_undo(notice: Text, before: List<Join>, after: List<Join>) {

@@ -40,12 +40,16 @@ pub view MyCuts(on.close) {
     </header>
     <div class="swatches">
       <Calendar today={@today} entries={@entries} on.choose={choose(value)}/>
-      <NumberedCuts entries={entry.numbered(@entries)} on.choose={choose(value)}/>
+      <NumberedCuts
+        entries={entry.numbered(@entries)}
+        on.choose={choose(value)}
+        on.remove={game.remove(value)}
+      />
     </div>
   </dialog.Dialog>
 }
 
-view NumberedCuts(entries: List<Entry>, on.choose: Pattern) {
+view NumberedCuts(entries: List<Entry>, on.choose: Pattern, on.remove: Pattern) {
   <section class="numbered" aria-labelledby="numbered-title">
     <h3 id="numbered-title">"Numbered cuts"</h3>
     if entries.is_empty() {
@@ -59,6 +63,13 @@ view NumberedCuts(entries: List<Entry>, on.choose: Pattern) {
             <b>{each.pattern.title()}</b>
             " "
             <small>{each.summary()}</small>
+          </button>
+          <button
+            class="ghost icon"
+            aria-label="Remove {each.pattern.title()}"
+            on.click={on.remove(each.pattern)}
+          >
+            <Icon name={icons.trash_2}/>
           </button>
         </li>
       }

@@ -19,12 +19,12 @@ fn read_panel(tab: BrowserTab, selector: Str) -> List<Text> {
   texts
 }
 
-fn listed(tab: BrowserTab) -> List<Text> { read_panel(tab, ".numbered button") }
+fn listed(tab: BrowserTab) -> List<Text> { read_panel(tab, ".numbered .knitted") }
 fn streaks(tab: BrowserTab) -> List<Text> { read_panel(tab, ".streaks dd") }
 
 fn choose_numbered(tab: BrowserTab, title: Str) {
   tab.click("My cuts")
-  tab.click(css(".numbered button", showing: title))
+  tab.click(css(".numbered .knitted", showing: title))
 }
 
 test "neither the practice patch nor a cut that has only had a hint is listed" {
@@ -93,8 +93,9 @@ test "a best and a help mark outlast work on 200 other cuts" {
 
   tab.click("My cuts")
   for _ in 0..2 { tab.scroll_by(css(".numbered ul"), 0.0, 20_000.0) }
-  expect tab.texts(css(".numbered button")).last() == "Nick no. 12 Closed, 9 letters. The finest: 8"
-  tab.click(css(".numbered button", showing: "Nick no. 12"))
+  expect tab.texts(css(".numbered .knitted")).last()
+    == "Nick no. 12 Closed, 9 letters. The finest: 8"
+  tab.click(css(".numbered .knitted", showing: "Nick no. 12"))
   expect sewn_words(tab).is_empty() and best(tab) == "9"
   tab.click("Back to my best")
   expect sewn_words(tab) == ["levitate", "hesitate", "official", "constant"]
@@ -187,4 +188,110 @@ test "a tab that has missed a counted day doesn't undo it" {
   sew_all(tab, finest_of("2027-03-01")[0])
   tab.reload()
   expect streaks(tab) == ["1", "1"]
+}
+
+// Each entry's number, in a panel that's open.
+fn numbers(tab: BrowserTab) -> Text {
+  tab.texts(css(".numbered b")).map(title => Text(title.cut_last(' ').1 else "")).join(" ")
+}
+
+fn listed_numbers(tab: BrowserTab) -> Text {
+  tab.click("My cuts")
+  found = numbers(tab)
+  tab.click("Close")
+  found
+}
+
+// The list is then 3, 8 and 12, and 3 is on the patch.
+fn begin_three(tab: BrowserTab) {
+  for (number, word) in [(12, "lev-ita-te"), (8, "har-n-ess"), (3, "fa-vo-rite")] {
+    tab.visit("/?cut=nick-{number}")
+    sew_all(tab, word)
+  }
+}
+
+fn open_three() -> BrowserTab {
+  tab = open_in("UTC")
+  begin_three(tab)
+  tab
+}
+
+fn remove_nick(tab: BrowserTab, number: Int) {
+  tab.click("My cuts")
+  tab.click("Remove Nick no. {number}")
+  tab.click("Close")
+}
+
+test "a removed cut is unpicked, and stays off the list until a word is sewn on it" {
+  set_time_limit(120s)
+  tab = open_three()
+  tab.click("My cuts")
+  expect numbers(tab) == "3 8 12"
+  tab.click("Remove Nick no. 8")
+  expect numbers(tab) == "3 12" and tab.is_visible("Nick no. 8 was removed.")
+  expect sewn_words(tab) == ["favorite"]
+  tab.reload()
+  expect listed_numbers(tab) == "3 12"
+
+  tab.visit("/?cut=nick-8")
+  rows = sewn_on("nick-8", "").cut.rows
+  expect tab.texts(css("select.left option")) == rows.map(row => row.beginning.upper_ascii())
+  expect sewn_words(tab).is_empty() and listed_numbers(tab) == "3 12"
+  sew_all(tab, "re-p-ack")
+  expect listed_numbers(tab) == "8 3 12" and sewn_words(tab) == ["repack"]
+}
+
+test "a removed cut keeps its best and its help mark, which don't list it" {
+  set_time_limit(120s)
+  tab = open_page("/?cut=nick-12")
+  tab.click("Hint")
+  sew_all(tab, nine)
+  other = open_page("/?cut=nick-12")
+  other.click("My cuts")
+  remove_nick(tab, 12)
+  expect sewn_words(tab).is_empty() and best(tab) == "9 with help"
+  expect sewn_words(other).is_empty() and numbers(other) == ""
+
+  tab.reload()
+  tab.click("Hint")
+  expect listed(tab).is_empty()
+  tab.click("Back to my best")
+  expect listed(tab) == ["Nick no. 12 Closed, 9 letters with help. The finest: 8"]
+  tab.click("Start over")
+  expect numbers(other) == "12"
+}
+
+test "a tab that has missed a removal sews on the emptied cut" {
+  set_time_limit(120s)
+  tab = open_three()
+  tab.visit("/?cut=nick-12")
+  miss(tab, "/?cut=nick-3", other => remove_nick(other, 12))
+  expect sewn_words(tab) == ["levitate"]
+  sew_all(tab, "hes-i-tate")
+  tab.reload()
+  expect sewn_words(tab) == ["hesitate"] and listed_numbers(tab) == "12 3 8"
+  expect listed_numbers(open_page("/?cut=nick-3")) == "12 3 8"
+}
+
+test "a tab that has missed a removal doesn't list the cut by a move that changes no words" {
+  set_time_limit(120s)
+  tab = open_page("/?cut=nick-12")
+  sew_all(tab, nine)
+  miss(tab, "/?cut=practice", other => remove_nick(other, 12))
+  for button in each(["Start over", "Undo"], ["Unpick OFFICIAL", "Hint"], ["Hint", "Hint"]) {
+    tab.click(button)
+  }
+
+  expect sewn_words(tab).is_empty() and listed(tab).is_empty()
+}
+
+test "a removal in a tab that has missed a save leaves that work alone" {
+  set_time_limit(120s)
+  tab = open_three()
+  tab.click("My cuts")
+  miss(tab, "/?cut=nick-12", other => sew_all(other, "hes-i-tate"))
+  tab.click("Remove Nick no. 8")
+  expect numbers(tab) == "12 3"
+  tab.visit("/?cut=nick-12")
+  expect sewn_words(tab) == ["levitate", "hesitate"]
 }

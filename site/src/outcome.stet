@@ -16,13 +16,20 @@ pub data Outcome {
   is_helped: Bool = false,
   // Whether it's a daily cut, and sewing a word closed it on its own date.
   is_counted: Bool = false,
-  // The `gist` of the cut's joins in the basket, when the album last heard of them.
+  // The `gist` of the cut's joins in the basket, when the album last heard of them, or `removed`.
   seen: Text = "",
   // Joins that a page with no album saved, until the cut has been made to see if they close it.
   unchecked: List<Join> = [],
 }
 
 Outcome is Json
+
+// What `seen` is from a cut's removal until its words next change. It isn't a field of its own,
+// since a tab that still runs an earlier version would take that for damage, and drop it. Such a
+// tab keeps `seen`, and replaces it just when it changes the words.
+pub const removed = "removed"
+
+pub fn Outcome.is_removed(self) -> Bool { @seen == removed }
 
 // A short text that tells one set of joins from another.
 pub fn gist(joins: [Join]) -> Text {

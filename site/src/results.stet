@@ -21,6 +21,11 @@ pub fn note(pattern: Pattern, mending: Mending, event: Event) {
   if @saved.has_failed { save_merged() }
 }
 
+pub fn remove(pattern: Pattern) {
+  @saved.change(it => it.remove(pattern))
+  if @saved.has_failed { save_merged() }
+}
+
 // Once a save has failed, the slot refuses to save over another tab's. The basket may be saving
 // again by then, and its words mustn't outlast the help mark that goes with them.
 fn save_merged() {
