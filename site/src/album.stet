@@ -3,7 +3,7 @@ import json { Json, RawJson }
 import time
 import ./basket { Basket }
 import ./cut { Cut }
-import ./joins { count_letters, letters_in }
+import ./joins { Join, count_letters, letters_in }
 import ./mending { Mending }
 import ./outcome { Best, Outcome, gist, removed }
 import ./pattern { Pattern }
@@ -191,9 +191,14 @@ pub fn Album.note(edit self, pattern: Pattern, mending: Mending, event: Event) {
 }
 
 // Takes a cut off the list. Its result stays, and so does its place among the others.
-pub fn Album.remove(edit self, pattern: Pattern) {
+pub fn Album.remove(edit self, pattern: Pattern) { @set_seen(pattern, removed) }
+
+// Undoes a removal. `joins` are those that the basket gets back.
+pub fn Album.put_back(edit self, pattern: Pattern, joins: [Join]) { @set_seen(pattern, gist(joins)) }
+
+fn Album.set_seen(edit self, pattern: Pattern, seen: Str) {
   for edit it in @outcomes {
-    if it.pattern == pattern { it.seen = removed }
+    if it.pattern == pattern { it.seen = seen }
   }
 
   @was_damaged = false

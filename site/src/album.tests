@@ -146,7 +146,7 @@ test "a cut that's removed before it's checked still gets its best, and stays re
   var work = Basket {}, album = Album {}
   work.keep("nick-12", sewn_on("nick-12", nine).joins)
   album.take_in(work)
-  work.remove("nick-12")
+  _ = work.remove("nick-12")
   album.remove(nick_12)
   album.take_in(work)
   album.note(nick_12, sewn_on("nick-12", ""), :opened)

@@ -43,7 +43,20 @@ pub fn Basket.keep(edit self, code: Str, joins: [Join]) {
   }
 }
 
-pub fn Basket.remove(edit self, code: Str) { @pieces.retain(piece => piece.code != code) }
+// Returns the place that the cut had, for `put_back`.
+pub fn Basket.remove(edit self, code: Str) -> Size {
+  place = @pieces.find_where(piece => piece.code == code) else 0
+  @pieces.retain(piece => piece.code != code)
+  place
+}
+
+// Undoes a removal. The cut goes back to its place, so that no newer work is forgotten before it.
+pub fn Basket.put_back(edit self, code: Str, joins: [Join], place: Size) {
+  @keep(code, joins)
+  if joins.is_empty() { return }
+  piece = @pieces.pop() else panic("the piece was just kept")
+  @pieces.insert(min(place, @pieces.size), piece)
+}
 
 pub fn Basket.joins_for(self, code: Str) -> List<Join> {
   // A cut never gets another's joins.

@@ -11,6 +11,17 @@ test "each cut keeps its own joins, and the oldest work goes first" {
   expect basket.joins_for("gash-1").is_empty() and basket.joins_for("gash-2") == [thread]
 }
 
+test "removing a cut from a full basket and putting it back leaves it as it was" {
+  var full = Basket {}
+  for number in 0..most_pieces { full.keep("gash-{number}", [thread]) }
+  code = each("gash-0", "gash-77", "gash-199", "nick-1")
+  var basket = copy full
+  place = basket.remove(code)
+  expect basket.pieces == full.pieces.filter(piece => piece.code != code)
+  basket.put_back(code, full.joins_for(code), place)
+  expect basket == full
+}
+
 test "saved joins that break the rules are left out" {
   crossing = Join { left: 2, right: 1, letters: "ru" }
   misspelled = Join { left: 0, right: 0, letters: "x" }

@@ -51,6 +51,12 @@ var hinted: Join? = none
 // The reply to what the player last did, if that needed one.
 var reply: Message? = none
 
+// A change to all of one cut's words. A removal also has the place that it left in the basket.
+data Change { pattern: Pattern, before: List<Join>, after: List<Join>, removed_from: Size? = none }
+
+// The last change for which Undo was offered.
+var undoable: Change? = none
+
 pub live message = @reply else advice.overview(@pattern, @mending, @held)
 pub live scene = Scene { mending: @mending, held: @held, draft: @draft, grip: @grip }
 pub live is_closed = @mending.is_closed()
@@ -209,7 +215,7 @@ fn replace_words(joins: List<Join>, notice: Str) {
   before = copy @mending.joins
   resume(@mending.cut, joins)
   store()
-  offer_undo(notice, before, joins)
+  offer_undo(notice, Change { pattern: @pattern, before, after: joins })
 }
 
 // Takes a cut off the list in My cuts, and unpicks all of its words.
@@ -220,21 +226,33 @@ pub fn remove(chosen: Pattern) {
 
   // Here the basket goes first, or another tab could find these words and take them for new work.
   code = chosen.code()
-  @saved.change(it => it.remove(code))
+  (before, place) = @saved.change(it => (it.joins_for(code), it.remove(code)))
   results.remove(chosen)
   if chosen == @pattern { resume(@mending.cut, []) }
-  offer_undo.stop()
-  toasts.show("{chosen.title()} was removed.")
+  removal = Change { pattern: chosen, before, after: [], removed_from: place }
+  offer_undo("{chosen.title()} was removed.", removal)
 }
 
-action offer_undo(notice: Text, before: List<Join>, after: List<Join>) {
+fn put_back(chosen: Pattern, joins: [Join], place: Size) {
+  results.put_back(chosen, joins)
+  @saved.change(it => it.put_back(chosen.code(), joins, place))
+  if chosen == @pattern { resume(@mending.cut, joins) }
+}
+
+action offer_undo(notice: Text, change: Change) {
   restart if running
 
+  @undoable = change
   if not await toasts.show_with_button(notice, "Undo") { return }
   catch_up()
-  if @mending.joins != after { return }
-  resume(@mending.cut, before)
+  if has_newer_work(change) { return }
+  if change.removed_from is some(place) { return put_back(change.pattern, change.before, place) }
+  resume(@mending.cut, change.before)
   store()
+}
+
+fn has_newer_work(change: Change) -> Bool {
+  @saved.value.joins_for(change.pattern.code()) != change.after
 }
 
 // A tab that was frozen, or in the back/forward cache, may have missed another's saves. A save
@@ -245,12 +263,9 @@ fn catch_up() {
 }
 
 fn follow_other_tab() {
+  if @undoable is some(change) and has_newer_work(change) { offer_undo.stop() }
   joins = @saved.value.joins_for(@pattern.code())
-  if joins != @mending.joins {
-    offer_undo.stop()
-    resume(@mending.cut, joins)
-  }
-
+  if joins != @mending.joins { resume(@mending.cut, joins) }
   update_album()
 }
 

@@ -3,8 +3,8 @@ import test_tabs { BrowserTab, css, open_blank_tab, wait }
 import ./album { Album }
 import ./basket { Basket }
 import ./helpers {
-  best, clock_at, day_summaries, eight, miss, nine, open_page, open_practice, sew_all, sew_finest,
-  sewn_on, sewn_words, spelling,
+  best, clock_at, day_summaries, eight, miss, nine, open_page, open_practice, score, sew_all,
+  sew_finest, sewn_on, sewn_words, spelling,
 }
 import ./joins { Join }
 import ./outcome { Outcome, gist }
@@ -294,4 +294,95 @@ test "a removal in a tab that has missed a save leaves that work alone" {
   expect numbers(tab) == "12 3"
   tab.visit("/?cut=nick-12")
   expect sewn_words(tab) == ["levitate", "hesitate"]
+}
+
+test "Undo brings back a removed cut's words and its place" {
+  set_time_limit(120s)
+  tab = open_three()
+  saved = ["album", "basket"].map(key => tab.stored(:local, key))
+  for button in ["My cuts", "Remove Nick no. 8", "Undo"] { tab.click(button) }
+  expect numbers(tab) == "3 8 12" and sewn_words(tab) == ["favorite"]
+  expect ["album", "basket"].map(key => tab.stored(:local, key)) == saved
+  tab.reload()
+  expect listed_numbers(tab) == "3 8 12"
+  choose_numbered(tab, "Nick no. 8")
+  expect sewn_words(tab) == ["harness"]
+}
+
+test "the patch follows its own cut's removal, and the Undo" {
+  set_time_limit(120s)
+  tab = open_three()
+  remove_nick(tab, 3)
+  expect tab.address() == "/?cut=nick-3" and sewn_words(tab).is_empty() and score(tab)[0] == "0"
+  tab.click("Undo")
+  expect sewn_words(tab) == ["favorite"] and listed_numbers(tab) == "3 8 12"
+}
+
+test "only the last removal can be undone" {
+  set_time_limit(120s)
+  tab = open_three()
+  for button in ["My cuts", "Remove Nick no. 12", "Remove Nick no. 8"] { tab.click(button) }
+  expect tab.count("Undo") == 1
+  tab.click("Undo")
+  expect numbers(tab) == "3 8" and tab.count("Undo") == 0
+  tab.visit("/?cut=nick-12")
+  expect sewn_words(tab).is_empty()
+}
+
+test "a removal's Undo takes the place of Start over's, and lists a cut that has only a best" {
+  set_time_limit(120s)
+  tab = open_page("/?cut=nick-12")
+  sew_all(tab, nine)
+  tab.click("Start over")
+  remove_nick(tab, 12)
+  expect listed(tab).is_empty() and tab.count("Undo") == 1
+  tab.click("Undo")
+  expect listed(tab) == ["Nick no. 12 Closed, 9 letters. The finest: 8"]
+  expect sewn_words(tab).is_empty()
+}
+
+test "a removal's Undo ends as Start over's does, and never replaces newer words" {
+  set_time_limit(120s)
+  tab = open_three()
+  remove_nick(tab, 8)
+  expect tab.is_visible("Undo")
+  var words: List<Text> = []
+  match each("move", "other cut", "other tab", "missed save") {
+    "move" => tab.click("Unpick FAVORITE")
+    "other cut" => choose_numbered(tab, "Nick no. 12")
+    "other tab" => {
+      sew_all(open_page("/?cut=nick-8"), "re-p-ack")
+      words = ["repack"]
+    }
+    else => {
+      miss(tab, "/?cut=nick-8", other => sew_all(other, "re-p-ack"))
+      tab.click("Undo")
+      words = ["repack"]
+    }
+  }
+
+  wait(1s)
+  expect not tab.is_visible("Undo")
+  tab.visit("/?cut=nick-8")
+  expect sewn_words(tab) == words
+}
+
+test "Undo after another tab's work on other cuts keeps that work, and the order" {
+  set_time_limit(120s)
+  tab = open_three()
+  remove_nick(tab, 8)
+  miss(tab, "/?cut=nick-12", other => sew_all(other, "hes-i-tate"))
+  tab.click("Undo")
+  expect listed_numbers(tab) == "12 3 8"
+  tab.visit("/?cut=nick-12")
+  expect sewn_words(tab) == ["levitate", "hesitate"]
+}
+
+test "removing a cut that another tab has just removed offers no Undo" {
+  set_time_limit(120s)
+  tab = open_three()
+  tab.click("My cuts")
+  miss(tab, "/?cut=nick-3", other => remove_nick(other, 8))
+  tab.click("Remove Nick no. 8")
+  expect numbers(tab) == "3 12" and not tab.is_visible("Undo")
 }

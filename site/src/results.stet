@@ -4,6 +4,7 @@ import storage
 import worker
 import ./album { Album, Event }
 import ./basket { Basket }
+import ./joins { Join }
 import ./mending { Mending }
 import ./pattern { Pattern }
 
@@ -23,6 +24,11 @@ pub fn note(pattern: Pattern, mending: Mending, event: Event) {
 
 pub fn remove(pattern: Pattern) {
   @saved.change(it => it.remove(pattern))
+  if @saved.has_failed { save_merged() }
+}
+
+pub fn put_back(pattern: Pattern, joins: [Join]) {
+  @saved.change(it => it.put_back(pattern, joins))
   if @saved.has_failed { save_merged() }
 }
 
