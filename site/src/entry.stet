@@ -78,3 +78,12 @@ pub fn numbered(entries: Map<Pattern, Entry>) -> List<Entry> {
     entry.pattern is :numbered(_, _) and entry.mark() != :untouched and not entry.is_removed
   })
 }
+
+// The cut that came next after `gone` in the list as it was `shown`, or else the one before it.
+// Another tab may have changed the list since, so this only gives one that's still `listed`.
+pub fn nearest_to(gone: Pattern, shown: [Pattern], listed: [Pattern]) -> Pattern? {
+  at = shown.find(gone) else 0
+  shown[at..].first_where(it => listed.has(it))
+    else shown[..at].last_where(it => listed.has(it))
+    else listed.first()
+}

@@ -9,10 +9,16 @@ import ./pattern { Pattern }
 import ./results
 import ./streak
 
+const list_id: HtmlName = "numbered-cuts"
+const close_id: HtmlName = "close-my-cuts"
+
+fn remove_id(pattern: Pattern) -> HtmlName { "remove-{pattern.code()}" }
+
 pub view MyCuts(on.close) {
   var today = game.today()
 
   live entries = entry.entries_of(results.kept, game.saved_work)
+  live listed = entry.numbered(@entries)
   live days = results.kept.counted_days()
 
   task follow_the_date {
@@ -27,6 +33,17 @@ pub view MyCuts(on.close) {
     on.close()
   }
 
+  fn remove(chosen: Pattern) {
+    shown = @listed.map(each => each.pattern)
+    game.remove(chosen)
+    nearest = entry.nearest_to(chosen, shown, @listed.map(each => each.pattern))
+      else return Window.focus(close_id)
+
+    // A row that has been scrolled far away isn't drawn.
+    Window.reveal_row(list_id, nearest.code())
+    Window.focus(remove_id(nearest))
+  }
+
   <dialog.Dialog class="my-cuts" aria-labelledby="my-cuts-title" on.close={on.close()}>
     <header class="knitted">
       <h2 id="my-cuts-title">"My cuts"</h2>
@@ -34,17 +51,13 @@ pub view MyCuts(on.close) {
         <div><dt>"Streak"</dt><dd>"{streak.current(@days, @today.day_number())}"</dd></div>
         <div><dt>"Longest"</dt><dd>"{streak.longest(@days)}"</dd></div>
       </dl>
-      <button class="ghost icon" aria-label="Close" on.click={on.close()}>
+      <button id={close_id} class="ghost icon" aria-label="Close" on.click={on.close()}>
         <Icon name={icons.x}/>
       </button>
     </header>
     <div class="swatches">
       <Calendar today={@today} entries={@entries} on.choose={choose(value)}/>
-      <NumberedCuts
-        entries={entry.numbered(@entries)}
-        on.choose={choose(value)}
-        on.remove={game.remove(value)}
-      />
+      <NumberedCuts entries={@listed} on.choose={choose(value)} on.remove={remove(value)}/>
     </div>
   </dialog.Dialog>
 }
@@ -55,8 +68,8 @@ view NumberedCuts(entries: List<Entry>, on.choose: Pattern, on.remove: Pattern) 
     if entries.is_empty() {
       <p class="muted">"None yet. Choose a nick, a gash or a rent from New cut, and sew a word."</p>
     }
-    <ul>
-      for each in entries row_height 56 {
+    <ul id={list_id}>
+      for each in entries key each.pattern.code() row_height 56 {
         <li>
           <button class="plain knitted mark-{each.mark().name}" on.click={on.choose(each.pattern)}>
             <Badge mark={each.mark()}/>
@@ -64,10 +77,13 @@ view NumberedCuts(entries: List<Entry>, on.choose: Pattern, on.remove: Pattern) 
             " "
             <small>{each.summary()}</small>
           </button>
+          // The focus moves on to the next of these, so a held key would empty the list.
           <button
+            id={remove_id(each.pattern)}
             class="ghost icon"
             aria-label="Remove {each.pattern.title()}"
             on.click={on.remove(each.pattern)}
+            on.keydown.enter={if event.repeat { event.prevent_default() }}
           >
             <Icon name={icons.trash_2}/>
           </button>

@@ -386,3 +386,47 @@ test "removing a cut that another tab has just removed offers no Undo" {
   tab.click("Remove Nick no. 8")
   expect numbers(tab) == "3 12" and not tab.is_visible("Undo")
 }
+
+test "the focus goes to the next Remove button, or the one before, or Close" {
+  set_time_limit(120s)
+  tab = open_in("UTC")
+  tab.visit("/")
+  for_a_new_player = read_panel(tab, ".numbered")
+  begin_three(tab)
+  tab.press_in("My cuts", "enter")
+  for _ in 0..4 { tab.press("tab") }
+  for next in ["Remove Nick no. 8", "Remove Nick no. 12", "Remove Nick no. 3"] {
+    expect tab.is_focused(next)
+    tab.press("enter")
+  }
+
+  expect tab.is_focused("Close") and tab.texts(css(".numbered")) == for_a_new_player
+}
+
+test "holding Enter down removes just one cut" {
+  set_time_limit(120s)
+  tab = open_three()
+  tab.click("My cuts")
+  tab.focus("Remove Nick no. 3")
+  tab.key_down("enter")
+  for _ in 0..3 { tab.key_repeat("enter") }
+  tab.key_up("enter")
+  expect numbers(tab) == "8 12"
+}
+
+test "the focus follows the list down past the rows that were drawn at first" {
+  set_time_limit(120s)
+  tab = open_page("/?cut=nick-12")
+  sew_all(tab, "lev-ita-te")
+  sew_elsewhere(tab, 199)
+  if each(false, true) { tab.resize(375, 667) }
+  tab.click("My cuts")
+  tab.focus("Remove Gash no. 198")
+  for _ in 0..30 { tab.press("enter") }
+  expect tab.is_focused("Remove Gash no. 168")
+
+  // The row that has the focus may have been scrolled far away.
+  tab.scroll_by(css(".numbered .knitted", showing: "Gash no. 168"), 0.0, 5_000.0)
+  tab.press("enter")
+  expect tab.is_focused("Remove Gash no. 167")
+}
