@@ -53,7 +53,7 @@ h1 { margin: 0; font-size: 2.6rem; font-weight: 600; line-height: 1.05; color: v
 .best button { height: 2rem; min-height: 0; padding-inline: 0.6rem }
 .best small { font: 400 0.8rem var(--font-sans); color: var(--muted-foreground) }
 
-.stage { grid-area: stage; position: relative }
+.stage { grid-area: stage; position: relative; anchor-name: --stage }
 .stage canvas { position: absolute; inset: 0; width: 100%; height: 100%; cursor: grab; touch-action: pinch-zoom }
 .stage canvas.gripped { cursor: grabbing }
 
@@ -113,7 +113,7 @@ aside ul { margin: 0; padding: 0; list-style: none }
 .spelling { font-weight: 700; letter-spacing: 0.1em; text-transform: uppercase; color: var(--marigold) }
 .spelling mark { margin-inline: 1px; padding: 1px 1px 1px 3px; border-radius: 3px; background: var(--blush); color: var(--pearl) }
 
-/* Toasts go at the top, where they don't cover the needle. */
+/* On a wide screen, toasts go at the top, where they don't cover the needle. */
 .toasts { --toasts-inset: 1rem 1rem auto auto }
 
 .legend { display: grid; gap: 0.45rem; margin: 0; padding: 0; list-style: none }
@@ -148,7 +148,12 @@ aside .legend { margin-top: auto; font-size: 0.85rem; color: var(--muted-foregro
 .streaks dt { font-size: 0.8rem; color: inherit }
 .streaks dd { margin: 0; font: 600 1.7rem / 1.1 var(--font-heading); font-variant-numeric: lining-nums; color: var(--marigold) }
 
-.swatches { display: grid; grid-template-columns: 3fr 2fr; gap: 1rem 1.25rem; margin: 0; padding: 0.75rem 1.25rem 1.25rem; overflow-y: auto }
+.swatches { display: grid; grid-template-columns: 3fr 2fr; gap: 1rem 1.25rem; margin: 0; padding: 0.75rem 1.25rem 1.25rem; overflow-y: auto; anchor-name: --swatches }
+
+/* Toasts lie on the foot of the calendar, clear of the streak, Close and the list. */
+@supports (anchor-name: --swatches) {
+  :root:has(.my-cuts) .toasts { position-anchor: --swatches; --toasts-inset: auto auto calc(anchor(bottom) + 0.5rem) calc(anchor(left) + 0.5rem) }
+}
 
 .months { display: flex; align-items: center; text-align: center }
 .months h3 { flex: 1; white-space: nowrap }
@@ -234,6 +239,12 @@ aside .legend { margin-top: auto; font-size: 0.85rem; color: var(--muted-foregro
   .word input { width: 4.6em; min-width: 0 }
 
   aside { position: absolute; grid-area: auto; inset: 100% 0 auto; padding: 1rem 1rem 2rem }
+
+  /* Toasts lie on the foot of the patch, and scroll with it. With no anchors, they're under the toolbar. */
+  .toasts { --toasts-inset: 5.5rem auto auto 0.5rem }
+  @supports (anchor-name: --stage) {
+    .toasts { position-anchor: --stage; --toasts-inset: auto anchor(right) anchor(bottom) anchor(left); max-width: anchor-size(width); margin-inline: auto }
+  }
 }
 
 @media (width < 44rem) {
@@ -241,6 +252,11 @@ aside .legend { margin-top: auto; font-size: 0.85rem; color: var(--muted-foregro
   .swatches { display: block; padding: 0.5rem }
   .numbered { min-height: 0; margin-top: 0.75rem }
   .numbered ul { flex: none; overflow-y: visible }
+
+  /* The list is under the calendar here, so toasts go at the top. */
+  @supports (anchor-name: --swatches) {
+    :root:has(.my-cuts) .toasts { --toasts-inset: anchor(top) anchor(right) auto anchor(left); max-width: calc(anchor-size(width) - 1rem) }
+  }
 }
 
 /* A phone on its side has the patch on the left, and everything else on the right. */
@@ -253,4 +269,10 @@ aside .legend { margin-top: auto; font-size: 0.85rem; color: var(--muted-foregro
   }
 
   .bench { align-content: end }
+}
+
+/* On the smallest, the patch is too narrow for a toast's words and buttons side by side. */
+@media (height < 30rem) and (orientation: landscape) and (width < 41rem) {
+  .toast { flex-wrap: wrap }
+  main:not(:has(.my-cuts)) .toast > :not(button) { flex-basis: 100% }
 }

@@ -430,3 +430,41 @@ test "the focus follows the list down past the rows that were drawn at first" {
   tab.press("enter")
   expect tab.is_focused("Remove Gash no. 167")
 }
+
+// Expects the whole notice to be in the window, and clear of everything that `parts` matches.
+fn expect_notice_clear_of(tab: BrowserTab, parts: Str, width: Int, height: Int) {
+  wait(1s)
+  notice = tab.bounding_box(css(".toast"))
+  expect notice.x >= 0.0 and notice.x + notice.width <= F64(width)
+  expect notice.y >= 0.0 and notice.y + notice.height <= F64(height)
+  expect not tab.overflows_horizontally(css(".toast"))
+  expect tab.bounding_boxes(css(parts)).filter(part => part.overlaps(notice)) == []
+}
+
+test "on a touch screen, Remove shows in full, and no notice covers what's needed next" {
+  set_time_limit(120s)
+  (width, height) = each((375, 667), (320, 568), (430, 932), (568, 320), (800, 380), (1366, 650))
+  tab = open_in("UTC")
+  tab.add_touch_screen()
+  tab.resize(width, height)
+  begin_three(tab)
+  tab.tap("My cuts")
+  expect not tab.overflows_horizontally(css("html, .my-cuts, .swatches, .numbered :is(ul, li)"))
+  entries = tab.bounding_boxes(css(".numbered .knitted"))
+  for at, button in tab.bounding_boxes(css(".numbered .icon")) {
+    expect button.y == entries[at].y and button.x >= entries[at].x + entries[at].width
+    expect button.width >= 44.0 and button.x + button.width <= F64(width)
+  }
+
+  tab.tap("Remove Nick no. 8")
+  expect_notice_clear_of(tab, ".my-cuts > header, .numbered button", width, height)
+  tab.tap("Close")
+  controls = "nav, .figures, .needle, .keypad"
+  expect_notice_clear_of(tab, controls, width, height)
+  tab.tap("Start over")
+  expect_notice_clear_of(tab, controls, width, height)
+  tab.scroll_by(css(".needle"), 0.0, 100.0)
+  expect_notice_clear_of(tab, controls, width, height)
+  tab.tap("Undo")
+  expect sewn_words(tab) == ["favorite"]
+}
