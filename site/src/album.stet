@@ -16,7 +16,7 @@ Album is Json
 // What has just happened to a cut. It's `changed` if its words have, in any way but by sewing one.
 pub type Event = opened | helped | changed | sewn(today: time.Date)
 
-fn Event.is_work(self) -> Bool { self is :changed | :sewn(_) }
+pub fn Event.is_work(self) -> Bool { self is :changed | :sewn(_) }
 
 // What's known of a cut, without any best that doesn't close it. A cut has several outcomes after
 // `take_in` or `merged_with`, or if damage gives it another's, and none of them may hide the rest.
@@ -115,13 +115,29 @@ pub fn Album.take_in(edit self, work: Basket) {
   }
 }
 
-pub fn Album.merged_with(self, other: Album) -> Album {
+// A cut's last outcome says whether it's removed. That's for `other` to say, which is the newer
+// album, unless the cut has been `worked_on` in this one.
+pub fn Album.merged_with(self, other: Album, worked_on: Set<Pattern>) -> Album {
   claim every it: Outcome {
     result.outcomes.has(it) == (@outcomes.has(it) or other.outcomes.has(it))
   }
 
   own = Set.of(@outcomes)
-  Album { ..self, outcomes: other.outcomes.filter(it => not own.has(it)) + @outcomes }
+  (ours, theirs) = (@removed_cuts(), other.removed_cuts())
+  newer = other.outcomes.filter(it => {
+    ours.has(it.pattern) != theirs.has(it.pattern) and not worked_on.has(it.pattern)
+  })
+
+  Album { ..self, outcomes: other.outcomes.filter(it => not own.has(it)) + @outcomes + newer }
+}
+
+fn Album.removed_cuts(self) -> Set<Pattern> {
+  var cuts = Set<Pattern>()
+  for it in @outcomes {
+    if it.is_removed() { cuts.add(it.pattern) } else { cuts.swap_remove(it.pattern) }
+  }
+
+  cuts
 }
 
 // `mending` is how the cut stands after the event.

@@ -275,7 +275,10 @@ pub fn look_back() {
   update_album()
 }
 
-fn update_album() { results.look_at(@pattern, @mending, work: @saved.value) }
+// A basket that can't be saved hears of no other tab's work, so it may hold words that are gone.
+fn update_album() {
+  results.look_at(@pattern, @mending, work: if @saved.has_failed { Basket {} } else { @saved.value })
+}
 
 // A save writes back only what could be read, so the warning ends with the next one.
 task warn_of_damage {

@@ -468,3 +468,32 @@ test "on a touch screen, Remove shows in full, and no notice covers what's neede
   tab.tap("Undo")
   expect sewn_words(tab) == ["favorite"]
 }
+
+test "a tab that couldn't save doesn't bring back a cut that another has removed since" {
+  set_time_limit(120s)
+  tab = open_page("/?cut=nick-12")
+  sew_all(tab, nine)
+  tab.visit("/?cut=nick-8")
+  tab.set_storage_full(true)
+  sew_all(tab, "har-n-ess")
+  tab.set_storage_full(false)
+  miss(tab, "/?cut=practice", other => remove_nick(other, 12))
+  sew_all(tab, "re-p-ack")
+  expect listed_numbers(tab) == "8"
+  expect not listed_numbers(open_page("/?cut=practice")).contains("12")
+}
+
+test "what's removed or sewn again while the storage is full is saved once there's room" {
+  set_time_limit(120s)
+  tab = open_three()
+  remove_nick(tab, 3)
+  tab.set_storage_full(true)
+  remove_nick(tab, 8)
+  sew_all(tab, "fa-vo-rite")
+  expect listed_numbers(tab) == "3 12"
+  tab.set_storage_full(false)
+  choose_numbered(tab, "Nick no. 12")
+  sew_all(tab, "hes-i-tate")
+  tab.visit("/?cut=nick-8")
+  expect sewn_words(tab).is_empty() and listed_numbers(tab) == "12 3"
+}

@@ -14,29 +14,35 @@ live saved = storage.slot(saved_key, Album {}, from_text: album.read)
 
 pub live kept = @saved.value
 
+// The cuts that this tab has worked on or removed since its saves began to fail.
+var unsaved = Set<Pattern>()
+
 pub fn catch_up() { @saved.read_again() }
 
 // The event is added to the newest album, so a tab that has missed a save undoes nothing.
 pub fn note(pattern: Pattern, mending: Mending, event: Event) {
-  @saved.change(it => it.note(pattern, mending, event))
-  if @saved.has_failed { save_merged() }
+  save(if event.is_work() { pattern } else { none }, it => it.note(pattern, mending, event))
 }
 
-pub fn remove(pattern: Pattern) {
-  @saved.change(it => it.remove(pattern))
-  if @saved.has_failed { save_merged() }
-}
+pub fn remove(pattern: Pattern) { save(pattern, it => it.remove(pattern)) }
 
 pub fn put_back(pattern: Pattern, joins: [Join]) {
-  @saved.change(it => it.put_back(pattern, joins))
-  if @saved.has_failed { save_merged() }
+  save(pattern, it => it.put_back(pattern, joins))
+}
+
+fn save(worked_on: Pattern?, make_change: pure fn(edit Album)) {
+  if not @saved.has_failed { @unsaved.clear() }
+  @saved.change(make_change)
+  if not @saved.has_failed { return }
+  if worked_on is some(pattern) { @unsaved.add(pattern) }
+  save_merged()
 }
 
 // Once a save has failed, the slot refuses to save over another tab's. The basket may be saving
 // again by then, and its words mustn't outlast the help mark that goes with them.
 fn save_merged() {
   theirs = album.read(Storage.get(:local, saved_key) else return) else return
-  @saved.set(@kept.merged_with(theirs))
+  @saved.set(@kept.merged_with(theirs, @unsaved))
 }
 
 type NothingNew {}
