@@ -18,10 +18,16 @@ pub type Event = opened | helped | changed | sewn(today: time.Date)
 
 pub fn Event.is_work(self) -> Bool { self is :changed | :sewn(_) }
 
+// If a cut has several outcomes, this goes by the last.
+pub spec fn Album.is_removed(self, pattern: Pattern) -> Bool {
+  @outcomes.last_where(it => it.pattern == pattern) is some(last) and last.is_removed()
+}
+
 // What's known of a cut, without any best that doesn't close it. A cut has several outcomes after
 // `take_in` or `merged_with`, or if damage gives it another's, and none of them may hide the rest.
 pub fn Album.outcome_of(self, pattern: Pattern, cut: Cut) -> Outcome {
   claim result.pattern == pattern and result.unchecked.is_empty()
+  claim result.is_removed() == @is_removed(pattern)
   claim result.is_helped == any it in @outcomes { it.pattern == pattern and it.is_helped }
   claim result.is_counted == any it in @outcomes { it.pattern == pattern and it.is_counted }
   claim if result.best is some(best) {
@@ -105,6 +111,11 @@ spec fn comes_from(best: Best, source: Outcome, is_helped: Bool) -> Bool {
 // page may still be open in another tab, so this isn't done just once.
 pub fn Album.take_in(edit self, work: Basket) {
   claim @outcomes.starts_with(old @outcomes)
+  claim every pattern: Pattern {
+    if work.joins_for(pattern.code()).is_empty() {
+      @is_removed(pattern) == (old self).is_removed(pattern)
+    }
+  }
 
   seen = Map.of(@outcomes, it => (it.pattern, it.seen))
   for piece in work.pieces {
@@ -115,11 +126,15 @@ pub fn Album.take_in(edit self, work: Basket) {
   }
 }
 
-// A cut's last outcome says whether it's removed. That's for `other` to say, which is the newer
-// album, unless the cut has been `worked_on` in this one.
+// `other` is the newer album, so it says which cuts are removed, except for those that have been
+// `worked_on` in this one since.
 pub fn Album.merged_with(self, other: Album, worked_on: Set<Pattern>) -> Album {
   claim every it: Outcome {
     result.outcomes.has(it) == (@outcomes.has(it) or other.outcomes.has(it))
+  }
+
+  claim every pattern: Pattern {
+    if other.is_removed(pattern) and not worked_on.has(pattern) { result.is_removed(pattern) }
   }
 
   own = Set.of(@outcomes)
@@ -132,6 +147,8 @@ pub fn Album.merged_with(self, other: Album, worked_on: Set<Pattern>) -> Album {
 }
 
 fn Album.removed_cuts(self) -> Set<Pattern> {
+  claim every pattern: Pattern { result.has(pattern) == @is_removed(pattern) }
+
   var cuts = Set<Pattern>()
   for it in @outcomes {
     if it.is_removed() { cuts.add(it.pattern) } else { cuts.swap_remove(it.pattern) }
@@ -177,6 +194,13 @@ pub fn Album.note(edit self, pattern: Pattern, mending: Mending, event: Event) {
     @outcomes.last()?.pattern == pattern
   }
 
+  // A removed cut has no words, so it stays removed until some are put on it.
+  spec is_sewn_on = event.is_work() and not mending.joins.is_empty()
+  claim @is_removed(pattern) == ((old self).is_removed(pattern) and not is_sewn_on)
+  claim every other: Pattern {
+    if other != pattern { @is_removed(other) == (old self).is_removed(other) }
+  }
+
   // Whatever happens, no cut loses its help mark, its day or its scar.
   claim every was in old @outcomes {
     any now in @outcomes {
@@ -207,10 +231,28 @@ pub fn Album.note(edit self, pattern: Pattern, mending: Mending, event: Event) {
 }
 
 // Takes a cut off the list. Its result stays, and so does its place among the others.
-pub fn Album.remove(edit self, pattern: Pattern) { @set_seen(pattern, removed) }
+pub fn Album.remove(edit self, pattern: Pattern) {
+  claim @is_removed(pattern) == any it in @outcomes { it.pattern == pattern }
+  claim differ_only_in_seen(@outcomes, old @outcomes, pattern)
+
+  @set_seen(pattern, removed)
+}
 
 // Undoes a removal. `joins` are those that the basket gets back.
-pub fn Album.put_back(edit self, pattern: Pattern, joins: [Join]) { @set_seen(pattern, gist(joins)) }
+pub fn Album.put_back(edit self, pattern: Pattern, joins: [Join]) {
+  claim not @is_removed(pattern)
+  claim differ_only_in_seen(@outcomes, old @outcomes, pattern)
+
+  @set_seen(pattern, gist(joins))
+}
+
+// Every outcome is where it was, with its best, its help mark and its day, and only this cut's
+// have changed at all.
+spec fn differ_only_in_seen(now: [Outcome], was: [Outcome], pattern: Pattern) -> Bool {
+  now.size == was.size and every at, it in was {
+    now[at] == if it.pattern == pattern { Outcome { ..it, seen: now[at].seen } } else { it }
+  }
+}
 
 fn Album.set_seen(edit self, pattern: Pattern, seen: Str) {
   for edit it in @outcomes {

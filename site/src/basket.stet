@@ -45,17 +45,52 @@ pub fn Basket.keep(edit self, code: Str, joins: [Join]) {
 
 // Returns the place that the cut had, for `put_back`.
 pub fn Basket.remove(edit self, code: Str) -> Size {
+  claim @joins_for(code).is_empty() and @has_practiced == old @has_practiced
+  claim @pieces == (old @pieces).filter(piece => piece.code != code)
+  claim every other: Text {
+    if other != code { @joins_for(other) == (old self).joins_for(other) }
+  }
+
   place = @pieces.find_where(piece => piece.code == code) else 0
   @pieces.retain(piece => piece.code != code)
+  prove every other: Text {
+    if other != code {
+      @pieces.flat_map(piece => piece.joins_on(other))
+        == (old @pieces).flat_map(piece => piece.joins_on(other))
+    }
+  } by {
+    if other != code {
+      filter_flat_map(old @pieces, piece => piece.code != code, piece => piece.joins_on(other))
+    }
+  }
+
   place
 }
 
 // Undoes a removal. The cut goes back to its place, so that no newer work is forgotten before it.
 pub fn Basket.put_back(edit self, code: Str, joins: [Join], place: Size) {
+  claim @joins_for(code) == joins and @pieces.size <= 200
+  claim every other: Text {
+    if other != code and old @pieces.size < 200 { @joins_for(other) == (old self).joins_for(other) }
+  }
+
   @keep(code, joins)
   if joins.is_empty() { return }
+  spec kept = @pieces
   piece = @pieces.pop() else panic("the piece was just kept")
-  @pieces.insert(min(place, @pieces.size), piece)
+  at = min(place, @pieces.size)
+  prove kept == @pieces[..at] + @pieces[at..] + [piece]
+  proof moving_keeps_other_joins(@pieces[..at], @pieces[at..], piece)
+  @pieces = @pieces[..at] + [piece] + @pieces[at..]
+}
+
+proof fn moving_keeps_other_joins(before: [Piece], after: [Piece], moved: Piece) {
+  claim every other: Text {
+    if other != moved.code {
+      (before + [moved] + after).flat_map(piece => piece.joins_on(other))
+        == (before + after + [moved]).flat_map(piece => piece.joins_on(other))
+    }
+  }
 }
 
 pub fn Basket.joins_for(self, code: Str) -> List<Join> {

@@ -52,9 +52,17 @@ pub fn entries_of(kept: Album, work: Basket) -> Map<Pattern, Entry> {
     result.get(it.pattern) is some(entry) and (it.best is none or entry.best is not none)
   }
 
+  claim every pattern, entry in result { entry.is_removed == kept.is_removed(pattern) }
+
+  // They're in the order of each cut's last outcome, which a removal and its Undo leave in place.
+  claim is_newest_first(result.keys(), kept)
+
   begun = Set.of(work.pieces.filter(piece => not piece.joins.is_empty()).map(piece => piece.code))
   var entries = Map<Pattern, Entry>()
-  for outcome in reverse kept.outcomes {
+  for at, outcome in reverse kept.outcomes {
+    invariant every pattern: Pattern { entries.has(pattern) == (last_place(kept, pattern) >= at) }
+    invariant is_newest_first(entries.keys(), kept)
+
     blank = Entry {
       pattern: outcome.pattern,
       has_words: begun.has(outcome.pattern.code()),
@@ -73,10 +81,34 @@ pub fn entries_of(kept: Album, work: Basket) -> Map<Pattern, Entry> {
   entries
 }
 
+spec fn is_newest_first(cuts: [Pattern], kept: Album) -> Bool {
+  every later in 0..cuts.size {
+    every earlier in 0..later {
+      last_place(kept, cuts[earlier]) > last_place(kept, cuts[later])
+    }
+  }
+}
+
+spec fn last_place(kept: Album, pattern: Pattern) -> Int {
+  kept.outcomes.find_last_where(it => it.pattern == pattern) else -1
+}
+
 pub fn numbered(entries: Map<Pattern, Entry>) -> List<Entry> {
   entries.values().filter(entry => {
     entry.pattern is :numbered(_, _) and entry.mark() != :untouched and not entry.is_removed
   })
+}
+
+// A removed cut is never listed, whatever its best, and no other with a best is left out.
+pub proof fn lists_what_is_not_removed(kept: Album, work: Basket) {
+  spec listed = numbered(entries_of(kept, work))
+  claim is_newest_first(listed.map(entry => entry.pattern), kept)
+  claim every entry in listed { not kept.is_removed(entry.pattern) }
+  claim every it in kept.outcomes {
+    if it.pattern is :numbered(_, _) and it.best is not none and not kept.is_removed(it.pattern) {
+      any entry in listed { entry.pattern == it.pattern }
+    }
+  }
 }
 
 // The cut that came next after `gone` in the list as it was `shown`, or else the one before it.

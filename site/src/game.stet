@@ -277,7 +277,11 @@ pub fn look_back() {
 
 // A basket that can't be saved hears of no other tab's work, so it may hold words that are gone.
 fn update_album() {
-  results.look_at(@pattern, @mending, work: if @saved.has_failed { Basket {} } else { @saved.value })
+  results.look_at(
+    @pattern,
+    @mending,
+    work: if @saved.has_failed { Basket {} } else { @saved.value },
+  )
 }
 
 // A save writes back only what could be read, so the warning ends with the next one.
