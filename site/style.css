@@ -152,7 +152,7 @@ aside .legend { margin-top: auto; font-size: 0.85rem; color: var(--muted-foregro
 
 /* Toasts lie on the foot of the calendar, clear of the streak, Close and the list. */
 @supports (anchor-name: --swatches) {
-  :root:has(.my-cuts) .toasts { position-anchor: --swatches; --toasts-inset: auto auto calc(anchor(bottom) + 0.5rem) calc(anchor(left) + 0.5rem) }
+  .my-cuts .toasts { position-anchor: --swatches; --toasts-inset: auto auto calc(anchor(bottom) + 0.5rem) calc(anchor(left) + 0.5rem) }
 }
 
 .months { display: flex; align-items: center; text-align: center }
@@ -255,7 +255,7 @@ aside .legend { margin-top: auto; font-size: 0.85rem; color: var(--muted-foregro
 
   /* The list is under the calendar here, so toasts go at the top. */
   @supports (anchor-name: --swatches) {
-    :root:has(.my-cuts) .toasts { --toasts-inset: anchor(top) anchor(right) auto anchor(left); max-width: calc(anchor-size(width) - 1rem) }
+    .my-cuts .toasts { --toasts-inset: anchor(top) anchor(right) auto anchor(left); max-width: calc(anchor-size(width) - 1rem) }
   }
 }
 
@@ -273,6 +273,6 @@ aside .legend { margin-top: auto; font-size: 0.85rem; color: var(--muted-foregro
 
 /* On the smallest, the patch is too narrow for a toast's words and buttons side by side. */
 @media (height < 30rem) and (orientation: landscape) and (width < 41rem) {
-  .toast { flex-wrap: wrap }
-  main:not(:has(.my-cuts)) .toast > :not(button) { flex-basis: 100% }
+  .toast:not(.my-cuts *) { flex-wrap: wrap }
+  .toast > :not(button) { flex-basis: 100% }
 }
