@@ -39,11 +39,31 @@ async function timeToOpen(outcomes, pieces) {
   return performance.now() - start;
 }
 
+// Removes the first cut in the list, if there is one, and brings it back.
+async function timeToRemoveAndUndo() {
+  const first = () => find(".numbered .icon")?.ariaLabel;
+  const removed = first();
+  if (!removed) return 0;
+
+  const start = performance.now();
+  find(".numbered .icon").click();
+  while (first() === removed || !find(".toast button")) await pause();
+  find(".toast button").click();
+  while (first() !== removed) await pause();
+  await painted();
+  return performance.now() - start;
+}
+
 async function* problems() {
   for (const [player, [outcomes, pieces, expected]] of Object.entries(players)) {
     // Other tests share the machine, so this takes the best of three fresh visits.
-    const times = [];
-    while (times.length < 3) times.push(await timeToOpen(outcomes, pieces));
+    const [times, removals] = [[], []];
+    while (times.length < 3) {
+      times.push(await timeToOpen(outcomes, pieces));
+      removals.push(await timeToRemoveAndUndo());
+    }
+
+    if (Math.min(...removals) > 2000) yield `With ${player}, Remove and Undo took ${removals.map(Math.round)} ms.`;
     if (Math.min(...times) > 1000) yield `With ${player}, it took ${times.map(Math.round)} ms.`;
     if (!expected.test(find(".my-cuts").innerText)) yield `With ${player}, it doesn't show ${expected}.`;
   }

@@ -1,5 +1,5 @@
 #!/usr/bin/env python3
-"""Checks that My cuts opens within a second with 2,000 results.
+"""Checks that My cuts opens within a second with 2,000 results, and that Remove and Undo keep up.
 
 A page test can't see this, since its clock is simulated.
 """
