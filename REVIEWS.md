@@ -73,3 +73,79 @@ Each of these follows README.md, and each can cost a player something. I saw the
   millisecond, one word was lost in each of six tries. One player is unlikely to manage that.
 
 I didn't try a browser without CSS anchors, or any but Chromium.
+
+## 9 January 2027, a second review, at d2ea37f
+
+I drove the built site in Chromium, with emulated touch, and left storage and removal to the review
+above. I didn't try a real phone, or another browser.
+
+- **Pointer and keys:** 600 random taps, drags and keys on four cuts, with words sewn in mid-drag,
+  raised no error, and the saved words always matched those shown. I also tried stray characters, an
+  input method, fast taps on the keypad, and keys in the menu and the dialogs.
+- **Dates:** nine time zones from UTC-12 to UTC+14, and a streak across midnight.
+- **Screens:** sizes from 320 by 256 to 3840 by 2160, a large font, and scrolling through 401 cuts.
+- **A long session:** 200 rents in one tab opened in about 0.1 s each, and the heap stayed at 6 MB.
+
+I found four more bugs. **None of them needs the storage to be full.**
+
+### Bugs
+
+**5. A tap that unpicks a word can also press Hint, which marks the cut as helped for good.**
+
+- Input: on a touch screen of 390 by 664, close rent-1 straight across, with FLATTER, UNENDING,
+  COMMONER, BEHELD, TENUOUS, READIEST, MACER, DISSUADE and INSULIN. Tap once on INSULIN's row, to the
+  right of its letters, at (325, 499). Start over, and sew FLATTER, UNENDING, COMMONER, BEHELD, MAST,
+  DISARMER and INSIDE.
+- Right: the tap only unpicks INSULIN, and the best is "11", as it is with a mouse. README.md says
+  that help comes from pressing Hint or opening "Show the finest scar".
+- Seen: the needle comes up under the finger, and the same tap presses Hint: "Unpick TENUOUS. There's
+  a finer way without it." The best is then "11 with help", and Share says "With help."
+- A tap at (275, 499) presses Sew instead, so the word is sewn again and seems not to unpick. One or
+  the other happened on this rent in eight of ten sizes of phone and tablet. On the cut of 9 January,
+  Sew was pressed at 375 by 553 and 320 by 568.
+
+**6. On a short touch screen, the keypad's lower rows show but do nothing.**
+
+- Input: open nick-12 at 740 by 280, which is about what a phone on its side has under the browser's
+  bars. Scroll down to the keypad, and tap Q, A, Z and M.
+- Right: the needle has QAZM. The keypad stands in for the phone's own keyboard, so it's the only way
+  to type there.
+- Seen: it has QA. Z to M and Erase take no taps, though nothing can be seen over them. Of the 27
+  keys, this many take no tap at their middle:
+
+  | Window | A new cut | Once the cut has a best |
+  |-|-|-|
+  | 740 by 280 | 8 | 17 |
+  | 740 by 300, or 360 by 512 | 0 | 8 |
+  | 360 by 480 | 8 | 17 |
+  | 320 by 454 | 17 | 27 |
+  | 375 by 667, with the browser's font at 24 px | 17 | not tried |
+
+**7. A double click on a cut in My cuts unpicks one of its words.**
+
+- Input: at 1280 by 800, sew LEVITATE and HESITATE on nick-12, and open nick-8. In My cuts,
+  double-click the middle of "Nick no. 12". Reload.
+- Right: both words are sewn. README.md says that choosing a cut "opens it, with its work".
+- Seen: the second click falls on the patch and unpicks HESITATE, with no notice and no Undo. Its
+  letter waits in the needle, but after the reload there's only LEVITATE. Clicks 0.1 to 0.4 s apart
+  all do it, so the review above's finding that a second click is dropped doesn't hold for the patch.
+- On the closed cut of 9 January, a word was also unpicked by a double click or tap on its day in the
+  calendar, on "Back to the patch" (1920 by 1080), on Undo (375 by 667), and on the Sew that closed
+  it (375 by 553).
+
+**8. If the browser's graphics restart, the knitting disappears and later moves don't bring it back.**
+
+- Input: with the canvas drawn by the GPU (I used SwiftShader), open nick-12 and sew LEVITATE. Restart
+  the GPU process, by DevTools' `Browser.crashGpuProcess`, as a driver reset would. Sew HESITATE.
+- Right: the patch is drawn again. The browser gives the canvas back, and fires `contextrestored`.
+- Seen: the patch is blank, with no message. After the move it has the strands and the slot, but no
+  cloth and no letters. Resizing the window brings it back, and no work is lost.
+
+### For the owner to decide
+
+- **Should the page say when a closed day didn't count?** I closed the cuts of 9, 10 and 11 January,
+  the second by its link on the evening before, as when a friend further east shares it. On the 10th
+  it opened as closed, with no word that it needed sewing again. On the 11th the calendar had three
+  days in a row with the same mark, and the streak was 1. That follows README.md.
+- **Should the keypad take two thumbs?** If T is touched before I is let go, neither letter is typed.
+  Chromium sends no click for either, but a fast typist would expect both.
