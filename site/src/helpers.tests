@@ -57,6 +57,16 @@ pub fn open_page(address: Str, animated: Bool = false) -> BrowserTab {
   tab
 }
 
+pub fn open_touch_screen(address: Str, width: Int, height: Int) -> BrowserTab {
+  tab = open_blank_tab()
+  tab.add_touch_screen()
+  tab.set_reduced_motion(true)
+  tab.set_frame_rate(10)
+  tab.resize(width, height)
+  tab.visit(address)
+  tab
+}
+
 // The size of the scar, the finest possible, and the number of loose halves.
 pub fn score(tab: BrowserTab) -> List<Text> { tab.texts(css(".score dd")) }
 pub fn best(tab: BrowserTab) -> Text { tab.texts(css(".best dd")).join("") }
@@ -145,4 +155,11 @@ pub fn open_with(key: Str, text: Str, address: Str) -> BrowserTab {
 
 pub fn clock_at(moment: Str) -> FakeClock {
   FakeClock { ms: (time.parse(moment) else panic("that's a time")).ms() }
+}
+
+// The last three lines that Share copies, with just the end of the link.
+pub fn shared(tab: BrowserTab) -> List<Text> {
+  tab.click("Share")
+  lines = (tab.copied() else "").lines()
+  lines[lines.size - 3..].map(line => Text(line.cut('?').1 else line))
 }

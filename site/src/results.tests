@@ -2,7 +2,7 @@ import json
 import test_tabs { BrowserTab, becomes_true, css, wait }
 import ./helpers {
   best, earlier_work, eight, eleven, miss, nine, open_page, open_practice, open_with, score,
-  sew_all, sew_finest, sew_straight_across, sewn_on, sewn_words,
+  sew_all, sew_finest, sew_straight_across, sewn_on, sewn_words, shared,
 }
 import ./joins { Join }
 
@@ -118,13 +118,6 @@ test "a hint that couldn't be saved still counts, even after another tab has sav
   expect best(tab) == "9 with help"
   tab.visit("/?cut=practice")
   expect best(tab) == "3"
-}
-
-// The last three lines that Share copies, with just the end of the link.
-fn shared(tab: BrowserTab) -> List<Text> {
-  tab.click("Share")
-  lines = (tab.copied() else "").lines()
-  lines[lines.size - 3..].map(line => Text(line.cut('?').1 else line))
 }
 
 test "showing the finest scar leaves the best as it was, and marks the next one" {

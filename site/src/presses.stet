@@ -1,0 +1,1 @@
+// Presses that land on something that they weren't aimed at.
