@@ -1,5 +1,7 @@
-import test_tabs { BrowserTab, css, wait }
-import ./helpers { best, open_touch_screen, sew_all, sewn_words, shared }
+import json
+import test_tabs { BoundingBox, BrowserTab, css, wait }
+import ./basket { Basket }
+import ./helpers { best, open_touch_screen, sew_all, sewn_on, sewn_words, shared }
 
 with test_tabs
 
@@ -26,4 +28,65 @@ test "a tap that unpicks a word doesn't press the Hint or the Sew that comes up 
   tab.click("Start over")
   sew_all(tab, "fl-at-ter un-en-ding comm-o-ner be-he-ld ma--st dis-arm-er ins-i-de")
   expect best(tab) == "11" and not shared(tab).has("With help.")
+}
+
+const controls = css("button, select, input, summary")
+
+fn middle(box: BoundingBox) -> Spot {
+  Spot { x: box.x + box.width / 2.0, y: box.y + box.height / 2.0 }
+}
+
+fn is_inside(spot: Spot, box: BoundingBox) -> Bool {
+  box.x < spot.x < box.x + box.width and box.y < spot.y < box.y + box.height
+}
+
+// Another tab leaves rent-1 with just these words.
+fn put_on_rent_1(tab: BrowserTab, words: Str) {
+  var work = Basket {}
+  work.keep("rent-1", sewn_on("rent-1", words).joins)
+  tab.store(:local, "basket", json.encode(work))
+  wait(600ms)
+}
+
+// Sizes in which the needle comes up where a closed rent's last rows were.
+fn phone_with_rent_1() -> BrowserTab {
+  (width, height) = each((390, 664), (320, 568), (768, 1024))
+  open_touch_screen("/?cut=rent-1", width, height)
+}
+
+// A mouse's click never goes to something that wasn't there when its button went down.
+test "a tap on the patch does just what a click does, whichever control comes up under it" {
+  set_time_limit(5m)
+  tab = phone_with_rent_1()
+  put_on_rent_1(tab, "fl-at-ter")
+  spots = tab.bounding_boxes(controls).map(middle)
+  put_on_rent_1(tab, rent_1_across)
+  patch = tab.bounding_box(css("canvas"))
+  expect spots.count(spot => is_inside(spot, patch)) >= 5
+  for spot in spots.filter(spot => is_inside(spot, patch)) {
+    tab.point_at(css("body"), spot.x, spot.y)
+    tab.pointer_down()
+    tab.pointer_up()
+    after_click = (tab.screen(), tab.count(css("select:focus")))
+    put_on_rent_1(tab, rent_1_across)
+    tap_at(tab, spot)
+    expect (tab.screen(), tab.count(css("select:focus"))) == after_click
+    put_on_rent_1(tab, rent_1_across)
+  }
+}
+
+test "a finger presses no control that has come up since it went down" {
+  set_time_limit(5m)
+  tab = phone_with_rent_1()
+  (before, after) = each(("fl-at-ter", rent_1_across), (rent_1_across, "fl-at-ter"))
+  put_on_rent_1(tab, rent_1_across)
+  put_on_rent_1(tab, after)
+  (untouched, album) = (tab.screen(), tab.stored(:local, "album"))
+  for box in tab.bounding_boxes(css(".needle > button, .next-steps button, .erase")) {
+    put_on_rent_1(tab, before)
+    tab.finger_down(css("body"), middle(box).x, middle(box).y)
+    put_on_rent_1(tab, after)
+    tab.finger_up()
+    expect tab.screen() == untouched and tab.stored(:local, "album") == album
+  }
 }
