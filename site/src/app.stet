@@ -7,11 +7,12 @@ import ./help { Legend }
 import ./keypad { Keypad }
 import ./needle { HintButton, Needle }
 import ./patch { Patch }
+import ./presses
 import ./tally { Score, SewnWords }
 import ./toolbar { Toolbar }
 
 view Page() {
-  <main class="dark" tabindex="-1" on.keydown={needle.press(event)}>
+  <main class="dark" tabindex="-1" on.keydown={needle.press(event)} on.mount={presses.watch()}>
     <header>
       <h1>"Words Knit the Cut"</h1>
       <p class="pattern">{game.pattern.title()}</p>
