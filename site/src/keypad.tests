@@ -1,21 +1,12 @@
-import test_tabs { BrowserTab, css, open_blank_tab }
-import ./helpers { earlier_work, open_practice, sewn_words }
+import test_tabs { BrowserTab, css, wait }
+import ./helpers { earlier_work, open_practice, open_touch_screen, sewn_words }
 
 with test_tabs
-
-fn open_phone(width: Int, height: Int) -> BrowserTab {
-  tab = open_blank_tab()
-  tab.add_touch_screen()
-  tab.set_reduced_motion(true)
-  tab.resize(width, height)
-  tab.visit("/")
-  tab
-}
 
 test "a touch screen gets letter keys, in place of its own keyboard" {
   expect not open_practice().is_visible("Erase")
 
-  tab = open_phone(390, 800)
+  tab = open_touch_screen("/", 390, 800)
   expect tab.attribute("Bridging letters", "inputmode") == "none"
   for key in ["Erase", "d", "x", "Erase", "Sew"] { tab.tap(key) }
   expect sewn_words(tab) == ["needle"]
@@ -24,7 +15,7 @@ test "a touch screen gets letter keys, in place of its own keyboard" {
 test "the patch, the needle and the keys all fit on a phone, either way up" {
   set_time_limit(120s)
   (width, height) = each((390, 800), (320, 568), (800, 380))
-  tab = open_phone(width, height)
+  tab = open_touch_screen("/", width, height)
 
   // A day's cut has a longer title, and a best adds a line to the figures.
   if each(false, true) {
@@ -41,5 +32,33 @@ test "the patch, the needle and the keys all fit on a phone, either way up" {
     box = tab.bounding_box(part)
     expect not box.overlaps(patch)
     expect box.x >= 0.0 and box.x + box.width <= F64(width) and box.y + box.height <= F64(height)
+  }
+}
+
+fn tap_key(tab: BrowserTab, key: Str) {
+  box = tab.bounding_box(key)
+  tab.finger_down(key, box.width / 2.0, box.height / 2.0)
+  tab.finger_up()
+  wait(150ms)
+}
+
+test "on a short screen, every key takes a tap, on a new cut and once it has a best" {
+  set_time_limit(120s)
+  (width, height) = each((740, 280), (740, 300), (360, 480), (320, 454))
+  tab = open_touch_screen("/?cut=nick-12", width, height)
+  if each(false, true) {
+    tab.store(:local, "basket", earlier_work)
+    tab.click("Start over")
+    tab.click("Dismiss")
+    expect tab.is_visible("Back to my best")
+  }
+
+  tab.scroll_by(css("h1"), 0.0, 150.0)
+  for letters in ["qazm", "werty", "uiops", "dfghj", "klxcv", "bnmm"] {
+    for letter in letters.chars { tap_key(tab, "{letter}") }
+    expect tab.value("Bridging letters") == letters
+    tap_key(tab, "Erase")
+    expect tab.value("Bridging letters") == letters[..letters.size - 1]
+    for _ in 1..letters.size { tab.press("backspace") }
   }
 }
