@@ -26,7 +26,7 @@ class Handler(http.server.SimpleHTTPRequestHandler):
         pass
 
 
-def check(page):
+def check(page, *more_flags):
     handler = functools.partial(Handler, directory=os.environ["SITE"])
     server = http.server.ThreadingHTTPServer(("127.0.0.1", 0), handler)
     server.page = page
@@ -37,7 +37,7 @@ def check(page):
         sys.exit("This needs Chromium, on PATH or in CHROME_PATH.")
 
     with tempfile.TemporaryDirectory(ignore_cleanup_errors=True) as profile:
-        flags = ["--headless", "--hide-scrollbars", "--disable-background-networking"]
+        flags = ["--headless", "--hide-scrollbars", "--disable-background-networking", *more_flags]
         if os.environ.get("STET_NO_BROWSER_SANDBOX") == "1":  # The page tests go by this too.
             flags.append("--no-sandbox")
         address = f"http://127.0.0.1:{server.server_port}/check"
@@ -55,4 +55,5 @@ def check(page):
             os.killpg(browser.pid, signal.SIGKILL)
             browser.wait()
 
-    sys.exit("\n".join(problems) or None)
+    if problems:
+        sys.exit("\n".join(problems))
