@@ -100,7 +100,8 @@ h1 { margin: 0; font-size: 2.6rem; font-weight: 600; line-height: 1.05; color: v
 
 .word input::placeholder { color: #e8cfcb }
 
-nav { grid-area: nav; display: flex; align-self: end; align-items: center; gap: 0.35rem; height: 3.25rem }
+/* With a touch screen's larger buttons, this reaches past its column into the bench's. */
+nav { grid-area: nav; z-index: 1; display: flex; align-self: end; align-items: center; gap: 0.35rem; height: 3.25rem }
 
 aside { grid-area: aside; display: flex; flex-direction: column; gap: 1rem; min-height: 0; overflow-y: auto }
 aside h2 { margin: 0 0 0.4rem; font: 400 0.8rem var(--font-sans); color: var(--muted-foreground) }
@@ -204,7 +205,7 @@ aside .legend { margin-top: auto; font-size: 0.85rem; color: var(--muted-foregro
 
 .keypad .erase { flex-basis: 15% }
 
-/* On a narrow screen the patch and the needle fill the first screenful, and the words follow. */
+/* On a narrow screen the patch and the needle fill the first screenful, or more if they need it, and the words follow. */
 @media (width < 56rem) or (height < 30rem) {
   main {
     grid-template:
@@ -214,7 +215,8 @@ aside .legend { margin-top: auto; font-size: 0.85rem; color: var(--muted-foregro
       "bench  bench" auto / minmax(0, 1fr) auto;
     gap: 0 0.5rem;
     position: relative;
-    min-height: auto;
+    height: auto;
+    min-height: 100dvh;
     padding: 0.4rem 0.5rem 0.6rem;
   }
 

@@ -49,7 +49,6 @@ test "on a short screen, every key takes a tap, on a new cut and once it has a b
   if each(false, true) {
     tab.store(:local, "basket", earlier_work)
     tab.click("Start over")
-    tab.click("Dismiss")
     expect tab.is_visible("Back to my best")
   }
 
