@@ -1,7 +1,7 @@
 import json
 import test_tabs { BoundingBox, BrowserTab, css, wait }
 import ./basket { Basket }
-import ./helpers { best, open_touch_screen, sew_all, sewn_on, sewn_words, shared }
+import ./helpers { best, open_page, open_touch_screen, sew_all, sewn_on, sewn_words, shared }
 
 with test_tabs
 
@@ -11,6 +11,12 @@ data Spot { x: F64, y: F64 }
 fn tap_at(tab: BrowserTab, spot: Spot) {
   tab.finger_down(css("body"), spot.x, spot.y)
   tab.finger_up()
+}
+
+fn click_at(tab: BrowserTab, spot: Spot) {
+  tab.point_at(css("body"), spot.x, spot.y)
+  tab.pointer_down()
+  tab.pointer_up()
 }
 
 const rent_1_across =
@@ -64,9 +70,7 @@ test "a tap on the patch does just what a click does, whichever control comes up
   patch = tab.bounding_box(css("canvas"))
   expect spots.count(spot => is_inside(spot, patch)) >= 5
   for spot in spots.filter(spot => is_inside(spot, patch)) {
-    tab.point_at(css("body"), spot.x, spot.y)
-    tab.pointer_down()
-    tab.pointer_up()
+    click_at(tab, spot)
     after_click = (tab.screen(), tab.count(css("select:focus")))
     put_on_rent_1(tab, rent_1_across)
     tap_at(tab, spot)
@@ -89,4 +93,51 @@ test "a finger presses no control that has come up since it went down" {
     tab.finger_up()
     expect tab.screen() == untouched and tab.stored(:local, "album") == album
   }
+}
+
+test "a double click on a cut in My cuts opens it with all of its words" {
+  set_time_limit(120s)
+  tab = open_page("/?cut=nick-12")
+  sew_all(tab, "lev-ita-te hes-i-tate")
+  tab.visit("/?cut=nick-8")
+  tab.click("My cuts")
+  wait(1s)
+  spot = middle(tab.bounding_box(css(".numbered .knitted")))
+  tab.click(css(".numbered .knitted"))
+  wait(each(100ms, 400ms))
+  click_at(tab, spot)
+  expect sewn_words(tab) == ["levitate", "hesitate"]
+  expect sewn_words(open_page("/?cut=nick-12")) == ["levitate", "hesitate"]
+
+  wait(1s)
+  click_at(tab, spot)
+  expect sewn_words(tab) == ["levitate"]
+}
+
+fn double_tap(tab: BrowserTab, target: Str) {
+  wait(1s)
+  spot = middle(tab.bounding_box(target))
+  tap_at(tab, spot)
+  wait(150ms)
+  tap_at(tab, spot)
+}
+
+const six_across = "co-mp-ose di-str-ict over-bo-ard down-fa-ll ove-r-stay up-si-de"
+
+test "a double tap on the Sew that closes a cut unpicks nothing" {
+  set_time_limit(120s)
+  tab = open_touch_screen("/?cut=2027-01-09", 375, 553)
+  sew_all(tab, six_across)
+  tab.type("Bridging letters", "erk")
+  double_tap(tab, "Sew")
+  expect sewn_words(tab).size == 7 and tab.is_visible("Share")
+}
+
+test "a double tap on Undo brings back every word" {
+  set_time_limit(120s)
+  tab = open_touch_screen("/?cut=2027-01-09", 375, 667)
+  sew_all(tab, "{six_across} ov-erk-ill")
+  tab.click("Start over")
+  double_tap(tab, "Undo")
+  expect sewn_words(tab).size == 7
 }
