@@ -1,7 +1,9 @@
 import json
 import test_tabs { BoundingBox, BrowserTab, css, wait }
 import ./basket { Basket }
-import ./helpers { best, open_page, open_touch_screen, sew_all, sewn_on, sewn_words, shared }
+import ./helpers {
+  best, day_button, open_page, open_touch_screen, sew_all, sewn_on, sewn_words, shared,
+}
 
 with test_tabs
 
@@ -140,4 +142,82 @@ test "a double tap on Undo brings back every word" {
   tab.click("Start over")
   double_tap(tab, "Undo")
   expect sewn_words(tab).size == 7
+}
+
+fn press_at(tab: BrowserTab, spot: Spot, is_touch: Bool) {
+  if is_touch { tap_at(tab, spot) } else { click_at(tab, spot) }
+}
+
+// Presses a little way from a spot, and expects no change at all.
+fn expect_second_press_dropped(tab: BrowserTab, spot: Spot, is_touch: Bool) {
+  wait(450ms)
+  before = (tab.screen(), tab.stored(:local, "album"))
+  near = Spot { x: spot.x - if is_touch { 15.0 } else { 3.0 }, y: spot.y }
+  press_at(tab, near, is_touch)
+  expect (tab.screen(), tab.stored(:local, "album")) == before
+}
+
+test "a double press that begins on anything over the patch does nothing to what's under it" {
+  set_time_limit(5m)
+  (width, height, opener, target) = each(
+    (375, 667, "My cuts", day_button(1)),
+    (1280, 800, "My cuts", css(".numbered .knitted")),
+    (1280, 800, "My cuts", "Close"),
+    (1920, 1080, "How to play", "Back to the patch"),
+    (375, 667, "New cut", "The practice patch"),
+    (375, 667, "Start over", "Undo"),
+    (375, 667, "Start over", "Dismiss"),
+  )
+
+  tab = open_touch_screen("/?cut=rent-1", width, height)
+  for is_touch in [false, true] {
+    tab.visit("/?cut=rent-1")
+    put_on_rent_1(tab, rent_1_across)
+    tab.click(opener)
+    wait(1s)
+    spot = middle(tab.bounding_box(target))
+    if is_touch { tab.tap(target) } else { tab.click(target) }
+    expect is_inside(spot, tab.bounding_box(css("canvas")))
+    expect_second_press_dropped(tab, spot, is_touch)
+  }
+}
+
+// The first press opens the cut, so the patch shrinks, and the needle and the keys come up.
+test "a double press on a sewn word unpicks that one, and does nothing else" {
+  set_time_limit(5m)
+  tab = phone_with_rent_1()
+  put_on_rent_1(tab, rent_1_across)
+  patch = tab.bounding_box(css("canvas"))
+  var unpicked = 0
+  for step in 1..16 {
+    put_on_rent_1(tab, rent_1_across)
+    spot = Spot { x: patch.x + 0.85 * patch.width, y: patch.y + F64(step) / 16.0 * patch.height }
+    is_touch = step % 2 == 0
+    press_at(tab, spot, is_touch)
+    wait(200ms)
+    before = (sewn_words(tab), tab.stored(:local, "album"))
+    unpicked += 9 - before.0.size
+    press_at(tab, spot, is_touch)
+    expect (sewn_words(tab), tab.stored(:local, "album")) == before
+  }
+
+  expect unpicked >= 8
+}
+
+test "a quick press elsewhere works, and so do a later one and two quick presses of Hint" {
+  set_time_limit(120s)
+  tab = open_touch_screen("/?cut=2027-01-09", 375, 667)
+  sew_all(tab, "{six_across} ov-erk-ill")
+  tab.click("Start over")
+  wait(1s)
+  undo = middle(tab.bounding_box("Undo"))
+  tap_at(tab, undo)
+  (delay, distance) = each((550ms, 0.0), (100ms, 60.0))
+  wait(delay)
+  tap_at(tab, Spot { x: undo.x - distance, y: undo.y })
+  expect sewn_words(tab).size == 6
+
+  tab.click("Start over")
+  double_tap(tab, "Hint")
+  expect tab.value("Bridging letters") != ""
 }
