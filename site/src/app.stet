@@ -12,7 +12,14 @@ import ./tally { Score, SewnWords }
 import ./toolbar { Toolbar }
 
 view Page() {
-  <main class="dark" tabindex="-1" on.keydown={needle.press(event)} on.mount={presses.watch()}>
+  <main
+    class="dark"
+    tabindex="-1"
+    on.keydown={needle.press(event)}
+    on.pointerdown={presses.note_down(event)}
+    on.pointerup={presses.note_up(event)}
+    on.mount={presses.watch()}
+  >
     <header>
       <h1>"Words Knit the Cut"</h1>
       <p class="pattern">{game.pattern.title()}</p>

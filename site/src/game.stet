@@ -45,6 +45,9 @@ var first_choice: Half? = none
 // The half that the pointer is pressing or dragging.
 var grip: Grip? = none
 
+// The sewn word that the last tap on the patch was on.
+var tapped_word: Join? = none
+
 // The join that the last hint pointed to, so that the next can spell it out.
 var hinted: Join? = none
 
@@ -144,9 +147,14 @@ pub fn drag_to(x: F64, y: F64) {
   if not @is_closed and hand.pair(@mending) is some(pair) { hold(pair, by_hand: true) }
 }
 
-pub fn let_go() {
+pub fn let_go(is_second: Bool) {
   hand = @grip.take() else return
   if hand.has_moved { return }
+
+  // The first of a double tap can bring another word under the second.
+  word = if hand.tapped is some(half) { @mending.join_at(half) } else { none }
+  if is_second and word is not none and word != @tapped_word { return }
+  @tapped_word = word
 
   // A tap in the slot settles on the pair, so the next click starts a new one.
   if hand.tapped is some(half) { choose(half) } else { @first_choice = none }

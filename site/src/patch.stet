@@ -9,6 +9,7 @@ import ./motion { Motion }
 import ./needle
 import ./picture
 import ./pose { Pose }
+import ./presses
 import ./skeins { Skeins }
 
 // A hidden tab gets no frames, so a long gap between two counts as this many milliseconds.
@@ -22,6 +23,9 @@ pub view Patch() {
 
   // Only the first finger down moves the cloth.
   var pointer: Int? = none
+
+  // Whether its press is the second of a double.
+  var is_second = false
 
   fn fit(canvas: HTMLCanvasElement) {
     width = (F64(canvas.client_width) * window.device_pixel_ratio).round()
@@ -63,7 +67,9 @@ pub view Patch() {
 
   fn press(event: PointerEvent) {
     if event.button != 0 or (@pointer is some(id) and id != event.id) { return }
+    if presses.crosses_edge(event) { return }
     @pointer = event.id
+    @is_second = presses.is_second(event)
     (x, y) = on_patch(event)
     game.take_hold(Grip.at(@motion.pose, game.held, x, y))
   }
@@ -78,7 +84,7 @@ pub view Patch() {
     if @pointer != event.id { return }
     @pointer = none
     if is_canceled { return game.take_hold(none) }
-    game.let_go()
+    game.let_go(@is_second)
     Window.focus(needle.field_id)
   }
 
