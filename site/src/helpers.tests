@@ -144,6 +144,40 @@ pub fn miss(tab: BrowserTab, address: Str, steps: fn(BrowserTab)) {
   }
 }
 
+// Takes all of the browser's storage but for `room` characters, or up to ten more. Stet keeps about
+// 100 that a test can't see.
+pub fn fill_storage(tab: BrowserTab, room: Int) {
+  make_room(tab)
+  used = tab.stored_keys(:local).sum(key => key.size + (tab.stored(:local, key) else "").size)
+  tab.store(:local, "pad", "x".repeat(5 * 1024 * 1024 - used - "pad".size - 110 - room))
+}
+
+pub fn make_room(tab: BrowserTab) { tab.store(:local, "pad", none) }
+
+// Opens a cut from the list in My cuts, without reloading.
+pub fn choose_numbered(tab: BrowserTab, title: Str) {
+  tab.click("My cuts")
+  tab.click(css(".numbered .knitted", showing: title))
+}
+
+// Each entry's number, in a panel that's open.
+pub fn numbers(tab: BrowserTab) -> Text {
+  tab.texts(css(".numbered b")).map(title => Text(title.cut_last(' ').1 else "")).join(" ")
+}
+
+pub fn listed_numbers(tab: BrowserTab) -> Text {
+  tab.click("My cuts")
+  found = numbers(tab)
+  tab.click("Close")
+  found
+}
+
+pub fn remove_nick(tab: BrowserTab, number: Int) {
+  tab.click("My cuts")
+  tab.click("Remove Nick no. {number}")
+  tab.click("Close")
+}
+
 pub fn open_with(key: Str, text: Str, address: Str) -> BrowserTab {
   tab = open_blank_tab()
   tab.set_reduced_motion(true)

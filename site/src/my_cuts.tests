@@ -3,8 +3,8 @@ import test_tabs { BrowserTab, css, open_blank_tab, wait }
 import ./album { Album }
 import ./basket { Basket }
 import ./helpers {
-  best, clock_at, day_summaries, eight, miss, nine, open_page, open_practice, score, sew_all,
-  sew_finest, sewn_on, sewn_words, spelling,
+  best, choose_numbered, clock_at, day_summaries, eight, listed_numbers, miss, nine, numbers,
+  open_page, open_practice, remove_nick, score, sew_all, sew_finest, sewn_on, sewn_words, spelling,
 }
 import ./joins { Join }
 import ./outcome { Outcome, gist }
@@ -21,11 +21,6 @@ fn read_panel(tab: BrowserTab, selector: Str) -> List<Text> {
 
 fn listed(tab: BrowserTab) -> List<Text> { read_panel(tab, ".numbered .knitted") }
 fn streaks(tab: BrowserTab) -> List<Text> { read_panel(tab, ".streaks dd") }
-
-fn choose_numbered(tab: BrowserTab, title: Str) {
-  tab.click("My cuts")
-  tab.click(css(".numbered .knitted", showing: title))
-}
 
 test "neither the practice patch nor a cut that has only had a hint is listed" {
   set_time_limit(120s)
@@ -190,18 +185,6 @@ test "a tab that has missed a counted day doesn't undo it" {
   expect streaks(tab) == ["1", "1"]
 }
 
-// Each entry's number, in a panel that's open.
-fn numbers(tab: BrowserTab) -> Text {
-  tab.texts(css(".numbered b")).map(title => Text(title.cut_last(' ').1 else "")).join(" ")
-}
-
-fn listed_numbers(tab: BrowserTab) -> Text {
-  tab.click("My cuts")
-  found = numbers(tab)
-  tab.click("Close")
-  found
-}
-
 // The list is then 3, 8 and 12, and 3 is on the patch.
 fn begin_three(tab: BrowserTab) {
   for (number, word) in [(12, "lev-ita-te"), (8, "har-n-ess"), (3, "fa-vo-rite")] {
@@ -214,12 +197,6 @@ fn open_three() -> BrowserTab {
   tab = open_in("UTC")
   begin_three(tab)
   tab
-}
-
-fn remove_nick(tab: BrowserTab, number: Int) {
-  tab.click("My cuts")
-  tab.click("Remove Nick no. {number}")
-  tab.click("Close")
 }
 
 test "a removed cut is unpicked, and stays off the list until a word is sewn on it" {

@@ -1,8 +1,9 @@
 import json
 import test_tabs { BrowserTab, becomes_true, css, wait }
 import ./helpers {
-  best, earlier_work, eight, eleven, miss, nine, open_page, open_practice, open_with, score,
-  sew_all, sew_finest, sew_straight_across, sewn_on, sewn_words, shared,
+  best, choose_numbered, earlier_work, eight, eleven, fill_storage, listed_numbers, make_room, miss,
+  nine, open_page, open_practice, open_with, remove_nick, score, sew_all, sew_finest,
+  sew_straight_across, sewn_on, sewn_words, shared,
 }
 import ./joins { Join }
 
@@ -246,4 +247,85 @@ test "a hint doesn't mark a scar that an earlier version has just made in anothe
   tab.click("Hint")
   tab.reload()
   expect best(tab) == "9"
+}
+
+fn says_unsaved(tab: BrowserTab) -> Bool { tab.has_text(css("body"), "couldn't be saved") }
+
+fn saved_words(code: Str) -> List<Text> { sewn_words(open_page("/?cut={code}")) }
+
+// LEVITATE is saved on nick-12, and HESITATE isn't. Either nothing of it is, or just the album's
+// part.
+fn tab_with_unsaved_word() -> BrowserTab {
+  tab = open_page("/?cut=nick-3")
+  sew_all(tab, "gu--st")
+  tab.visit("/?cut=nick-12")
+  sew_all(tab, "lev-ita-te")
+  if each(true, false) { tab.set_storage_full(true) } else { fill_storage(tab, 10) }
+  sew_all(tab, "hes-i-tate")
+  expect says_unsaved(tab)
+  tab.set_storage_full(false)
+  make_room(tab)
+  tab
+}
+
+// Takes some steps in another tab, which this one may hear of or miss.
+fn meanwhile(tab: BrowserTab, address: Str, steps: fn(BrowserTab)) {
+  if each(true, false) { steps(open_page(address)) } else { miss(tab, address, steps) }
+}
+
+test "a word that couldn't be saved is saved at the next move, beside another tab's work" {
+  set_time_limit(120s)
+  tab = tab_with_unsaved_word()
+  meanwhile(tab, "/?cut=nick-8", other => sew_all(other, "har-n-ess"))
+  sew_all(tab, "of-fic-ial")
+  expect not says_unsaved(tab)
+  tab.reload()
+  expect sewn_words(tab) == ["levitate", "hesitate", "official"]
+  expect saved_words("nick-8") == ["harness"] and listed_numbers(tab) == "12 8 3"
+}
+
+test "another tab's word stands in place of one that couldn't be saved on the same cut" {
+  set_time_limit(120s)
+  tab = tab_with_unsaved_word()
+  meanwhile(tab, "/?cut=nick-12", other => {
+    expect sewn_words(other) == ["levitate"]
+    sew_all(other, "hes-i-tant")
+  })
+
+  choose_numbered(tab, "Nick no. 3")
+  sew_all(tab, "fa-vo-rite")
+  expect saved_words("nick-12") == ["levitate", "hesitant"]
+  expect saved_words("nick-3") == ["favorite", "gust"]
+  tab.back()
+  expect sewn_words(tab) == ["levitate", "hesitant"] and not says_unsaved(tab)
+}
+
+test "another tab's removal stands in place of a word that couldn't be saved on that cut" {
+  set_time_limit(120s)
+  tab = tab_with_unsaved_word()
+  meanwhile(tab, "/?cut=practice", other => remove_nick(other, 12))
+  tab.click("Hint")
+  expect sewn_words(tab).is_empty() and listed_numbers(tab) == "3" and not says_unsaved(tab)
+  tab.reload()
+  expect sewn_words(tab).is_empty() and listed_numbers(tab) == "3"
+}
+
+test "a removal is saved while the storage is full, and makes room for an unsaved word" {
+  set_time_limit(120s)
+  tab = open_page("/?cut=nick-8")
+  sew_all(tab, "har-n-ess re-p-ack hi-ghb-row")
+  tab.visit("/?cut=nick-12")
+  sew_all(tab, "lev-ita-te")
+  fill_storage(tab, 0)
+  sew_all(tab, "hes-i-tate")
+  expect says_unsaved(tab)
+  if each(true, false) {
+    remove_nick(tab, 8)
+  } else {
+    remove_nick(open_page("/?cut=practice"), 8)
+    tab.click("Hint")
+  }
+
+  tab.reload()
+  expect sewn_words(tab) == ["levitate", "hesitate"] and listed_numbers(tab) == "12"
 }
