@@ -1,4 +1,5 @@
 import json
+import random
 import test_tabs { BrowserTab, becomes_true, css, wait }
 import ./helpers {
   best, choose_numbered, earlier_work, eight, eleven, fill_storage, listed_numbers, make_room, miss,
@@ -328,4 +329,100 @@ test "a removal is saved while the storage is full, and makes room for an unsave
 
   tab.reload()
   expect sewn_words(tab) == ["levitate", "hesitate"] and listed_numbers(tab) == "12"
+}
+
+// A cut has the first so many of the words that close it.
+data ModelCut { words: Size = 3, is_removed: Bool = false }
+
+// What one tab has that isn't saved, for each of two cuts.
+data ModelTab {
+  cut: Size = 0,
+  changes: List<ModelCut?> = [none, none],
+  bests: List<Bool> = [false, false],
+}
+
+const nicks = [12, 8]
+const closing: List<Text> = [nine, "har-n-ess re-p-ack prof-e-ss hot-hou-se"]
+
+fn closing_words(cut: Size, count: Size) -> List<Text> {
+  closing[cut].words().list()[..count].map(word => Text(word))
+}
+
+fn expect_cut_shown(tab: BrowserTab, cut: Size, model: ModelCut, has_best: Bool) {
+  expect sewn_words(tab) == closing_words(cut, model.words).map(word => word.replace("-", ""))
+  expect (best(tab) != "") == has_best
+}
+
+test "two tabs keep each other's work, however the storage fills up and clears" {
+  set_time_limit(5m)
+
+  // A walk takes seconds in Chromium, which is too slow for generated seeds.
+  var rng = random.new(each(1, 2, 3, 4))
+  first = open_page("/?cut=nick-12")
+  sew_all(first, closing_words(0, 3).join(" "))
+  first.visit("/?cut=nick-8")
+  sew_all(first, closing_words(1, 3).join(" "))
+
+  // Back and Forward then take each tab between the cuts, with no reload.
+  tabs = [first, open_page("/?cut=nick-8")]
+  for tab in tabs { choose_numbered(tab, "Nick no. 12") }
+
+  var on_disk = List.filled(2, ModelCut {}), bests_on_disk = [false, false]
+  var models = List.filled(2, ModelTab {})
+  for step in 0..40 {
+    // The walk ends with a hint in each tab, once there's room.
+    is_last = step >= 38
+    (at, is_full) = if is_last { (step % 2, false) } else { (rng.below(2), rng.chance(0.5)) }
+    (tab, cut) = (tabs[at], models[at].cut)
+    tab.set_storage_full(is_full)
+    shown = models[at].changes[cut] else on_disk[cut]
+    has_best = bests_on_disk[cut] or models[at].bests[cut]
+    match if is_last { 7 } else { rng.below(8) } {
+      0 | 1 | 2 if shown.words < 4 => {
+        sew_all(tab, closing_words(cut, 4)[shown.words])
+        models[at].changes[cut] = ModelCut { words: shown.words + 1 }
+        if shown.words == 3 { models[at].bests[cut] = true }
+      }
+      0..=3 if shown.words > 0 => {
+        tab.click(css(".sewn li:last-child button"))
+        models[at].changes[cut] = ModelCut { words: shown.words - 1 }
+      }
+      4 if not shown.is_removed and (shown.words > 0 or has_best) => {
+        remove_nick(tab, nicks[cut])
+        models[at].changes[cut] = ModelCut { words: 0, is_removed: true }
+      }
+      7 => tab.click("Hint")
+      else => {
+        if cut == 0 { tab.back() } else { tab.forward() }
+        models[at].cut = 1 - cut
+        continue
+      }
+    }
+
+    if not is_full {
+      for each_cut, change in copy models[at].changes {
+        if models[at].bests[each_cut] { bests_on_disk[each_cut] = true }
+        if change is some(now) and now != on_disk[each_cut] {
+          on_disk[each_cut] = now
+          models[1 - at].changes[each_cut] = none
+        }
+      }
+
+      models[at] = ModelTab { cut }
+    }
+
+    wait(600ms)
+    for place, model in models {
+      seen = model.changes[model.cut] else on_disk[model.cut]
+      is_best = bests_on_disk[model.cut] or model.bests[model.cut]
+      expect_cut_shown(tabs[place], model.cut, seen, is_best)
+    }
+  }
+
+  for cut, model in on_disk {
+    tab = open_page("/?cut=nick-{nicks[cut]}")
+    expect_cut_shown(tab, cut, model, bests_on_disk[cut])
+    is_listed = not model.is_removed and (model.words > 0 or bests_on_disk[cut])
+    expect listed_numbers(tab).words().list().has("{nicks[cut]}") == is_listed
+  }
 }
