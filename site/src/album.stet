@@ -19,7 +19,7 @@ pub type Event = opened | helped | changed | sewn(today: time.Date)
 pub fn Event.is_work(self) -> Bool { self is :changed | :sewn(_) }
 
 // If a cut has several outcomes, this goes by the last.
-pub spec fn Album.is_removed(self, pattern: Pattern) -> Bool {
+pub fn Album.is_removed(self, pattern: Pattern) -> Bool {
   @outcomes.last_where(it => it.pattern == pattern) is some(last) and last.is_removed()
 }
 
@@ -126,35 +126,36 @@ pub fn Album.take_in(edit self, work: Basket) {
   }
 }
 
-// `other` is the newer album, so it says which cuts are removed, except for those that have been
-// `worked_on` in this one since.
-pub fn Album.merged_with(self, other: Album, worked_on: Set<Pattern>) -> Album {
-  claim every it: Outcome {
-    result.outcomes.has(it) == (@outcomes.has(it) or other.outcomes.has(it))
+// This album, with the results of `other` too. It still says which of its cuts are removed.
+pub fn Album.merged_with(self, other: Album) -> Album {
+  claim every it in @outcomes { result.keeps(it) }
+  claim every it in other.outcomes { result.keeps(it) }
+  claim every it in result.outcomes { @keeps(it) or other.keeps(it) }
+  claim every it in @outcomes { result.is_removed(it.pattern) == @is_removed(it.pattern) }
+
+  known = Set.of(@outcomes)
+  var merged = self
+  for it in other.outcomes {
+    if not known.has(it) and not merged.keeps(it) { merged.add(it) }
   }
 
-  claim every pattern: Pattern {
-    if other.is_removed(pattern) and not worked_on.has(pattern) { result.is_removed(pattern) }
-  }
-
-  own = Set.of(@outcomes)
-  (ours, theirs) = (@removed_cuts(), other.removed_cuts())
-  newer = other.outcomes.filter(it => {
-    ours.has(it.pattern) != theirs.has(it.pattern) and not worked_on.has(it.pattern)
-  })
-
-  Album { ..self, outcomes: other.outcomes.filter(it => not own.has(it)) + @outcomes + newer }
+  merged
 }
 
-fn Album.removed_cuts(self) -> Set<Pattern> {
-  claim every pattern: Pattern { result.has(pattern) == @is_removed(pattern) }
+pub fn Album.keeps(self, outcome: Outcome) -> Bool { @outcomes.any(it => it.covers(outcome)) }
 
-  var cuts = Set<Pattern>()
-  for it in @outcomes {
-    if it.is_removed() { cuts.add(it.pattern) } else { cuts.swap_remove(it.pattern) }
-  }
+// It goes just after the cut's last outcome, or in its place, so the list doesn't change.
+fn Album.add(edit self, outcome: Outcome) {
+  at = @outcomes.find_last_where(it => it.pattern == outcome.pattern)
+    else return @outcomes.push(outcome)
 
-  cuts
+  added = Outcome { ..outcome, seen: @outcomes[at].seen }
+  if added.covers(@outcomes[at]) { @outcomes[at] = added } else { @outcomes.insert(at + 1, added) }
+}
+
+pub fn Album.list_first(edit self, pattern: Pattern) {
+  @outcomes =
+    @outcomes.filter(it => it.pattern != pattern) + @outcomes.filter(it => it.pattern == pattern)
 }
 
 // `mending` is how the cut stands after the event.

@@ -13,6 +13,8 @@ pub data Piece { code: Text, joins: List<Join> }
 pub data Basket { pieces: List<Piece> = [], has_practiced: Bool = false }
 Basket is Json
 
+pub fn Basket.is_full(self) -> Bool { @pieces.size >= most_pieces }
+
 pub fn Basket.keep(edit self, code: Str, joins: [Join]) {
   claim @joins_for(code) == joins
   claim @pieces.size <= 200 and @has_practiced == old @has_practiced

@@ -5,7 +5,6 @@ import widgets/toasts
 import ./advice
 import ./game
 import ./needle { HintButton }
-import ./results
 import ./tally { Spelling }
 
 pub view NextSteps() {
@@ -34,8 +33,11 @@ pub view FinestWords() {
 
 fn share() {
   link = "{window.location.origin}{window.location.pathname}?cut={game.pattern.code()}"
-  results.catch_up()
-  text = advice.summary(game.pattern.title(), game.mending, game.best?.is_helped == true, link)
+
+  // The scar is the one that was showing, but another tab may have a newer best.
+  shown = copy game.mending
+  game.catch_up()
+  text = advice.summary(game.pattern.title(), shown, game.best?.is_helped == true, link)
   if await Clipboard.write(text) {
     toasts.show("Your scar and a link to this cut are copied.", kind: :success)
   } else {

@@ -3,11 +3,12 @@ import locale
 import router
 import storage
 import time
+import worker
 import widgets/toasts
 import ./advice { Message }
 import ./aim { Aim }
 import ./album { Event }
-import ./basket { Basket }
+import ./basket
 import ./cut { Cut }
 import ./entry
 import ./grip { Grip }
@@ -15,25 +16,21 @@ import ./hint
 import ./joins { Join }
 import ./mending { Half, Mending, Side }
 import ./pattern { Length, Pattern, seed_count }
-import ./results
+import ./saves
 import ./scene { Scene }
 
 // The longest listed word has nine letters, and its two halves have at least four of them.
 pub const longest_bridge = 5
 
-const saved_key = "basket"
-
-live saved =
-  storage.slot(saved_key, Basket {}, from_text: basket.read, on.outside_change: follow_other_tab())
-
-pub live saved_work = @saved.value
+live album_news = storage.watch(saves.album_key, on.outside_change: catch_up())
+live basket_news = storage.watch(saves.basket_key, on.outside_change: catch_up())
 
 // The cut for an address that doesn't name one.
-var home = if @saved.value.has_practiced { todays_cut() } else { Pattern.practice }
+var home = if saves.work.has_practiced { todays_cut() } else { Pattern.practice }
 live named = Pattern.from_code(router.query("cut") else "")
 
 pub var pattern = @named else @home
-pub var mending = basket.resume(@pattern.cut(), @saved.value.joins_for(@pattern.code()))
+pub var mending = basket.resume(@pattern.cut(), saves.work.joins_for(@pattern.code()))
 
 // The pair that's being held together, and the letters that have been typed between them.
 pub var held: Aim? = aim.next_loose(@mending, 0)
@@ -64,7 +61,7 @@ pub live message = @reply else advice.overview(@pattern, @mending, @held)
 pub live scene = Scene { mending: @mending, held: @held, draft: @draft, grip: @grip }
 pub live is_closed = @mending.is_closed()
 pub live is_finest = @mending.is_finest()
-pub live best = results.kept.outcome_of(@pattern, @mending.cut).best
+pub live best = saves.kept.outcome_of(@pattern, @mending.cut).best
 
 // The needle only holds a pair that a word can still join, and a closed cut has no needle.
 tested claim if @held is some(pair) { aim.open_pairs(@mending).has(pair) and not @is_closed }
@@ -114,7 +111,7 @@ pub fn erase() { write(@draft[..max(@draft.size - 1, 0)]) }
 pub fn sew() {
   pair = @held else return
   join = Join { left: pair.left, right: pair.right, letters: @draft }
-  catch_up()
+  begin_move()
   if @is_closed { return }
 
   // A pair is only held if it can meet, so any other refusal is for a word that has just appeared.
@@ -129,7 +126,7 @@ pub fn sew() {
 
 // The letters are left in the needle, so that a word unpicked by mistake is easily sewn again.
 pub fn unpick(join: Join) {
-  catch_up()
+  begin_move()
   if not @mending.joins.has(join) { return }
   @mending.unpick(join.left)
 
@@ -163,7 +160,7 @@ pub fn let_go(is_second: Bool) {
 // Any scar that was made before this has to reach the album first.
 pub fn take_help() {
   catch_up()
-  results.note(@pattern, @mending, :helped)
+  saves.note(@pattern, @mending, :helped)
 }
 
 pub fn give_hint() {
@@ -190,16 +187,7 @@ fn save(event: Event) {
   store(event)
 }
 
-// The album goes first, so that no other tab finds work that it doesn't know of.
-fn store(event: Event = :changed) {
-  results.note(@pattern, @mending, event)
-  (code, joins) = (@pattern.code(), @mending.joins)
-  is_practiced = @is_closed or @pattern != :practice
-  @saved.change(it => {
-    it.keep(code, joins)
-    if is_practiced { it.has_practiced = true }
-  })
-}
+fn store(event: Event = :changed) { saves.note(@pattern, @mending, event) }
 
 fn resume(take cut: Cut, joins: [Join]) {
   @mending = basket.resume(cut, joins)
@@ -209,12 +197,12 @@ fn resume(take cut: Cut, joins: [Join]) {
 }
 
 pub fn start_over() {
-  catch_up()
+  begin_move()
   replace_words([], "Every word was unpicked.")
 }
 
 pub fn go_back_to_best() {
-  catch_up()
+  begin_move()
   joins = @best?.joins else return
   if joins != @mending.joins { replace_words(joins, "Your best is sewn again.") }
 }
@@ -228,22 +216,20 @@ fn replace_words(joins: List<Join>, notice: Str) {
 
 // Takes a cut off the list in My cuts, and unpicks all of its words.
 pub fn remove(chosen: Pattern) {
-  look_back()
-  listed = entry.numbered(entry.entries_of(results.kept, @saved.value))
+  begin_move()
+  update_album()
+  listed = entry.numbered(entry.entries_of(saves.kept, saves.work))
   if not listed.any(each => each.pattern == chosen) { return }
 
-  // Here the basket goes first, or another tab could find these words and take them for new work.
-  code = chosen.code()
-  (before, place) = @saved.change(it => (it.joins_for(code), it.remove(code)))
-  results.remove(chosen)
+  before = saves.work.joins_for(chosen.code())
+  place = saves.remove(chosen)
   if chosen == @pattern { resume(@mending.cut, []) }
   removal = Change { pattern: chosen, before, after: [], removed_from: place }
   offer_undo("{chosen.title()} was removed.", removal)
 }
 
 fn put_back(chosen: Pattern, joins: [Join], place: Size) {
-  results.put_back(chosen, joins)
-  @saved.change(it => it.put_back(chosen.code(), joins, place))
+  saves.put_back(chosen, joins, place)
   if chosen == @pattern { resume(@mending.cut, joins) }
 }
 
@@ -252,7 +238,7 @@ action offer_undo(notice: Text, change: Change) {
 
   @undoable = change
   if not await toasts.show_with_button(notice, "Undo") { return }
-  catch_up()
+  begin_move()
   if has_newer_work(change) { return }
   if change.removed_from is some(place) { return put_back(change.pattern, change.before, place) }
   resume(@mending.cut, change.before)
@@ -260,19 +246,24 @@ action offer_undo(notice: Text, change: Change) {
 }
 
 fn has_newer_work(change: Change) -> Bool {
-  @saved.value.joins_for(change.pattern.code()) != change.after
+  saves.work.joins_for(change.pattern.code()) != change.after
 }
 
 // A tab that was frozen, or in the back/forward cache, may have missed another's saves. A save
-// replaces all of a cut's joins, so call this before changing them. It runs `follow_other_tab`.
-fn catch_up() {
-  @saved.read_again()
-  results.catch_up()
+// replaces all of a cut's joins, so call this before changing them.
+pub fn catch_up() {
+  if saves.catch_up() { follow_other_tab() }
+}
+
+// Even a move that comes to nothing saves what there was no room for before.
+fn begin_move() {
+  catch_up()
+  saves.try_again()
 }
 
 fn follow_other_tab() {
   if @undoable is some(change) and has_newer_work(change) { offer_undo.stop() }
-  joins = @saved.value.joins_for(@pattern.code())
+  joins = saves.work.joins_for(@pattern.code())
   if joins != @mending.joins { resume(@mending.cut, joins) }
   update_album()
 }
@@ -283,19 +274,26 @@ pub fn look_back() {
   update_album()
 }
 
-// A basket that can't be saved hears of no other tab's work, so it may hold words that are gone.
-fn update_album() {
-  results.look_at(
-    @pattern,
-    @mending,
-    work: if @saved.has_failed { Basket {} } else { @saved.value },
-  )
+fn update_album() { saves.look_at(@pattern, @mending) }
+
+live next_unchecked = saves.kept.outcomes.last_where(it => not it.unchecked.is_empty())?.pattern
+
+// A full basket's cuts take many seconds to make, so that's done in a worker, the newest first.
+task check_older_work {
+  restart on @next_unchecked
+
+  older = @next_unchecked else return
+
+  // A hidden tab gets no frames, which leaves the saving to the one that's in use.
+  _ = await Window.next_frame()
+  cut = (await worker.run(() => older.cut())) else older.cut()
+  catch_up()
+  saves.look_at(older, Mending(cut))
 }
 
 // A save writes back only what could be read, so the warning ends with the next one.
 task warn_of_damage {
-  is_basket_damaged = Storage.get(:local, saved_key) is some(text) and basket.is_damaged(text)
-  if is_basket_damaged or results.kept.was_damaged {
+  if saves.was_damaged() {
     toasts.show("Some saved work couldn't be read.", kind: :warning)
   }
 }
@@ -327,7 +325,7 @@ task follow_address {
   if next != @pattern {
     offer_undo.stop()
     @pattern = next
-    resume(next.cut(), @saved.value.joins_for(next.code()))
+    resume(next.cut(), saves.work.joins_for(next.code()))
   }
 
   update_album()

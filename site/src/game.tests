@@ -1,6 +1,7 @@
 import json
 import random { Rng }
 import test_tabs { BrowserTab, css, open_blank_tab, open_tab, role, wait }
+import ./basket { Basket }
 import ./joins { count_letters }
 import ./helpers {
   clock_at, held_rows, open_page, open_practice, message, score, sew_word, sew_finest, sewn_on,

@@ -6,7 +6,7 @@ import ./calendar { Calendar }
 import ./entry { Entry }
 import ./game
 import ./pattern { Pattern }
-import ./results
+import ./saves
 import ./streak
 
 const list_id: HtmlName = "numbered-cuts"
@@ -17,9 +17,9 @@ fn remove_id(pattern: Pattern) -> HtmlName { "remove-{pattern.code()}" }
 pub view MyCuts(on.close) {
   var today = game.today()
 
-  live entries = entry.entries_of(results.kept, game.saved_work)
+  live entries = entry.entries_of(saves.kept, saves.work)
   live listed = entry.numbered(@entries)
-  live days = results.kept.counted_days()
+  live days = saves.kept.counted_days()
 
   task follow_the_date {
     loop {

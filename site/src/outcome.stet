@@ -31,6 +31,15 @@ pub const removed = "removed"
 
 pub fn Outcome.is_removed(self) -> Bool { @seen == removed }
 
+// Whether this has all of the other's result, so that nothing is lost if that's dropped.
+pub fn Outcome.covers(self, other: Outcome) -> Bool {
+  @pattern == other.pattern
+    and (other.best is none or @best == other.best)
+    and (@is_helped or not other.is_helped)
+    and (@is_counted or not other.is_counted)
+    and (other.unchecked.is_empty() or @unchecked == other.unchecked)
+}
+
 // A short text that tells one set of joins from another.
 pub fn gist(joins: [Join]) -> Text {
   joins.map(join => "{join.left}{join.letters}{join.right}").join(" ")

@@ -231,10 +231,10 @@ test "cuts that an earlier version left closed get their bests without being ope
 
 test "an earlier version's scar is kept, even if the basket drops it before it's checked" {
   set_time_limit(120s)
-  var work = Basket {}
-  work.keep("nick-12", sewn_on("nick-12", nine).joins)
-  for number in 0..199 { work.keep("gash-{number}", [Join { left: 0, right: 0 }]) }
-  tab = open_with("basket", json.encode(work), "/?cut=practice")
+  var earlier = Basket {}
+  earlier.keep("nick-12", sewn_on("nick-12", nine).joins)
+  for number in 0..199 { earlier.keep("gash-{number}", [Join { left: 0, right: 0 }]) }
+  tab = open_with("basket", json.encode(earlier), "/?cut=practice")
   tab.set_frame_rate(1)
   sew_all(tab, "nee-d-le")
   expect stored_bests(tab)[0] is none
