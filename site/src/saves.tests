@@ -426,3 +426,61 @@ test "two tabs keep each other's work, however the storage fills up and clears" 
     expect listed_numbers(tab).words().list().has("{nicks[cut]}") == is_listed
   }
 }
+
+test "a scar that Hint spelled out never comes back as unaided, however little could be saved" {
+  set_time_limit(120s)
+  room = each(0, 120, 200, 300, 400, 1000)
+  tab = open_page("/?cut=nick-8")
+  sew_all(tab, "har-n-ess")
+  tab.visit("/?cut=nick-3")
+  fill_storage(tab, 0)
+  for _ in 0..3 {
+    for button in ["Hint", "Hint", "Sew"] { tab.click(button) }
+  }
+
+  for _ in 0..2 { tab.click("Hint") }
+  fill_storage(tab, room)
+  tab.click("Sew")
+  expect best(tab) == "6 with help" and says_unsaved(tab) == (room < 1000)
+
+  tab.reload()
+  expect best(tab) == "6 with help" or (best(tab) == "" and room < 1000)
+  if tab.is_visible("Share") { expect shared(tab).has("With help.") }
+}
+
+test "words aren't saved without their hint, when another cut's best keeps that from being saved" {
+  set_time_limit(120s)
+  tab = open_page("/?cut=nick-3")
+  sew_all(tab, "fa-mi-ne out-cr-op gu--st")
+  tab.visit("/?cut=nick-12")
+  sew_all(tab, "lev-ita-te hes-i-tate of-fic-ial")
+  fill_storage(tab, 100)
+  sew_all(tab, "co-ns-tant")
+  choose_numbered(tab, "Nick no. 3")
+  for button in ["Hint", "Hint", "Sew"] { tab.click(button) }
+  expect best(tab) == "6 with help" and says_unsaved(tab)
+  tab.reload()
+  expect best(tab) == "" and sewn_words(tab) == ["famine", "outcrop", "gust"]
+}
+
+test "a best that's made in another tab, after a hint that couldn't be saved, is with help" {
+  set_time_limit(120s)
+  tab = open_page("/?cut=nick-12")
+  tab.set_storage_full(true)
+  tab.click("Hint")
+  tab.set_storage_full(false)
+  meanwhile(tab, "/?cut=nick-12", other => sew_all(other, nine))
+  tab.click("Start over")
+  expect best(tab) == "9 with help" and best(open_page("/?cut=nick-12")) == "9 with help"
+}
+
+test "words that had no hint are saved even if there's no room for their result" {
+  set_time_limit(120s)
+  tab = open_page("/?cut=nick-12")
+  sew_all(tab, "lev-ita-te hes-i-tate of-fic-ial")
+  fill_storage(tab, 50)
+  sew_all(tab, "co-ns-tant")
+  expect says_unsaved(tab)
+  tab.reload()
+  expect sewn_words(tab).size == 4 and best(tab) == "9"
+}
