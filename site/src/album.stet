@@ -263,6 +263,21 @@ fn Album.set_seen(edit self, pattern: Pattern, seen: Str) {
   @was_damaged = false
 }
 
+pub fn Album.is_helped(self, pattern: Pattern) -> Bool {
+  @outcomes.any(it => it.pattern == pattern and it.is_helped)
+}
+
+// Whether this has an unaided best on the outcome's cut, that's at least as fine as its best.
+pub fn Album.has_unaided_match(self, outcome: Outcome) -> Bool {
+  rival = outcome.best else return false
+  @outcomes.any(it => {
+    it.pattern == outcome.pattern
+      and it.best is some(best)
+      and not best.is_helped
+      and best.letters() <= rival.letters()
+  })
+}
+
 // The number of each day that counts.
 pub fn Album.counted_days(self) -> Set<Int> {
   claim every number: Int {

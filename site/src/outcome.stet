@@ -40,6 +40,11 @@ pub fn Outcome.covers(self, other: Outcome) -> Bool {
     and (other.unchecked.is_empty() or @unchecked == other.unchecked)
 }
 
+// The same, with any best counted as made with help.
+pub fn Outcome.with_help(self) -> Outcome {
+  Outcome { ..self, best: @best.map(best => Best { ..best, is_helped: true }) }
+}
+
 // A short text that tells one set of joins from another.
 pub fn gist(joins: [Join]) -> Text {
   joins.map(join => "{join.left}{join.letters}{join.right}").join(" ")

@@ -470,7 +470,7 @@ test "a best that's made in another tab, after a hint that couldn't be saved, is
   tab.click("Hint")
   tab.set_storage_full(false)
   meanwhile(tab, "/?cut=nick-12", other => sew_all(other, nine))
-  tab.click("Start over")
+  tab.click("Hint")
   expect best(tab) == "9 with help" and best(open_page("/?cut=nick-12")) == "9 with help"
 }
 

@@ -1,15 +1,16 @@
 // A tab's work, beside what the browser has saved. They only differ once a save has failed.
 import ./album { Album, Event }
-import ./basket { Basket }
+import ./basket { Basket, Piece }
 import ./joins { Join }
 import ./mending { Mending }
-import ./outcome { gist }
 import ./pattern { Pattern }
+import ./outcome { Outcome }
 
 pub data Saved { album: Album = Album {}, basket: Basket = Basket {} }
 
 // How a tab has left one cut. After a removal's Undo, it has the `place` that it had in the basket.
-data Change { pattern: Pattern, joins: List<Join>, is_removed: Bool = false, place: Size? = none }
+type Change { pattern: Pattern, joins: List<Join>, is_removed: Bool = false, place: Size? = none }
+  claim if @is_removed { @joins.is_empty() }
 
 pub type Workbox {
   // What this tab last read or wrote.
@@ -32,6 +33,8 @@ fn Workbox.basket_after(self, changes: [Change]) -> Basket {
       or any it in changes { it.pattern.code() == piece.code }
   }
 
+  claim every piece in result.pieces { @saved.basket.pieces.has(piece) or is_from(piece, changes) }
+
   var work = Basket {
     ..@saved.basket,
     has_practiced: @saved.basket.has_practiced or @has_practiced,
@@ -53,6 +56,10 @@ fn Workbox.basket_after(self, changes: [Change]) -> Basket {
   }
 
   work
+}
+
+spec fn is_from(piece: Piece, changes: [Change]) -> Bool {
+  any it in changes { it.pattern.code() == piece.code and not it.joins.is_empty() }
 }
 
 // `mending` is how the cut stands after the event.
@@ -99,7 +106,7 @@ pub fn Workbox.follow(edit self, take found: Saved) {
   }
 
   claim if found != old @saved {
-    every it in found.album.outcomes { @album.keeps(it) }
+    every it in found.album.outcomes { @album.keeps(it) or @album.keeps(it.with_help()) }
   }
 
   claim if old @album != old @saved.album {
@@ -117,16 +124,44 @@ pub fn Workbox.follow(edit self, take found: Saved) {
 
   if found == @saved { return }
   @changes = @changes.filter(it => not found.has_changed(it.pattern, @saved))
-  @album = if @album == @saved.album { found.album } else { found.album.merged_with(@album) }
-  @saved = found
-  for change in @changes {
-    if change.is_removed {
-      @album.remove(change.pattern)
-    } else {
-      @album.put_back(change.pattern, change.joins)
-      if change.place is none { @album.list_first(change.pattern) }
-    }
+  @album = if @album == @saved.album {
+    found.album
+  } else {
+    @marked(found.album).merged_with(@album)
   }
+
+  @saved = found
+  for change in @changes { change.make_in(edit @album) }
+}
+
+fn Change.make_in(self, edit kept: Album) {
+  claim every it: Outcome { kept.keeps(it) == (old kept).keeps(it) }
+  claim every other: Pattern {
+    if other != @pattern { kept.is_removed(other) == (old kept).is_removed(other) }
+  }
+
+  if @is_removed { return kept.remove(@pattern) }
+  kept.put_back(@pattern, @joins)
+  if @place is none { kept.list_first(@pattern) }
+}
+
+// No other tab knows of a hint that this one couldn't save, so its later bests are marked here.
+fn Workbox.marked(self, found: Album) -> Album {
+  claim every it in found.outcomes { result.keeps(it) or result.keeps(it.with_help()) }
+  claim every pattern: Pattern { result.is_removed(pattern) == found.is_removed(pattern) }
+
+  known = Set.of(@album.outcomes)
+  outcomes = found.outcomes.map(it => {
+    is_after_hint =
+      not known.has(it) and @has_unsaved_help(it.pattern) and not @album.has_unaided_match(it)
+    if is_after_hint { it.with_help() } else { it }
+  })
+
+  Album { ..found, outcomes }
+}
+
+fn Workbox.has_unsaved_help(self, pattern: Pattern) -> Bool {
+  @album.is_helped(pattern) and not @saved.album.is_helped(pattern)
 }
 
 fn Saved.has_changed(self, pattern: Pattern, since: Saved) -> Bool {
@@ -146,6 +181,14 @@ fn Saved.has_forgotten(self, pattern: Pattern) -> Bool {
 
 // Saves all that there's room for. Each `write` returns whether it worked.
 pub fn Workbox.save(edit self, write_album: fn(Album) -> Bool, write_basket: fn(Basket) -> Bool) {
+  // Words are never saved without their cut's help mark, or they would come back as unaided.
+  claim every piece in @saved.basket.pieces {
+    (old @saved).basket.pieces.has(piece) or any it in old @changes {
+      it.pattern.code() == piece.code
+        and if @album.is_helped(it.pattern) { @saved.album.is_helped(it.pattern) }
+    }
+  }
+
   // A removed cut's words go first. That makes room, and another tab could take them for new work.
   cleared = @basket_after(@changes.filter(it => it.is_removed))
   if cleared.pieces != @saved.basket.pieces and write_basket(cleared) { @saved.basket = cleared }
@@ -155,7 +198,7 @@ pub fn Workbox.save(edit self, write_album: fn(Album) -> Bool, write_basket: fn(
   if is_album_saved { @saved.album = @album }
   if @changes.is_empty() { return }
 
-  work = @basket()
+  work = @basket_after(@changes.filter(it => not @has_unsaved_help(it.pattern)))
   if not write_basket(work) { return }
   @saved.basket = work
   if is_album_saved { @changes.clear() }
