@@ -221,3 +221,18 @@ test "a quick press elsewhere works, and so do a later one and two quick presses
   double_tap(tab, "Hint")
   expect tab.value("Bridging letters") != ""
 }
+
+// Stet draws this notice outside the page's own elements.
+test "a double press that dismisses the notice of a failed save does nothing to the patch" {
+  set_time_limit(120s)
+  tab = open_touch_screen("/?cut=rent-1", 320, 330)
+  put_on_rent_1(tab, rent_1_across)
+  tab.set_storage_full(true)
+  tab.click("Hint")
+  tab.scroll_by(css(".next-steps"), 0.0, -1000.0)
+  wait(1s)
+  spot = middle(tab.bounding_box("Dismiss"))
+  tab.tap("Dismiss")
+  expect is_inside(spot, tab.bounding_box(css("canvas")))
+  expect_second_press_dropped(tab, spot, true)
+}
