@@ -16,8 +16,7 @@ view Page() {
     class="dark"
     tabindex="-1"
     on.keydown={needle.press(event)}
-    on.pointerdown={presses.note_down(event)}
-    on.pointerup={presses.note_up(event)}
+    on.pointerdown={presses.check_double(event)}
     on.mount={presses.watch()}
   >
     <header>

@@ -21,9 +21,10 @@ var current: Press? = none
 // The last press that wasn't dropped or a drag, and when it was let go.
 var previous: (Press, F64)? = none
 
-// These hear each event before its target does, even in a dialog.
+// These hear each event before its target does, even in a dialog or in one of Stet's notices.
 pub fn watch() {
   window.on_pointerdown(event => @current = press_of(event), capture: true)
+  window.on_pointerup(event => note_release(event), capture: true)
   window.on_mousedown(event => drop_if_stray(event), capture: true)
   window.on_click(event => {
     drop_if_stray(event)
@@ -34,6 +35,13 @@ pub fn watch() {
 fn press_of(event: MouseEvent) -> Press {
   (x, y) = (event.client_x, event.client_y)
   Press { x, y, is_on_patch: is_on_patch(event), control: control_at(x, y) }
+}
+
+fn note_release(event: MouseEvent) {
+  press = @current else return
+  if not press.is_dropped and press.is_near(event.client_x, event.client_y) {
+    @previous = (press, window.performance.now())
+  }
 }
 
 // A tap's mousedown and click go to whatever is there once the finger has lifted. A click that
@@ -55,15 +63,10 @@ fn control_at(x: F64, y: F64) -> browser.Element? {
   document.element_from_point(x, y)?.closest("button, select, input, summary")
 }
 
-// The page's own handlers do the timing, since only their events keep to a test's clock.
-pub fn note_down(event: PointerEvent) {
+// `watch` can't do this, since only the events of the page's own handlers keep to a test's clock.
+pub fn check_double(event: PointerEvent) {
   is_crossing = crosses_edge(event)
   if edit @current is some(press) { press.is_dropped = is_crossing }
-}
-
-pub fn note_up(event: PointerEvent) {
-  press = @current else return
-  if not press.is_dropped and press.is_near(event) { @previous = (press, event.time_stamp) }
 }
 
 pub fn is_second(event: PointerEvent) -> Bool { first_of(event) is not none }
@@ -75,9 +78,8 @@ pub fn crosses_edge(event: PointerEvent) -> Bool {
 
 fn first_of(event: PointerEvent) -> Press? {
   (press, ended) = try @previous
-  if event.time_stamp - ended <= double_time and press.is_near(event) { press } else { none }
+  is_soon = event.time_stamp - ended <= double_time
+  if is_soon and press.is_near(event.client_x, event.client_y) { press } else { none }
 }
 
-fn Press.is_near(self, event: PointerEvent) -> Bool {
-  (event.client_x - @x).hypot(event.client_y - @y) <= double_reach
-}
+fn Press.is_near(self, x: F64, y: F64) -> Bool { (x - @x).hypot(y - @y) <= double_reach }
