@@ -236,3 +236,19 @@ test "a double press that dismisses the notice of a failed save does nothing to 
   expect is_inside(spot, tab.bounding_box(css("canvas")))
   expect_second_press_dropped(tab, spot, true)
 }
+
+// The browser draws the open list over the patch, and the page hears only what was chosen.
+test "a double press on a half in the needle's list does nothing to the patch" {
+  set_time_limit(120s)
+  tab = open_page("/?cut=rent-1")
+  put_on_rent_1(tab, "ins-ul-in")
+  tab.click("Beginning")
+  wait(2s)
+  tab.type("Beginning", "COMM")
+  patch = tab.bounding_box(css("canvas"))
+  on_insulin = Spot { x: patch.x + 0.4 * patch.width, y: patch.y + 0.87 * patch.height }
+  expect_second_press_dropped(tab, on_insulin, false)
+  wait(100ms)
+  click_at(tab, on_insulin)
+  expect sewn_words(tab).is_empty()
+}
