@@ -13,6 +13,7 @@ data Press {
   is_on_patch: Bool,
   control: browser.Element?,
   is_dropped: Bool = false,
+  is_anywhere: Bool = false,
 }
 
 // This lasts until the press's click.
@@ -25,6 +26,7 @@ var previous: (Press, F64)? = none
 pub fn watch() {
   window.on_pointerdown(event => @current = press_of(event), capture: true)
   window.on_pointerup(event => note_release(event), capture: true)
+  window.on_change(event => note_choice(event), capture: true)
   window.on_mousedown(event => drop_if_stray(event), capture: true)
   window.on_click(event => {
     drop_if_stray(event)
@@ -41,6 +43,14 @@ fn note_release(event: MouseEvent) {
   press = @current else return
   if not press.is_dropped and press.is_near(event.client_x, event.client_y) {
     @previous = (press, window.performance.now())
+  }
+}
+
+// The browser draws an open list over the patch, and doesn't say where that was pressed.
+fn note_choice(event: Event) {
+  opener = @current else @previous?.0 else return
+  if event.target?.as<HTMLSelectElement>() is some(list) and opener.control == list {
+    @previous = (Press { ..opener, is_anywhere: true }, window.performance.now())
   }
 }
 
@@ -82,4 +92,6 @@ fn first_of(event: PointerEvent) -> Press? {
   if is_soon and press.is_near(event.client_x, event.client_y) { press } else { none }
 }
 
-fn Press.is_near(self, x: F64, y: F64) -> Bool { (x - @x).hypot(y - @y) <= double_reach }
+fn Press.is_near(self, x: F64, y: F64) -> Bool {
+  @is_anywhere or (x - @x).hypot(y - @y) <= double_reach
+}
