@@ -145,16 +145,17 @@ fn Change.make_in(self, edit kept: Album) {
   if @place is none { kept.list_first(@pattern) }
 }
 
-// No other tab knows of a hint that this one couldn't save, so its later bests are marked here.
+// No other tab knows of a hint that this one couldn't save, so its later bests are marked here,
+// and stay marked at each merge after that.
 fn Workbox.marked(self, found: Album) -> Album {
   claim every it in found.outcomes { result.keeps(it) or result.keeps(it.with_help()) }
   claim every pattern: Pattern { result.is_removed(pattern) == found.is_removed(pattern) }
 
   known = Set.of(@album.outcomes)
   outcomes = found.outcomes.map(it => {
-    is_after_hint =
-      not known.has(it) and @has_unsaved_help(it.pattern) and not @album.has_unaided_match(it)
-    if is_after_hint { it.with_help() } else { it }
+    if known.has(it) or @album.has_unaided_match(it) { return it }
+    helped = it.with_help()
+    if @has_unsaved_help(it.pattern) or @album.keeps(helped) { helped } else { it }
   })
 
   Album { ..found, outcomes }

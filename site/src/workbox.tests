@@ -172,3 +172,14 @@ test "a tab that waits for room doesn't pile up another's outcomes, or disturb t
 
   expect waiting.album.outcomes.map(it => it.pattern) == [3, 1, 2, 9].map(number => nick(number))
 }
+
+test "a best that followed an unsaved hint stays with help, once its own tab has taken one too" {
+  var disk = Saved {}, waiting = Workbox(Saved {}), busy = Workbox(Saved {})
+  waiting.note(nick(0), states[0], :helped)
+  for (words, event) in [(2, Event.changed), (2, :helped), (1, :changed)] {
+    busy.note(nick(0), states[words], event)
+    save_to(edit disk, edit busy)
+    waiting.follow(disk)
+    expect result_in(waiting.album, 0).best?.is_helped == true
+  }
+}
