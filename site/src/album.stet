@@ -142,7 +142,19 @@ pub fn Album.merged_with(self, other: Album) -> Album {
   merged
 }
 
-pub fn Album.keeps(self, outcome: Outcome) -> Bool { @outcomes.any(it => it.covers(outcome)) }
+pub fn Album.keeps(self, outcome: Outcome) -> Bool {
+  // The claims on merging rest on this, so it mustn't pass over a best, a help mark or a day.
+  claim if result and outcome.best is not none {
+    any it in @outcomes { it.pattern == outcome.pattern and it.best == outcome.best }
+  }
+
+  claim if result and outcome.is_helped { @is_helped(outcome.pattern) }
+  claim if result and outcome.is_counted {
+    any it in @outcomes { it.pattern == outcome.pattern and it.is_counted }
+  }
+
+  @outcomes.any(it => it.covers(outcome))
+}
 
 // It goes just after the cut's last outcome, or in its place, so the list doesn't change.
 fn Album.add(edit self, outcome: Outcome) {
@@ -153,6 +165,7 @@ fn Album.add(edit self, outcome: Outcome) {
   if added.covers(@outcomes[at]) { @outcomes[at] = added } else { @outcomes.insert(at + 1, added) }
 }
 
+// The list in My cuts starts from the end.
 pub fn Album.list_first(edit self, pattern: Pattern) {
   @outcomes =
     @outcomes.filter(it => it.pattern != pattern) + @outcomes.filter(it => it.pattern == pattern)

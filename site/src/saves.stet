@@ -30,7 +30,8 @@ pub fn catch_up() -> Bool {
 // A slot whose save has failed holds on to that value, and no longer reads the browser's.
 fn read_album() -> Album {
   if @album_slot.has_failed {
-    return album.read(text_of(album_key) else return Album {}) else Album {}
+    text = text_of(album_key) else return Album {}
+    return album.read(text) else Album {}
   }
 
   @album_slot.read_again()
@@ -39,7 +40,8 @@ fn read_album() -> Album {
 
 fn read_basket() -> Basket {
   if @basket_slot.has_failed {
-    return basket.read(text_of(basket_key) else "") else Basket {}
+    text = text_of(basket_key) else return Basket {}
+    return basket.read(text) else Basket {}
   }
 
   @basket_slot.read_again()
@@ -73,6 +75,7 @@ pub fn look_at(pattern: Pattern, mending: Mending) {
   if @box.look_at(pattern, mending) { save() }
 }
 
+// Saves what there was no room for before, if there's any.
 pub fn try_again() {
   if @album_slot.has_failed or @basket_slot.has_failed { save() }
 }
