@@ -195,3 +195,28 @@ test "random clicks and keys never panic the page" {
   set_time_limit(5m)
   open_practice().run_random_steps(60)
 }
+
+test "a hint that's been given is spelled out at the next press, until the cut is started over" {
+  set_time_limit(120s)
+  tab = open_page("/?cut=nick-3")
+  tab.click("Hint")
+  expect message(tab) == "Try FA and NE, with 2 letters."
+  tab.press("down")
+  tab.click("Hint")
+  expect message(tab) == "Try FAMINE." and tab.value("Bridging letters") == "mi"
+  sew_word(tab, "GU", "", "ST")
+  tab.click("Hint")
+  expect message(tab) == "Try FAMINE."
+  for button in ["Start over", "Hint"] { tab.click(button) }
+  expect message(tab) == "Try FA and NE, with 2 letters." and tab.value("Bridging letters") == ""
+}
+
+test "a letter that's pressed with Ctrl or Alt is left to the browser" {
+  set_time_limit(120s)
+  tab = open_page("/?cut=nick-12")
+  sew_word(tab, "LEV", "ita", "TE")
+  sew_word(tab, "HES", "i", "TATE")
+  tab.click(css("h1"))
+  for key in ["ctrl+a", "alt+b", "c"] { tab.press(key) }
+  expect tab.value("Bridging letters") == "c"
+}

@@ -1,5 +1,7 @@
-import test_tabs { css, open_tab }
-import ./helpers { message, open_practice, score, sew_finest, sew_straight_across }
+import test_tabs { BrowserTab, css, open_tab }
+import ./helpers {
+  message, open_page, open_practice, score, sew_all, sew_finest, sew_straight_across,
+}
 
 with test_tabs
 
@@ -50,4 +52,22 @@ test "hints close a made cut with its finest scar, and it leads on to another of
   expect score(tab)[0] == score(tab)[1] and message(tab).ends_with("There is no finer scar.")
   tab.click("Another cut")
   expect tab.address().starts_with("/?cut=nick-") and score(tab)[0] == "0"
+}
+
+// A test can't make the browser refuse to copy, so site/test/rare-events.py tries that.
+test "a join with no letters is shared as two halves with nothing between them" {
+  set_time_limit(120s)
+  tab = open_page("/?cut=nick-3")
+  sew_all(tab, "fa-mi-ne out-cr-op gu--st cr-ue-lty")
+  tab.click("Share")
+  expect tab.copied() == """
+    Words Knit the Cut
+    Nick no. 3
+    🟨⬜⬜🟨
+    🟨⬜⬜🟨
+    🟨🟨
+    🟨⬜⬜🟨
+    My scar: 6 letters. The finest: 6.
+    https://page.test/?cut=nick-3
+    """
 }

@@ -474,3 +474,55 @@ test "what's removed or sewn again while the storage is full is saved once there
   tab.visit("/?cut=nick-8")
   expect sewn_words(tab).is_empty() and listed_numbers(tab) == "12 3"
 }
+
+fn saved_pieces(tab: BrowserTab) -> List<basket.Piece> {
+  json.decode<Basket>(tab.stored(:local, "basket") else "").pieces
+}
+
+test "in a full basket, a removal makes room, and its Undo leaves the oldest cut the oldest" {
+  set_time_limit(120s)
+  tab = open_page("/?cut=nick-12")
+  sew_all(tab, "lev-ita-te")
+  tab.visit("/?cut=nick-8")
+  sew_all(tab, "har-n-ess")
+  sew_elsewhere(tab, 198)
+  full = saved_pieces(tab)
+  expect full.size == 200 and full[0].code == "nick-12"
+
+  tab.visit("/?cut=nick-3")
+  tab.click("My cuts")
+  for _ in 0..2 { tab.scroll_by(css(".numbered ul"), 0.0, 20_000.0) }
+  for button in ["Remove Nick no. 12", "Close"] { tab.click(button) }
+  expect saved_pieces(tab) == full[1..]
+  if each(true, false) {
+    tab.click("Undo")
+    expect saved_pieces(tab) == full
+  }
+
+  sew_all(tab, "fa-vo-rite")
+  favorite = basket.Piece { code: "nick-3", joins: sewn_on("nick-3", "fa-vo-rite").joins }
+  expect saved_pieces(tab) == full[1..] + [favorite]
+  tab.visit("/?cut=nick-12")
+  expect sewn_words(tab).is_empty()
+  tab.visit("/?cut=nick-8")
+  expect sewn_words(tab) == ["harness"]
+}
+
+test "Undo lasts ten seconds, after Start over or a removal" {
+  set_time_limit(120s)
+  tab = open_page("/?cut=nick-12")
+  sew_all(tab, "lev-ita-te")
+  if each(true, false) {
+    tab.click("Start over")
+    wait(9s)
+  } else {
+    for button in ["My cuts", "Remove Nick no. 12"] { tab.click(button) }
+    wait(3s)
+    tab.click("Close")
+    wait(6s)
+  }
+
+  expect tab.is_visible("Undo")
+  wait(2s)
+  expect not tab.is_visible("Undo")
+}

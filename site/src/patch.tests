@@ -401,3 +401,20 @@ test "a press that's still down when its word is sewn doesn't unpick it" {
   tab.pointer_up()
   expect sewn_words(tab) == ["needle"]
 }
+
+// No step presses the middle button, so site/test/rare-events.py tries that.
+test "the mouse's right button doesn't unpick a word, and its left one does" {
+  set_time_limit(120s)
+  tab = open_page("/?cut=nick-12")
+  sew_word(tab, "LEV", "ita", "TE")
+  sew_word(tab, "HES", "i", "TATE")
+  wait(200ms)
+  point_at(tab, 0.0, 0.0, rows: 5)
+  tab.right_click(canvas)
+  expect sewn_words(tab) == ["levitate", "hesitate"]
+
+  // Any sooner, this would be the second press of a double.
+  wait(600ms)
+  click_at(tab, 0.0, 0.0, rows: 5)
+  expect sewn_words(tab) == ["hesitate"]
+}

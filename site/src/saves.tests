@@ -484,3 +484,54 @@ test "words that had no hint are saved even if there's no room for their result"
   tab.reload()
   expect sewn_words(tab).size == 4 and best(tab) == "9"
 }
+
+const album_text = `{"outcomes":[{"pattern":"nick-12","best":{"joins":[`
+  + `{"left":0,"right":0,"letters":"ita"},{"left":1,"right":1,"letters":"i"},`
+  + `{"left":2,"right":2,"letters":"fic"},{"left":4,"right":3,"letters":"ns"}],`
+  + `"finest":8,"is_helped":true},"is_helped":true,"is_counted":false,"seen":"removed",`
+  + `"unchecked":[]},{"pattern":"nick-8","is_helped":false,"is_counted":false,"seen":"0n0",`
+  + `"unchecked":[]}],"was_damaged":false}`
+
+const basket_text =
+  `{"pieces":[{"code":"nick-8","joins":[{"left":0,"right":0,"letters":"n"}]}],"has_practiced":true}`
+
+test "a hint, a best, a word and a removal are saved as exactly these two texts" {
+  set_time_limit(120s)
+  tab = open_page("/?cut=nick-12")
+  tab.click("Hint")
+  sew_all(tab, nine)
+  tab.visit("/?cut=nick-8")
+  sew_all(tab, "har-n-ess")
+  remove_nick(tab, 12)
+  expect tab.stored_keys(:local).sorted() == ["album", "basket"]
+  expect tab.stored(:local, "album") == album_text and tab.stored(:local, "basket") == basket_text
+}
+
+test "a new browser that's given those texts has the best, the word and the removal" {
+  set_time_limit(120s)
+  tab = open_with("album", album_text, "/?cut=nick-12")
+  tab.store(:local, "basket", basket_text)
+  tab.reload()
+  expect sewn_words(tab).is_empty() and best(tab) == "9 with help"
+  expect not tab.is_visible(warning) and listed_numbers(tab) == "8"
+}
+
+test "a removal and its Undo that couldn't be saved leave the cut in its place, with its words" {
+  set_time_limit(120s)
+  tab = open_page("/?cut=nick-12")
+  sew_all(tab, "lev-ita-te")
+  for (number, word) in [(8, "har-n-ess"), (3, "fa-vo-rite")] {
+    tab.visit("/?cut=nick-{number}")
+    sew_all(tab, word)
+  }
+
+  tab.set_storage_full(true)
+  remove_nick(tab, 8)
+  tab.click("Undo")
+  tab.set_storage_full(false)
+  meanwhile(tab, "/?cut=nick-12", other => sew_all(other, "hes-i-tate"))
+  tab.click("Hint")
+  tab.reload()
+  expect listed_numbers(tab) == "12 3 8"
+  expect saved_words("nick-8") == ["harness"] and saved_words("nick-12") == ["levitate", "hesitate"]
+}
