@@ -18,6 +18,8 @@ pub type Event = opened | helped | changed | sewn(today: time.Date)
 
 pub fn Event.is_work(self) -> Bool { self is :changed | :sewn(_) }
 
+fn Event.sews_on(self, mending: Mending) -> Bool { @is_work() and not mending.joins.is_empty() }
+
 // If a cut has several outcomes, this goes by the last.
 pub fn Album.is_removed(self, pattern: Pattern) -> Bool {
   @outcomes.last_where(it => it.pattern == pattern) is some(last) and last.is_removed()
@@ -167,11 +169,16 @@ fn Album.add(edit self, outcome: Outcome) {
 
 // The list in My cuts starts from the end.
 pub fn Album.list_first(edit self, pattern: Pattern) {
-  @outcomes =
-    @outcomes.filter(it => it.pattern != pattern) + @outcomes.filter(it => it.pattern == pattern)
+  claim others(@outcomes, pattern) == others(old @outcomes, pattern)
+  claim every it: Pattern { @is_removed(it) == (old self).is_removed(it) }
+
+  own = @outcomes.filter(it => it.pattern == pattern)
+  @outcomes.retain(it => it.pattern != pattern)
+  @outcomes.append(own)
 }
 
-// `mending` is how the cut stands after the event.
+// Records what an event does to a cut's best, its help mark and its day. `mending` is how the cut
+// stands after it. What it does to the words and the list is a `Change`, which is made next.
 pub fn Album.note(edit self, pattern: Pattern, mending: Mending, event: Event) {
   spec before = (old self).outcome_of(pattern, mending.cut)
   spec is_closed = mending.cut.gap.is_closed_by(mending.joins)
@@ -198,22 +205,13 @@ pub fn Album.note(edit self, pattern: Pattern, mending: Mending, event: Event) {
     }
   }
 
-  claim if best is not none or is_helped or is_counted {
+  claim if best is not none or is_helped or is_counted or event.sews_on(mending) {
     any it in @outcomes { it.pattern == pattern }
   }
 
   // Every other cut's outcome stays, in its order.
   claim others(@outcomes, pattern) == others(old @outcomes, pattern)
-  claim if event.is_work() and not gist(mending.joins).is_empty() {
-    @outcomes.last()?.pattern == pattern
-  }
-
-  // A removed cut has no words, so it stays removed until some are put on it.
-  spec is_sewn_on = event.is_work() and not mending.joins.is_empty()
-  claim @is_removed(pattern) == ((old self).is_removed(pattern) and not is_sewn_on)
-  claim every other: Pattern {
-    if other != pattern { @is_removed(other) == (old self).is_removed(other) }
-  }
+  claim every other: Pattern { @is_removed(other) == (old self).is_removed(other) }
 
   // Whatever happens, no cut loses its help mark, its day or its scar.
   claim every was in old @outcomes {
@@ -234,37 +232,44 @@ pub fn Album.note(edit self, pattern: Pattern, mending: Mending, event: Event) {
     outcome.is_counted = true
   }
 
-  // A tab that has missed a removal can still start the cut over, which changes no words.
-  is_changed = event.is_work() and not (outcome.is_removed() and mending.joins.is_empty())
-  if is_changed { outcome.seen = gist(mending.joins) }
-  if event.is_work() { @was_damaged = false }
-
+  // A cut that has only been looked at gets no outcome.
   place = @outcomes.find_last_where(it => it.pattern == pattern)
-  if place is none and outcome == (Outcome { pattern }) { return }
-  @put(outcome, if is_changed { @outcomes.size } else { place else @outcomes.size })
+  if place is none and outcome == (Outcome { pattern }) and not event.sews_on(mending) { return }
+  @put(outcome, place else @outcomes.size)
 }
 
 // Takes a cut off the list. Its result stays, and so does its place among the others.
 pub fn Album.remove(edit self, pattern: Pattern) {
   claim @is_removed(pattern) == any it in @outcomes { it.pattern == pattern }
   claim differ_only_in_seen(@outcomes, old @outcomes, pattern)
+  claim others(@outcomes, pattern) == others(old @outcomes, pattern)
 
   @set_seen(pattern, removed)
 }
 
-// Undoes a removal. `joins` are those that the basket gets back.
-pub fn Album.put_back(edit self, pattern: Pattern, joins: [Join]) {
+// Tells the album which joins the basket now has for a cut. That ends any removal.
+pub fn Album.see_words(edit self, pattern: Pattern, joins: [Join]) {
   claim not @is_removed(pattern)
   claim differ_only_in_seen(@outcomes, old @outcomes, pattern)
+  claim others(@outcomes, pattern) == others(old @outcomes, pattern)
 
   @set_seen(pattern, gist(joins))
 }
 
 // Every outcome is where it was, with its best, its help mark and its day, and only this cut's
 // have changed at all.
-spec fn differ_only_in_seen(now: [Outcome], was: [Outcome], pattern: Pattern) -> Bool {
+pub spec fn differ_only_in_seen(now: [Outcome], was: [Outcome], pattern: Pattern) -> Bool {
   now.size == was.size and every at, it in was {
     now[at] == if it.pattern == pattern { Outcome { ..it, seen: now[at].seen } } else { it }
+  }
+}
+
+proof fn others_stay(now: [Outcome], was: [Outcome], pattern: Pattern) {
+  require differ_only_in_seen(now, was, pattern)
+  claim others(now, pattern) == others(was, pattern)
+
+  if now.size > 0 {
+    others_stay(now[..now.size - 1], was[..was.size - 1], pattern)
   }
 }
 
@@ -273,6 +278,7 @@ fn Album.set_seen(edit self, pattern: Pattern, seen: Str) {
     if it.pattern == pattern { it.seen = seen }
   }
 
+  proof others_stay(@outcomes, old @outcomes, pattern)
   @was_damaged = false
 }
 
@@ -313,14 +319,12 @@ fn Album.put(edit self, outcome: Outcome, at: Size) {
       == (it == outcome or (it.pattern != outcome.pattern and (old @outcomes).has(it)))
   }
 
-  claim if at == old @outcomes.size { @outcomes.last() == outcome }
-
   earlier = @outcomes[..at].filter(it => it.pattern != outcome.pattern)
   later = @outcomes[at..].filter(it => it.pattern != outcome.pattern)
   @outcomes = earlier + [outcome] + later
 }
 
-spec fn others(outcomes: [Outcome], pattern: Pattern) -> [Outcome] {
+pub spec fn others(outcomes: [Outcome], pattern: Pattern) -> [Outcome] {
   outcomes.filter(it => it.pattern != pattern)
 }
 

@@ -1,5 +1,6 @@
 import ./helpers { eight, eleven, nine, sewn_on }
 import ./joins { Join }
+import ./workbox { Saved, Workbox }
 
 const nick_12 = Pattern.numbered(:nick, 12)
 
@@ -110,9 +111,9 @@ test "work from a page with no album is taken in once, and gives a best only if 
 }
 
 test "what such a page sews later is taken in too, and what this one sews isn't" {
-  var work = Basket {}, album = Album {}
-  album.note(nick_12, sewn_on("nick-12", eleven), :changed)
-  work.keep("nick-12", sewn_on("nick-12", eleven).joins)
+  var box = Workbox(Saved {})
+  box.note(nick_12, sewn_on("nick-12", eleven), :changed)
+  var work = box.basket(), album = box.album
   album.take_in(work)
   expect album.outcomes.size == 1
 
@@ -143,12 +144,11 @@ test "a day counts only when sewing closes its cut on that date, and then for go
 }
 
 test "a cut that's removed before it's checked still gets its best, and stays removed" {
-  var work = Basket {}, album = Album {}
-  work.keep("nick-12", sewn_on("nick-12", nine).joins)
-  album.take_in(work)
-  _ = work.remove("nick-12")
-  album.remove(nick_12)
-  album.take_in(work)
-  album.note(nick_12, sewn_on("nick-12", ""), :opened)
-  expect best_in(album)?.letters() == 9 and album.outcomes.all(it => it.is_removed())
+  var earlier = Basket {}
+  earlier.keep("nick-12", sewn_on("nick-12", nine).joins)
+  var box = Workbox(Saved { basket: earlier })
+  _ = box.look_at(:practice, sewn_on("practice", ""))
+  _ = box.remove(nick_12)
+  _ = box.look_at(nick_12, sewn_on("nick-12", ""))
+  expect best_in(box.album)?.letters() == 9 and box.album.outcomes.all(it => it.is_removed())
 }

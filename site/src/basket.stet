@@ -16,7 +16,7 @@ Basket is Json
 pub fn Basket.is_full(self) -> Bool { @pieces.size >= most_pieces }
 
 pub fn Basket.keep(edit self, code: Str, joins: [Join]) {
-  claim @joins_for(code) == joins
+  claim @words_of(code) == joins
   claim @pieces.size <= 200 and @has_practiced == old @has_practiced
 
   // The basket holds the last 200 cuts that were worked on and have any joins, in that order.
@@ -27,7 +27,7 @@ pub fn Basket.keep(edit self, code: Str, joins: [Join]) {
 
   // Work on one cut never changes another's, unless the basket is full.
   claim every other: Text {
-    if other != code and others.size < 200 { @joins_for(other) == (old self).joins_for(other) }
+    if other != code and others.size <= room { @words_of(other) == (old self).words_of(other) }
   }
 
   @pieces.retain(piece => piece.code != code)
@@ -45,35 +45,16 @@ pub fn Basket.keep(edit self, code: Str, joins: [Join]) {
   }
 }
 
-// Returns the place that the cut had, for `put_back`.
-pub fn Basket.remove(edit self, code: Str) -> Size {
-  claim @joins_for(code).is_empty() and @has_practiced == old @has_practiced
-  claim @pieces == (old @pieces).filter(piece => piece.code != code)
-  claim every other: Text {
-    if other != code { @joins_for(other) == (old self).joins_for(other) }
-  }
-
-  place = @pieces.find_where(piece => piece.code == code) else 0
-  @pieces.retain(piece => piece.code != code)
-  prove every other: Text {
-    if other != code {
-      @pieces.flat_map(piece => piece.joins_on(other))
-        == (old @pieces).flat_map(piece => piece.joins_on(other))
-    }
-  } by {
-    if other != code {
-      filter_flat_map(old @pieces, piece => piece.code != code, piece => piece.joins_on(other))
-    }
-  }
-
-  place
+// Where a cut is among the others, for `put_back`. One with no joins needs no place.
+pub fn Basket.place_of(self, code: Str) -> Size {
+  @pieces.find_where(piece => piece.code == code) else 0
 }
 
 // Undoes a removal. The cut goes back to its place, so that no newer work is forgotten before it.
 pub fn Basket.put_back(edit self, code: Str, joins: [Join], place: Size) {
-  claim @joins_for(code) == joins and @pieces.size <= 200
+  claim @words_of(code) == joins and @pieces.size <= 200
   claim every other: Text {
-    if other != code and old @pieces.size < 200 { @joins_for(other) == (old self).joins_for(other) }
+    if other != code and old @pieces.size < 200 { @words_of(other) == (old self).words_of(other) }
   }
 
   @keep(code, joins)
@@ -96,6 +77,8 @@ proof fn moving_keeps_other_joins(before: [Piece], after: [Piece], moved: Piece)
 }
 
 pub fn Basket.joins_for(self, code: Str) -> List<Join> {
+  claim result == @words_of(code)
+
   // A cut never gets another's joins.
   claim every join: Join {
     result.has(join) == any piece in @pieces { piece.code == code and piece.joins.has(join) }
@@ -110,6 +93,11 @@ pub fn Basket.joins_for(self, code: Str) -> List<Join> {
   proof filter_flat_map(@pieces, piece => piece.code == code, piece => piece.joins_on(code))
 
   // Damage can turn another entry's code into this one, and that mustn't hide the real entry.
+  @pieces.flat_map(piece => piece.joins_on(code))
+}
+
+// Unlike `joins_for`, this has an answer for any basket, so a proof can follow it through a loop.
+pub spec fn Basket.words_of(self, code: Str) -> [Join] {
   @pieces.flat_map(piece => piece.joins_on(code))
 }
 

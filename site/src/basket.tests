@@ -16,7 +16,8 @@ test "removing a cut from a full basket and putting it back leaves it as it was"
   for number in 0..most_pieces { full.keep("gash-{number}", [thread]) }
   code = each("gash-0", "gash-77", "gash-199", "nick-1")
   var basket = copy full
-  place = basket.remove(code)
+  place = basket.place_of(code)
+  basket.keep(code, [])
   expect basket.pieces == full.pieces.filter(piece => piece.code != code)
   basket.put_back(code, full.joins_for(code), place)
   expect basket == full

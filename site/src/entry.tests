@@ -2,6 +2,7 @@ import ./album { Event }
 import ./helpers { sewn_on }
 import ./joins { Join }
 import ./mending { Mending }
+import ./workbox { Saved, Workbox }
 
 fn nicks(numbers: [u8]) -> List<Pattern> { numbers.map(number => Pattern.numbered(:nick, number)) }
 
@@ -41,12 +42,12 @@ data ModelCut { words: Size = 0, has_best: Bool = false, is_removed: Bool = fals
 fn ModelCut.is_listed(self) -> Bool { not @is_removed and (@words > 0 or @has_best) }
 
 test "the list, the words and the bests follow a plain model through any moves" (
-  moves: List<Move>,
+  moves: List<(Move, Bool)>,
 ) {
-  var kept = Album {}, work = Basket {}
+  var box = Workbox(Saved {})
   var model = List.filled(3, ModelCut {}), order = List<Nick>()
   var undo: (Nick, ModelCut, List<Join>, Size)? = none
-  for move in moves {
+  for (move, has_room) in moves {
     match move {
       :sew(nick) | :close(nick) | :start_over(nick) => {
         words = match move {
@@ -58,8 +59,7 @@ test "the list, the words and the bests follow a plain model through any moves" 
         // Only a tab that has missed a removal can start over with nothing sewn.
         is_change = words != model[nick].words
         if not is_change and not model[nick].is_removed { continue }
-        kept.note(:numbered(:nick, nick), states[words], :changed)
-        work.keep("nick-{nick}", states[words].joins)
+        box.note(:numbered(:nick, nick), states[words], :changed)
         if is_change {
           model[nick] = ModelCut { words, has_best: model[nick].has_best or words == 2 }
           order = [nick] + order.filter(it => it != nick)
@@ -68,23 +68,23 @@ test "the list, the words and the bests follow a plain model through any moves" 
       }
       :open(nick) | :hint(nick) => {
         event: Event = if move is :open(_) { :opened } else { :helped }
-        kept.note(:numbered(:nick, nick), states[model[nick].words], event)
+        box.note(:numbered(:nick, nick), states[model[nick].words], event)
       }
       :remove(nick) => if model[nick].is_listed() {
-        code = "nick-{nick}"
-        undo = (nick, model[nick], work.joins_for(code), work.remove(code))
-        kept.remove(:numbered(:nick, nick))
+        joins = box.basket().joins_for("nick-{nick}")
+        undo = (nick, model[nick], joins, box.remove(:numbered(:nick, nick)))
         model[nick] = ModelCut { has_best: model[nick].has_best, is_removed: true }
       }
       :undo => if undo.take() is some((nick, before, joins, place)) {
-        kept.put_back(:numbered(:nick, nick), joins)
-        work.put_back("nick-{nick}", joins, place)
+        box.put_back(:numbered(:nick, nick), joins, place)
         model[nick] = before
       }
     }
 
-    kept.take_in(work)
-    expect numbered(entries_of(kept, work)).map(it => (it.pattern.code(), it.best is not none))
+    box.save(_ => has_room, _ => has_room)
+    _ = box.look_at(:practice, states[0])
+    work = box.basket()
+    expect numbered(entries_of(box.album, work)).map(it => (it.pattern.code(), it.best is not none))
       == order.filter(it => model[it].is_listed()).map(it => ("nick-{it}", model[it].has_best))
     for nick, cut in model {
       expect work.joins_for("nick-{nick}") == states[cut.words].joins

@@ -181,10 +181,10 @@ const warning = "Some saved work couldn't be read."
 
 // Nick no. 12 has the best of nine letters, and the practice patch has its finest.
 fn saved_album() -> Text {
-  var made = Album {}
+  var made = Workbox(Saved {})
   made.note(:numbered(:nick, 12), sewn_on("nick-12", nine), :changed)
   made.note(:practice, sewn_on("practice", "nee-d-le thr-e-ad sti-t-ch"), :changed)
-  json.encode(made)
+  json.encode(made.album)
 }
 
 test "damage loses only one cut's result, with a warning until the next word is saved" {

@@ -1,16 +1,12 @@
 // A tab's work, beside what the browser has saved. They only differ once a save has failed.
 import ./album { Album, Event }
 import ./basket { Basket, Piece }
+import ./change { Change }
 import ./joins { Join }
 import ./mending { Mending }
 import ./pattern { Pattern }
-import ./outcome { Outcome }
 
 pub data Saved { album: Album = Album {}, basket: Basket = Basket {} }
-
-// How a tab has left one cut. After a removal's Undo, it has the `place` that it had in the basket.
-type Change { pattern: Pattern, joins: List<Join>, is_removed: Bool = false, place: Size? = none }
-  claim if @is_removed { @joins.is_empty() }
 
 pub type Workbox {
   // What this tab last read or wrote.
@@ -34,6 +30,20 @@ fn Workbox.basket_after(self, changes: [Change]) -> Basket {
   }
 
   claim every piece in result.pieces { @saved.basket.pieces.has(piece) or is_from(piece, changes) }
+  claim result.has_practiced == (@saved.basket.has_practiced or @has_practiced)
+
+  // Each cut has the words of its last change. Only a full basket forgets any, and not the newest.
+  spec fits = @saved.basket.pieces.size + changes.count(it => not it.joins().is_empty()) <= 200
+  claim if changes.last() is some(last) { result.words_of(last.pattern.code()) == last.joins() }
+  claim every code: Text {
+    if fits {
+      result.words_of(code) == (last_to(code, changes)?.joins() else @saved.basket.words_of(code))
+    }
+  }
+
+  claim if fits and changes is [only] and only.kind == :removed {
+    result.pieces == @saved.basket.pieces.filter(piece => piece.code != only.pattern.code())
+  }
 
   var work = Basket {
     ..@saved.basket,
@@ -41,50 +51,102 @@ fn Workbox.basket_after(self, changes: [Change]) -> Basket {
   }
 
   for at, change in changes {
-    invariant work.pieces.size <= @saved.basket.pieces.size + at
+    invariant work.pieces.size
+      <= @saved.basket.pieces.size + changes[..at].count(it => not it.joins().is_empty())
+    invariant every code: Text {
+      if fits {
+        work.words_of(code)
+          == (last_to(code, changes[..at])?.joins() else @saved.basket.words_of(code))
+      }
+    }
+
     invariant every piece in @saved.basket.pieces {
       work.pieces.has(piece)
         or @saved.basket.pieces.size + changes.size > 200
         or any it in changes { it.pattern.code() == piece.code }
     }
 
-    if change.place is some(place) {
-      work.put_back(change.pattern.code(), change.joins, place)
-    } else {
-      work.keep(change.pattern.code(), change.joins)
-    }
+    change.make_in_basket(edit work)
   }
 
   work
 }
 
+spec fn last_to(code: Str, changes: [Change]) -> Change? {
+  changes.last_where(it => it.pattern.code() == code)
+}
+
 spec fn is_from(piece: Piece, changes: [Change]) -> Bool {
-  any it in changes { it.pattern.code() == piece.code and not it.joins.is_empty() }
+  any it in changes {
+    it.pattern.code() == piece.code and not it.joins().is_empty()
+  }
 }
 
 // `mending` is how the cut stands after the event.
 pub fn Workbox.note(edit self, pattern: Pattern, mending: Mending, event: Event) {
+  spec is_sewn_on = event.is_work() and not mending.joins.is_empty()
+  claim if event.is_work() { @basket().joins_for(pattern.code()) == mending.joins }
+  claim if is_sewn_on { @album.outcomes.last()?.pattern == pattern }
+  claim album.others(@album.outcomes, pattern) == album.others(old @album.outcomes, pattern)
+
+  // A removed cut has no words, so it stays removed until some are put on it.
+  claim @album.is_removed(pattern) == ((old @album).is_removed(pattern) and not is_sewn_on)
+  claim every other: Pattern {
+    if other != pattern { @album.is_removed(other) == (old @album).is_removed(other) }
+  }
+
   @album.note(pattern, mending, event)
   if not event.is_work() { return }
   if mending.is_closed() or pattern != :practice { @has_practiced = true }
-  @record(Change { pattern, joins: mending.joins, is_removed: @album.is_removed(pattern) })
+
+  // A tab that has missed a removal can still start the cut over, which changes no words.
+  is_still_removed = mending.joins.is_empty() and @album.is_removed(pattern)
+  @make(Change { pattern, kind: if is_still_removed { :removed } else { :worked(mending.joins) } })
 }
 
 // Returns the place that the cut had in the basket, for `put_back`.
 pub fn Workbox.remove(edit self, pattern: Pattern) -> Size {
-  var work = @basket()
-  place = work.remove(pattern.code())
-  @album.remove(pattern)
-  @record(Change { pattern, joins: [], is_removed: true })
+  claim @basket().joins_for(pattern.code()).is_empty()
+  claim @basket().has_practiced == (old self).basket().has_practiced
+  claim every other: Text {
+    if other != pattern.code() and (old self).most_cuts() <= 200 {
+      @basket().joins_for(other) == (old self).basket().joins_for(other)
+    }
+  }
+
+  claim if (old @changes).is_empty()
+      and (old self).most_cuts() <= 200
+      and @basket() returns basket {
+    basket.pieces == @saved.basket.pieces.filter(piece => piece.code != pattern.code())
+  }
+
+  claim @album.is_removed(pattern) == any it in @album.outcomes { it.pattern == pattern }
+  claim album.differ_only_in_seen(@album.outcomes, old @album.outcomes, pattern)
+
+  place = @basket().place_of(pattern.code())
+  @make(Change { pattern, kind: :removed })
   place
 }
 
 pub fn Workbox.put_back(edit self, pattern: Pattern, joins: [Join], place: Size) {
-  @album.put_back(pattern, joins)
-  @record(Change { pattern, joins: joins.list(), place })
+  claim @basket().joins_for(pattern.code()) == joins and not @album.is_removed(pattern)
+  claim every other: Text {
+    if other != pattern.code() and (old self).most_cuts() < 200 {
+      @basket().joins_for(other) == (old self).basket().joins_for(other)
+    }
+  }
+
+  claim album.differ_only_in_seen(@album.outcomes, old @album.outcomes, pattern)
+
+  @make(Change { pattern, kind: :put_back(joins.list(), place) })
 }
 
-fn Workbox.record(edit self, take change: Change) {
+// The basket forgets no cut while this is 200 or less.
+spec fn Workbox.most_cuts(self) -> Int { @saved.basket.pieces.size + @changes.size }
+
+// The album takes a change at once, and `basket` works it in whenever that's asked for.
+fn Workbox.make(edit self, take change: Change) {
+  change.make_in_album(edit @album)
   @changes.retain(it => it.pattern != change.pattern)
   @changes.push(change)
 }
@@ -131,18 +193,7 @@ pub fn Workbox.follow(edit self, take found: Saved) {
   }
 
   @saved = found
-  for change in @changes { change.make_in(edit @album) }
-}
-
-fn Change.make_in(self, edit kept: Album) {
-  claim every it: Outcome { kept.keeps(it) == (old kept).keeps(it) }
-  claim every other: Pattern {
-    if other != @pattern { kept.is_removed(other) == (old kept).is_removed(other) }
-  }
-
-  if @is_removed { return kept.remove(@pattern) }
-  kept.put_back(@pattern, @joins)
-  if @place is none { kept.list_first(@pattern) }
+  for change in @changes { change.make_in_album(edit @album) }
 }
 
 // No other tab knows of a hint that this one couldn't save, so its later bests are marked here,
@@ -191,7 +242,7 @@ pub fn Workbox.save(edit self, write_album: fn(Album) -> Bool, write_basket: fn(
   }
 
   // A removed cut's words go first. That makes room, and another tab could take them for new work.
-  cleared = @basket_after(@changes.filter(it => it.is_removed))
+  cleared = @basket_after(@changes.filter(it => it.kind == :removed))
   if cleared.pieces != @saved.basket.pieces and write_basket(cleared) { @saved.basket = cleared }
 
   // The album goes before any new words, so that no other tab finds work that it doesn't know of.
