@@ -5,8 +5,9 @@ import ./basket { Basket }
 import ./cut { Cut }
 import ./joins { Join, count_letters, letters_in }
 import ./mending { Mending }
-import ./outcome { Best, Outcome, gist, removed }
+import ./outcome { Best, Outcome }
 import ./pattern { Pattern }
+import ./seen { Seen }
 
 // The cut that was sewn or unpicked last is at the end. The page saves the album by itself at
 // times, so `was_damaged` is saved too, and lasts until the player changes some sewn words.
@@ -21,9 +22,11 @@ pub fn Event.is_work(self) -> Bool { self is :changed | :sewn(_) }
 fn Event.sews_on(self, mending: Mending) -> Bool { @is_work() and not mending.joins.is_empty() }
 
 // If a cut has several outcomes, this goes by the last.
-pub fn Album.is_removed(self, pattern: Pattern) -> Bool {
-  @outcomes.last_where(it => it.pattern == pattern) is some(last) and last.is_removed()
+pub fn Album.last_seen(self, pattern: Pattern) -> Seen {
+  @outcomes.last_where(it => it.pattern == pattern)?.last_seen() else :no_words
 }
+
+pub fn Album.is_removed(self, pattern: Pattern) -> Bool { @last_seen(pattern) == :removed }
 
 // What's known of a cut, without any best that doesn't close it. A cut has several outcomes after
 // `take_in` or `merged_with`, or if damage gives it another's, and none of them may hide the rest.
@@ -64,7 +67,7 @@ pub fn Album.outcome_of(self, pattern: Pattern, cut: Cut) -> Outcome {
     best: finest_saved(found, cut),
     is_helped: found.any(it => it.is_helped),
     is_counted: found.any(it => it.is_counted),
-    seen: found.last()?.seen else "",
+    seen: found.last()?.seen else Seen.no_words.text(),
   }
 
   for at, each in found {
@@ -119,12 +122,12 @@ pub fn Album.take_in(edit self, work: Basket) {
     }
   }
 
-  seen = Map.of(@outcomes, it => (it.pattern, it.seen))
+  seen = Map.of(@outcomes, it => (it.pattern, it.last_seen()))
   for piece in work.pieces {
     pattern = Pattern.from_code(piece.code) else continue
     joins = work.joins_for(pattern.code())
-    if joins.is_empty() or seen.get(pattern) == gist(joins) { continue }
-    @outcomes.push(Outcome { pattern, seen: gist(joins), unchecked: joins })
+    if joins.is_empty() or seen.get(pattern) == Seen.of(joins) { continue }
+    @outcomes.push(Outcome { pattern, seen: Seen.of(joins).text(), unchecked: joins })
   }
 }
 
@@ -244,7 +247,7 @@ pub fn Album.remove(edit self, pattern: Pattern) {
   claim differ_only_in_seen(@outcomes, old @outcomes, pattern)
   claim others(@outcomes, pattern) == others(old @outcomes, pattern)
 
-  @set_seen(pattern, removed)
+  @set_seen(pattern, :removed)
 }
 
 // Tells the album which joins the basket now has for a cut. That ends any removal.
@@ -253,7 +256,7 @@ pub fn Album.see_words(edit self, pattern: Pattern, joins: [Join]) {
   claim differ_only_in_seen(@outcomes, old @outcomes, pattern)
   claim others(@outcomes, pattern) == others(old @outcomes, pattern)
 
-  @set_seen(pattern, gist(joins))
+  @set_seen(pattern, Seen.of(joins))
 }
 
 // Every outcome is where it was, with its best, its help mark and its day, and only this cut's
@@ -273,9 +276,9 @@ proof fn others_stay(now: [Outcome], was: [Outcome], pattern: Pattern) {
   }
 }
 
-fn Album.set_seen(edit self, pattern: Pattern, seen: Str) {
+fn Album.set_seen(edit self, pattern: Pattern, seen: Seen) {
   for edit it in @outcomes {
-    if it.pattern == pattern { it.seen = seen }
+    if it.pattern == pattern { it.seen = seen.text() }
   }
 
   proof others_stay(@outcomes, old @outcomes, pattern)

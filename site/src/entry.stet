@@ -62,6 +62,9 @@ pub fn entries_of(kept: Album, work: Basket) -> Map<Pattern, Entry> {
   for at, outcome in reverse kept.outcomes {
     invariant every pattern: Pattern { entries.has(pattern) == (last_place(kept, pattern) >= at) }
     invariant is_newest_first(entries.keys(), kept)
+    invariant every it in kept.outcomes[at..] {
+      entries.get(it.pattern) is some(entry) and (it.best is none or entry.best is not none)
+    }
 
     blank = Entry {
       pattern: outcome.pattern,

@@ -7,7 +7,8 @@ import ./helpers {
   open_page, open_practice, remove_nick, score, sew_all, sew_finest, sewn_on, sewn_words, spelling,
 }
 import ./joins { Join }
-import ./outcome { Outcome, gist }
+import ./outcome { Outcome }
+import ./seen { Seen }
 
 with test_tabs
 
@@ -69,7 +70,7 @@ fn sew_elsewhere(tab: BrowserTab, count: Int) {
   var work = json.decode<Basket>(tab.stored(:local, "basket") else "")
   joins = [Join { left: 0, right: 0 }]
   for number in 0..count {
-    kept.outcomes.push(Outcome { pattern: :numbered(:gash, number), seen: gist(joins) })
+    kept.outcomes.push(Outcome { pattern: :numbered(:gash, number), seen: Seen.of(joins).text() })
     work.keep("gash-{number}", joins)
   }
 

@@ -5,6 +5,7 @@ import ./cut { Cut }
 import ./joins { Join, count_letters, letters_in }
 import ./mending { Mending }
 import ./pattern { Pattern }
+import ./seen { Seen }
 
 // `finest` is the size of the cut's finest scar. It's saved too, since making a cut is slow.
 pub data Best { joins: List<Join>, finest: Int, is_helped: Bool }
@@ -16,7 +17,7 @@ pub data Outcome {
   is_helped: Bool = false,
   // Whether it's a daily cut, and sewing a word closed it on its own date.
   is_counted: Bool = false,
-  // The `gist` of the cut's joins in the basket, when the album last heard of them, or `removed`.
+  // A `Seen`, as it's saved. Read it with `last_seen`.
   seen: Text = "",
   // Joins that a page with no album saved, until the cut has been made to see if they close it.
   unchecked: List<Join> = [],
@@ -24,12 +25,9 @@ pub data Outcome {
 
 Outcome is Json
 
-// What `seen` is from a cut's removal until its words next change. It isn't a field of its own,
-// since a tab that still runs an earlier version would take that for damage, and drop it. Such a
-// tab keeps `seen`, and replaces it just when it changes the words.
-pub const removed = "removed"
+pub fn Outcome.last_seen(self) -> Seen { Seen.from_text(@seen) }
 
-pub fn Outcome.is_removed(self) -> Bool { @seen == removed }
+pub fn Outcome.is_removed(self) -> Bool { @last_seen() == :removed }
 
 // Whether this has all of the other's result, so that nothing is lost if that's dropped.
 pub fn Outcome.covers(self, other: Outcome) -> Bool {
@@ -43,11 +41,6 @@ pub fn Outcome.covers(self, other: Outcome) -> Bool {
 // The same, with any best counted as made with help.
 pub fn Outcome.with_help(self) -> Outcome {
   Outcome { ..self, best: @best.map(best => Best { ..best, is_helped: true }) }
-}
-
-// A short text that tells one set of joins from another.
-pub fn gist(joins: [Join]) -> Text {
-  joins.map(join => "{join.left}{join.letters}{join.right}").join(" ")
 }
 
 pub fn Best.letters(self) -> Int { count_letters(@joins) }

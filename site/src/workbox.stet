@@ -226,9 +226,7 @@ fn Saved.has_changed(self, pattern: Pattern, since: Saved) -> Bool {
 fn Saved.has_forgotten(self, pattern: Pattern) -> Bool {
   @basket.is_full()
     and @basket.joins_for(pattern.code()).is_empty()
-    and @album.outcomes.last_where(it => it.pattern == pattern) is some(last)
-    and not last.seen.is_empty()
-    and not last.is_removed()
+    and @album.last_seen(pattern) is :words(_)
 }
 
 // Saves all that there's room for. Each `write` returns whether it worked.
