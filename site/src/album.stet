@@ -1,7 +1,8 @@
-// The outcome of every cut that has been played. Unlike the basket, it forgets none.
-import json { Json, RawJson }
+// The outcome of every cut that has been played, and how a move is recorded there. Unlike the
+// basket, it forgets none.
+import json { Json }
 import time
-import ./basket { Basket }
+import ./basket
 import ./cut { Cut }
 import ./joins { Join, count_letters, letters_in }
 import ./mending { Mending }
@@ -29,7 +30,7 @@ pub fn Album.last_seen(self, pattern: Pattern) -> Seen {
 pub fn Album.is_removed(self, pattern: Pattern) -> Bool { @last_seen(pattern) == :removed }
 
 // What's known of a cut, without any best that doesn't close it. A cut has several outcomes after
-// `take_in` or `merged_with`, or if damage gives it another's, and none of them may hide the rest.
+// a merge, once older work is taken in, or if damage gives it another's. None may hide the rest.
 pub fn Album.outcome_of(self, pattern: Pattern, cut: Cut) -> Outcome {
   claim result.pattern == pattern and result.unchecked.is_empty()
   claim result.is_removed() == @is_removed(pattern)
@@ -110,64 +111,6 @@ fn finest_saved(outcomes: [Outcome], cut: Cut) -> Best? {
 spec fn comes_from(best: Best, source: Outcome, is_helped: Bool) -> Bool {
   (source.best is some(saved) and saved.joins == best.joins and saved.is_helped == best.is_helped)
     or (best.is_helped == is_helped and every join in best.joins { source.unchecked.has(join) })
-}
-
-// Copies any work that was saved by a page with no album, before the basket can forget it. Such a
-// page may still be open in another tab, so this isn't done just once.
-pub fn Album.take_in(edit self, work: Basket) {
-  claim @outcomes.starts_with(old @outcomes)
-  claim every pattern: Pattern {
-    if work.joins_for(pattern.code()).is_empty() {
-      @is_removed(pattern) == (old self).is_removed(pattern)
-    }
-  }
-
-  seen = Map.of(@outcomes, it => (it.pattern, it.last_seen()))
-  for piece in work.pieces {
-    pattern = Pattern.from_code(piece.code) else continue
-    joins = work.joins_for(pattern.code())
-    if joins.is_empty() or seen.get(pattern) == Seen.of(joins) { continue }
-    @outcomes.push(Outcome { pattern, seen: Seen.of(joins).text(), unchecked: joins })
-  }
-}
-
-// This album, with the results of `other` too. It still says which of its cuts are removed.
-pub fn Album.merged_with(self, other: Album) -> Album {
-  claim every it in @outcomes { result.keeps(it) }
-  claim every it in other.outcomes { result.keeps(it) }
-  claim every it in result.outcomes { @keeps(it) or other.keeps(it) }
-  claim every it in @outcomes { result.is_removed(it.pattern) == @is_removed(it.pattern) }
-
-  known = Set.of(@outcomes)
-  var merged = self
-  for it in other.outcomes {
-    if not known.has(it) and not merged.keeps(it) { merged.add(it) }
-  }
-
-  merged
-}
-
-pub fn Album.keeps(self, outcome: Outcome) -> Bool {
-  // The claims on merging rest on this, so it mustn't pass over a best, a help mark or a day.
-  claim if result and outcome.best is not none {
-    any it in @outcomes { it.pattern == outcome.pattern and it.best == outcome.best }
-  }
-
-  claim if result and outcome.is_helped { @is_helped(outcome.pattern) }
-  claim if result and outcome.is_counted {
-    any it in @outcomes { it.pattern == outcome.pattern and it.is_counted }
-  }
-
-  @outcomes.any(it => it.covers(outcome))
-}
-
-// It goes just after the cut's last outcome, or in its place, so the list doesn't change.
-fn Album.add(edit self, outcome: Outcome) {
-  at = @outcomes.find_last_where(it => it.pattern == outcome.pattern)
-    else return @outcomes.push(outcome)
-
-  added = Outcome { ..outcome, seen: @outcomes[at].seen }
-  if added.covers(@outcomes[at]) { @outcomes[at] = added } else { @outcomes.insert(at + 1, added) }
 }
 
 // The list in My cuts starts from the end.
@@ -289,17 +232,6 @@ pub fn Album.is_helped(self, pattern: Pattern) -> Bool {
   @outcomes.any(it => it.pattern == pattern and it.is_helped)
 }
 
-// Whether this has an unaided best on the outcome's cut, that's at least as fine as its best.
-pub fn Album.has_unaided_match(self, outcome: Outcome) -> Bool {
-  rival = outcome.best else return false
-  @outcomes.any(it => {
-    it.pattern == outcome.pattern
-      and it.best is some(best)
-      and not best.is_helped
-      and best.letters() <= rival.letters()
-  })
-}
-
 // The number of each day that counts.
 pub fn Album.counted_days(self) -> Set<Int> {
   claim every number: Int {
@@ -329,44 +261,4 @@ fn Album.put(edit self, outcome: Outcome, at: Size) {
 
 pub spec fn others(outcomes: [Outcome], pattern: Pattern) -> [Outcome] {
   outcomes.filter(it => it.pattern != pattern)
-}
-
-// All that can be read of saved text. The first try is strict, so that a field whose name is
-// damaged isn't lost with no warning.
-pub fn read(text: Str) -> Album? {
-  claim result is not none
-
-  json.decode_strict<Album>(text) catch _ {
-    Album {
-      outcomes: entries_in(text).filter_map(entry => json.try_decode<Outcome>(entry)),
-      was_damaged: true,
-    }
-  }
-}
-
-pub proof fn album_comes_back(album: Album) { claim read(json.encode(album)) == album }
-
-data Entries is Json { outcomes: List<RawJson> }
-
-const entry_start = `{"pattern"`
-
-// Each outcome's own text. They can be told apart even if the whole is no longer JSON.
-fn entries_in(text: Str) -> List<Text> {
-  if json.try_decode<Entries>(text) is some(entries) {
-    return entries.outcomes.map(entry => Text(entry.text()))
-  }
-
-  text.split_text(entry_start).list().filter_map(rest => up_to_closing_brace(entry_start + rest))
-}
-
-// No code or word has a brace in it, so they can simply be counted.
-fn up_to_closing_brace(text: Str) -> Text? {
-  var depth = 0
-  for at, byte in text.bytes {
-    if byte == '{' { depth += 1 }
-    if byte == '}' { depth -= 1 }
-    if depth == 0 { return text.first_bytes(at + 1) }
-  }
-
-  none
 }

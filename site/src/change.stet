@@ -3,6 +3,7 @@
 import ./album { Album, others }
 import ./basket { Basket }
 import ./joins { Join }
+import ./merge { keeps }
 import ./outcome { Outcome }
 import ./pattern { Pattern }
 
@@ -25,7 +26,7 @@ pub fn Change.joins(self) -> List<Join> {
 }
 
 pub fn Change.make_in_album(self, edit album: Album) {
-  claim every it: Outcome { album.keeps(it) == (old album).keeps(it) }
+  claim every it: Outcome { keeps(album, it) == keeps(old album, it) }
   claim others(album.outcomes, @pattern) == others((old album).outcomes, @pattern)
   claim album.is_removed(@pattern)
     == (@kind == :removed and any it in album.outcomes { it.pattern == @pattern })

@@ -1,9 +1,11 @@
 import clock { FakeClock }
 import test_tabs { BrowserTab, css, open_blank_tab }
 import time
+import ./album { Album }
 import ./course { Stitch, whole }
 import ./joins { Join }
 import ./mending { Mending }
+import ./outcome { Best }
 import ./pattern { Pattern }
 import ./yarn { Yarn }
 
@@ -115,6 +117,12 @@ pub fn sew_all(tab: BrowserTab, words: Str) {
     [beginning, letters, ending] = word.split('-').list() else panic("{word} isn't a spelling")
     sew_word(tab, beginning.upper_ascii(), letters, ending.upper_ascii())
   }
+}
+
+pub const nick_12 = Pattern.numbered(:nick, 12)
+
+pub fn best_on_nick_12(album: Album) -> Best? {
+  album.outcome_of(nick_12, sewn_on("nick-12", "").cut).best
 }
 
 // Three ways to close nick-12, named for their letters. The last is a finest scar.

@@ -29,20 +29,6 @@ pub fn Outcome.last_seen(self) -> Seen { Seen.from_text(@seen) }
 
 pub fn Outcome.is_removed(self) -> Bool { @last_seen() == :removed }
 
-// Whether this has all of the other's result, so that nothing is lost if that's dropped.
-pub fn Outcome.covers(self, other: Outcome) -> Bool {
-  @pattern == other.pattern
-    and (other.best is none or @best == other.best)
-    and (@is_helped or not other.is_helped)
-    and (@is_counted or not other.is_counted)
-    and (other.unchecked.is_empty() or @unchecked == other.unchecked)
-}
-
-// The same, with any best counted as made with help.
-pub fn Outcome.with_help(self) -> Outcome {
-  Outcome { ..self, best: @best.map(best => Best { ..best, is_helped: true }) }
-}
-
 pub fn Best.letters(self) -> Int { count_letters(@joins) }
 
 pub fn Best.closes(self, cut: Cut) -> Bool {

@@ -2,6 +2,7 @@
 // that happens to the basket can touch the album.
 import storage
 import ./album { Album, Event }
+import ./album_text
 import ./basket { Basket }
 import ./joins { Join }
 import ./mending { Mending }
@@ -11,7 +12,7 @@ import ./workbox { Saved, Workbox }
 pub const album_key = "album"
 pub const basket_key = "basket"
 
-live album_slot = storage.slot(album_key, Album {}, from_text: album.read)
+live album_slot = storage.slot(album_key, Album {}, from_text: album_text.read)
 live basket_slot = storage.slot(basket_key, Basket {}, from_text: basket.read)
 
 var box = Workbox(Saved { album: @album_slot.value, basket: @basket_slot.value })
@@ -31,7 +32,7 @@ pub fn catch_up() -> Bool {
 fn read_album() -> Album {
   if @album_slot.has_failed {
     text = text_of(album_key) else return Album {}
-    return album.read(text) else Album {}
+    return album_text.read(text) else Album {}
   }
 
   @album_slot.read_again()

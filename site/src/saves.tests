@@ -485,14 +485,14 @@ test "words that had no hint are saved even if there's no room for their result"
   expect sewn_words(tab).size == 4 and best(tab) == "9"
 }
 
-const album_text = `{"outcomes":[{"pattern":"nick-12","best":{"joins":[`
+const exact_album = `{"outcomes":[{"pattern":"nick-12","best":{"joins":[`
   + `{"left":0,"right":0,"letters":"ita"},{"left":1,"right":1,"letters":"i"},`
   + `{"left":2,"right":2,"letters":"fic"},{"left":4,"right":3,"letters":"ns"}],`
   + `"finest":8,"is_helped":true},"is_helped":true,"is_counted":false,"seen":"removed",`
   + `"unchecked":[]},{"pattern":"nick-8","is_helped":false,"is_counted":false,"seen":"0n0",`
   + `"unchecked":[]}],"was_damaged":false}`
 
-const basket_text =
+const exact_basket =
   `{"pieces":[{"code":"nick-8","joins":[{"left":0,"right":0,"letters":"n"}]}],"has_practiced":true}`
 
 test "a hint, a best, a word and a removal are saved as exactly these two texts" {
@@ -504,13 +504,13 @@ test "a hint, a best, a word and a removal are saved as exactly these two texts"
   sew_all(tab, "har-n-ess")
   remove_nick(tab, 12)
   expect tab.stored_keys(:local).sorted() == ["album", "basket"]
-  expect tab.stored(:local, "album") == album_text and tab.stored(:local, "basket") == basket_text
+  expect tab.stored(:local, "album") == exact_album and tab.stored(:local, "basket") == exact_basket
 }
 
 test "a new browser that's given those texts has the best, the word and the removal" {
   set_time_limit(120s)
-  tab = open_with("album", album_text, "/?cut=nick-12")
-  tab.store(:local, "basket", basket_text)
+  tab = open_with("album", exact_album, "/?cut=nick-12")
+  tab.store(:local, "basket", exact_basket)
   tab.reload()
   expect sewn_words(tab).is_empty() and best(tab) == "9 with help"
   expect not tab.is_visible(warning) and listed_numbers(tab) == "8"

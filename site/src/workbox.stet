@@ -4,6 +4,8 @@ import ./basket { Basket, Piece }
 import ./change { Change }
 import ./joins { Join }
 import ./mending { Mending }
+import ./merge { keeps, merged, with_help }
+import ./older_work
 import ./pattern { Pattern }
 
 pub data Saved { album: Album = Album {}, basket: Basket = Basket {} }
@@ -154,7 +156,7 @@ fn Workbox.make(edit self, take change: Change) {
 // Returns whether that changed the album.
 pub fn Workbox.look_at(edit self, pattern: Pattern, mending: Mending) -> Bool {
   before = copy @album
-  @album.take_in(@basket())
+  older_work.take_in(edit @album, @basket())
   @album.note(pattern, mending, :opened)
   @album != before
 }
@@ -168,11 +170,11 @@ pub fn Workbox.follow(edit self, take found: Saved) {
   }
 
   claim if found != old @saved {
-    every it in found.album.outcomes { @album.keeps(it) or @album.keeps(it.with_help()) }
+    every it in found.album.outcomes { keeps(@album, it) or keeps(@album, with_help(it)) }
   }
 
   claim if old @album != old @saved.album {
-    every it in old @album.outcomes { @album.keeps(it) }
+    every it in old @album.outcomes { keeps(@album, it) }
   }
 
   // A new removal stands, whatever this tab had done to the cut. So does an older one, unless this
@@ -189,27 +191,11 @@ pub fn Workbox.follow(edit self, take found: Saved) {
   @album = if @album == @saved.album {
     found.album
   } else {
-    @marked(found.album).merged_with(@album)
+    merged(found.album, @album, it => @has_unsaved_help(it))
   }
 
   @saved = found
   for change in @changes { change.make_in_album(edit @album) }
-}
-
-// No other tab knows of a hint that this one couldn't save, so its later bests are marked here,
-// and stay marked at each merge after that.
-fn Workbox.marked(self, found: Album) -> Album {
-  claim every it in found.outcomes { result.keeps(it) or result.keeps(it.with_help()) }
-  claim every pattern: Pattern { result.is_removed(pattern) == found.is_removed(pattern) }
-
-  known = Set.of(@album.outcomes)
-  outcomes = found.outcomes.map(it => {
-    if known.has(it) or @album.has_unaided_match(it) { return it }
-    helped = it.with_help()
-    if @has_unsaved_help(it.pattern) or @album.keeps(helped) { helped } else { it }
-  })
-
-  Album { ..found, outcomes }
 }
 
 fn Workbox.has_unsaved_help(self, pattern: Pattern) -> Bool {
