@@ -39,30 +39,30 @@ pub fn Entry.summary(self) -> Text {
 }
 
 // An entry for each cut in the album. The one that was sewn or unpicked last comes first.
-pub fn entries_of(kept: Album, work: Basket) -> Map<Pattern, Entry> {
+pub fn entries_of(album: Album, basket: Basket) -> Map<Pattern, Entry> {
   // Each best is shown for its own cut, just as it was saved, and no cut with a best goes without.
   claim every pattern, entry in result {
     entry.pattern == pattern
       and if entry.best is not none {
-        any it in kept.outcomes { it.pattern == pattern and it.best == entry.best }
+        any it in album.outcomes { it.pattern == pattern and it.best == entry.best }
       }
   }
 
-  claim every it in kept.outcomes {
+  claim every it in album.outcomes {
     result.get(it.pattern) is some(entry) and (it.best is none or entry.best is not none)
   }
 
-  claim every pattern, entry in result { entry.is_removed == kept.is_removed(pattern) }
+  claim every pattern, entry in result { entry.is_removed == album.is_removed(pattern) }
 
   // They're in the order of each cut's last outcome, which a removal and its Undo leave in place.
-  claim is_newest_first(result.keys(), kept)
+  claim is_newest_first(result.keys(), album)
 
-  begun = Set.of(work.pieces.filter(piece => not piece.joins.is_empty()).map(piece => piece.code))
+  begun = Set.of(basket.pieces.filter(piece => not piece.joins.is_empty()).map(piece => piece.code))
   var entries = Map<Pattern, Entry>()
-  for at, outcome in reverse kept.outcomes {
-    invariant every pattern: Pattern { entries.has(pattern) == (last_place(kept, pattern) >= at) }
-    invariant is_newest_first(entries.keys(), kept)
-    invariant every it in kept.outcomes[at..] {
+  for at, outcome in reverse album.outcomes {
+    invariant every pattern: Pattern { entries.has(pattern) == (last_place(album, pattern) >= at) }
+    invariant is_newest_first(entries.keys(), album)
+    invariant every it in album.outcomes[at..] {
       entries.get(it.pattern) is some(entry) and (it.best is none or entry.best is not none)
     }
 
@@ -84,16 +84,16 @@ pub fn entries_of(kept: Album, work: Basket) -> Map<Pattern, Entry> {
   entries
 }
 
-spec fn is_newest_first(cuts: [Pattern], kept: Album) -> Bool {
+spec fn is_newest_first(cuts: [Pattern], album: Album) -> Bool {
   every later in 0..cuts.size {
     every earlier in 0..later {
-      last_place(kept, cuts[earlier]) > last_place(kept, cuts[later])
+      last_place(album, cuts[earlier]) > last_place(album, cuts[later])
     }
   }
 }
 
-spec fn last_place(kept: Album, pattern: Pattern) -> Int {
-  kept.outcomes.find_last_where(it => it.pattern == pattern) else -1
+spec fn last_place(album: Album, pattern: Pattern) -> Int {
+  album.outcomes.find_last_where(it => it.pattern == pattern) else -1
 }
 
 pub fn numbered(entries: Map<Pattern, Entry>) -> List<Entry> {
@@ -103,12 +103,12 @@ pub fn numbered(entries: Map<Pattern, Entry>) -> List<Entry> {
 }
 
 // A removed cut is never listed, whatever its best, and no other with a best is left out.
-pub proof fn lists_what_is_not_removed(kept: Album, work: Basket) {
-  spec listed = numbered(entries_of(kept, work))
-  claim is_newest_first(listed.map(entry => entry.pattern), kept)
-  claim every entry in listed { not kept.is_removed(entry.pattern) }
-  claim every it in kept.outcomes {
-    if it.pattern is :numbered(_, _) and it.best is not none and not kept.is_removed(it.pattern) {
+pub proof fn lists_what_is_not_removed(album: Album, basket: Basket) {
+  spec listed = numbered(entries_of(album, basket))
+  claim is_newest_first(listed.map(entry => entry.pattern), album)
+  claim every entry in listed { not album.is_removed(entry.pattern) }
+  claim every it in album.outcomes {
+    if it.pattern is :numbered(_, _) and it.best is not none and not album.is_removed(it.pattern) {
       any entry in listed { entry.pattern == it.pattern }
     }
   }

@@ -83,11 +83,12 @@ test "the list, the words and the bests follow a plain model through any moves" 
 
     box.save(_ => has_room, _ => has_room)
     _ = box.look_at(:practice, states[0])
-    work = box.basket()
-    expect numbered(entries_of(box.album, work)).map(it => (it.pattern.code(), it.best is not none))
+    basket = box.basket()
+    expect numbered(entries_of(box.album, basket))
+        .map(it => (it.pattern.code(), it.best is not none))
       == order.filter(it => model[it].is_listed()).map(it => ("nick-{it}", model[it].has_best))
     for nick, cut in model {
-      expect work.joins_for("nick-{nick}") == states[cut.words].joins
+      expect basket.joins_for("nick-{nick}") == states[cut.words].joins
     }
   }
 }

@@ -26,11 +26,11 @@ live album_news = storage.watch(saves.album_key, on.outside_change: catch_up())
 live basket_news = storage.watch(saves.basket_key, on.outside_change: catch_up())
 
 // The cut for an address that doesn't name one.
-var home = if saves.work.has_practiced { todays_cut() } else { Pattern.practice }
+var home = if saves.basket.has_practiced { todays_cut() } else { Pattern.practice }
 live named = Pattern.from_code(router.query("cut") else "")
 
 pub var pattern = @named else @home
-pub var mending = basket.resume(@pattern.cut(), saves.work.joins_for(@pattern.code()))
+pub var mending = basket.resume(@pattern.cut(), saves.basket.joins_for(@pattern.code()))
 
 // The pair that's being held together, and the letters that have been typed between them.
 pub var held: Aim? = aim.next_loose(@mending, 0)
@@ -61,7 +61,7 @@ pub live message = @reply else advice.overview(@pattern, @mending, @held)
 pub live scene = Scene { mending: @mending, held: @held, draft: @draft, grip: @grip }
 pub live is_closed = @mending.is_closed()
 pub live is_finest = @mending.is_finest()
-pub live best = saves.kept.outcome_of(@pattern, @mending.cut).best
+pub live best = saves.album.outcome_of(@pattern, @mending.cut).best
 
 // The needle only holds a pair that a word can still join, and a closed cut has no needle.
 tested claim if @held is some(pair) { aim.open_pairs(@mending).has(pair) and not @is_closed }
@@ -218,10 +218,10 @@ fn replace_words(joins: List<Join>, notice: Str) {
 pub fn remove(chosen: Pattern) {
   begin_move()
   update_album()
-  listed = entry.numbered(entry.entries_of(saves.kept, saves.work))
+  listed = entry.numbered(entry.entries_of(saves.album, saves.basket))
   if not listed.any(each => each.pattern == chosen) { return }
 
-  before = saves.work.joins_for(chosen.code())
+  before = saves.basket.joins_for(chosen.code())
   place = saves.remove(chosen)
   if chosen == @pattern { resume(@mending.cut, []) }
   removal = Change { pattern: chosen, before, after: [], removed_from: place }
@@ -246,7 +246,7 @@ action offer_undo(notice: Text, change: Change) {
 }
 
 fn has_newer_work(change: Change) -> Bool {
-  saves.work.joins_for(change.pattern.code()) != change.after
+  saves.basket.joins_for(change.pattern.code()) != change.after
 }
 
 // A tab that was frozen, or in the back/forward cache, may have missed another's saves. A save
@@ -263,7 +263,7 @@ fn begin_move() {
 
 fn follow_other_tab() {
   if @undoable is some(change) and has_newer_work(change) { offer_undo.stop() }
-  joins = saves.work.joins_for(@pattern.code())
+  joins = saves.basket.joins_for(@pattern.code())
   if joins != @mending.joins { resume(@mending.cut, joins) }
   update_album()
 }
@@ -276,7 +276,7 @@ pub fn look_back() {
 
 fn update_album() { saves.look_at(@pattern, @mending) }
 
-live next_unchecked = saves.kept.outcomes.last_where(it => not it.unchecked.is_empty())?.pattern
+live next_unchecked = saves.album.outcomes.last_where(it => not it.unchecked.is_empty())?.pattern
 
 // A full basket's cuts take many seconds to make, so that's done in a worker, the newest first.
 task check_older_work {
@@ -325,7 +325,7 @@ task follow_address {
   if next != @pattern {
     offer_undo.stop()
     @pattern = next
-    resume(next.cut(), saves.work.joins_for(next.code()))
+    resume(next.cut(), saves.basket.joins_for(next.code()))
   }
 
   update_album()

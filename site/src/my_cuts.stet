@@ -17,9 +17,9 @@ fn remove_id(pattern: Pattern) -> HtmlName { "remove-{pattern.code()}" }
 pub view MyCuts(on.close) {
   var today = game.today()
 
-  live entries = entry.entries_of(saves.kept, saves.work)
+  live entries = entry.entries_of(saves.album, saves.basket)
   live listed = entry.numbered(@entries)
-  live days = saves.kept.counted_days()
+  live days = saves.album.counted_days()
 
   task follow_the_date {
     loop {

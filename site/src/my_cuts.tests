@@ -66,16 +66,16 @@ test "the cut that was last sewn or unpicked is first, and one with nothing left
 
 // Adds a word on each of some other cuts to what's saved, as another tab would.
 fn sew_elsewhere(tab: BrowserTab, count: Int) {
-  var kept = json.decode<Album>(tab.stored(:local, "album") else "")
-  var work = json.decode<Basket>(tab.stored(:local, "basket") else "")
+  var album = json.decode<Album>(tab.stored(:local, "album") else "")
+  var basket = json.decode<Basket>(tab.stored(:local, "basket") else "")
   joins = [Join { left: 0, right: 0 }]
   for number in 0..count {
-    kept.outcomes.push(Outcome { pattern: :numbered(:gash, number), seen: Seen.of(joins).text() })
-    work.keep("gash-{number}", joins)
+    album.outcomes.push(Outcome { pattern: :numbered(:gash, number), seen: Seen.of(joins).text() })
+    basket.keep("gash-{number}", joins)
   }
 
-  tab.store(:local, "album", json.encode(kept))
-  tab.store(:local, "basket", json.encode(work))
+  tab.store(:local, "album", json.encode(album))
+  tab.store(:local, "basket", json.encode(basket))
 }
 
 test "a best and a help mark outlast work on 200 other cuts" {

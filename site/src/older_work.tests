@@ -4,17 +4,17 @@ import ./workbox { Saved, Workbox }
 
 test "work from a page with no album is taken in once, and gives a best only if it's closed" {
   (words, letters) = each((nine, some(9)), ("lev-ita-te", none))
-  var work = Basket {}, album = Album {}
+  var basket = Basket {}, album = Album {}
 
   // The page opens such work without the join that the rules refuse.
-  work.keep("nick-12", sewn_on("nick-12", words).joins + [Join { left: 90, right: 90 }])
-  work.keep("tear-1", [Join { left: 0, right: 0 }])
-  for _ in 0..2 { take_in(edit album, work) }
+  basket.keep("nick-12", sewn_on("nick-12", words).joins + [Join { left: 90, right: 90 }])
+  basket.keep("tear-1", [Join { left: 0, right: 0 }])
+  for _ in 0..2 { take_in(edit album, basket) }
   expect album.outcomes.size == 1
 
   // Help that comes before the check is still later than the scar.
   album.note(nick_12, sewn_on("nick-12", ""), :helped)
-  take_in(edit album, work)
+  take_in(edit album, basket)
   [outcome] = album.outcomes else panic("one cut has one outcome")
   expect outcome.best?.letters() == letters and outcome.best?.is_helped != true
   expect outcome.unchecked.is_empty()
@@ -23,13 +23,13 @@ test "work from a page with no album is taken in once, and gives a best only if 
 test "what such a page sews later is taken in too, and what this one sews isn't" {
   var box = Workbox(Saved {})
   box.note(nick_12, sewn_on("nick-12", eleven), :changed)
-  var work = box.basket(), album = box.album
-  take_in(edit album, work)
+  var basket = box.basket(), album = box.album
+  take_in(edit album, basket)
   expect album.outcomes.size == 1
 
   album.note(nick_12, sewn_on("nick-12", eleven), :helped)
-  work.keep("nick-12", sewn_on("nick-12", nine).joins)
-  take_in(edit album, work)
+  basket.keep("nick-12", sewn_on("nick-12", nine).joins)
+  take_in(edit album, basket)
   expect best_on_nick_12(album)?.letters() == 9 and best_on_nick_12(album)?.is_helped == true
 }
 

@@ -1,5 +1,6 @@
 // The album and the basket, as the browser keeps them. Each has a key of its own, so that nothing
 // that happens to the basket can touch the album.
+import json { Json }
 import storage
 import ./album { Album, Event }
 import ./album_text
@@ -17,42 +18,33 @@ live basket_slot = storage.slot(basket_key, Basket {}, from_text: basket.read)
 
 var box = Workbox(Saved { album: @album_slot.value, basket: @basket_slot.value })
 
-pub live kept = @box.album
-pub live work = @box.basket()
+// They have all of this tab's work, saved or not.
+pub live album = @box.album
+pub live basket = @box.basket()
 
 // A save replaces all that's there, so call this before any change. It returns whether another tab
 // has changed the basket.
 pub fn catch_up() -> Bool {
-  before = copy @work
-  @box.follow(Saved { album: read_album(), basket: read_basket() })
-  @work != before
+  before = copy @basket
+  @box.follow(Saved {
+    album: read(@album_slot, album_key, album_text.read) else Album {},
+    basket: read(@basket_slot, basket_key, basket.read) else Basket {},
+  })
+
+  @basket != before
 }
 
 // A slot whose save has failed holds on to that value, and no longer reads the browser's.
-fn read_album() -> Album {
-  if @album_slot.has_failed {
-    text = text_of(album_key) else return Album {}
-    return album_text.read(text) else Album {}
-  }
-
-  @album_slot.read_again()
-  @album_slot.value
-}
-
-fn read_basket() -> Basket {
-  if @basket_slot.has_failed {
-    text = text_of(basket_key) else return Basket {}
-    return basket.read(text) else Basket {}
-  }
-
-  @basket_slot.read_again()
-  @basket_slot.value
+fn read<T: Json + Copy + Owned>(slot: storage.slot<T>, key: Str, parse: fn(Str) -> T?) -> T? {
+  if slot.has_failed { return parse(try text_of(key)) }
+  slot.read_again()
+  slot.found
 }
 
 fn text_of(key: Str) -> Text? { Storage.get(:local, key) }
 
 pub fn was_damaged() -> Bool {
-  @kept.was_damaged or (text_of(basket_key) is some(text) and basket.is_damaged(text))
+  @album.was_damaged or (text_of(basket_key) is some(text) and basket.is_damaged(text))
 }
 
 pub fn note(pattern: Pattern, mending: Mending, event: Event) {
@@ -83,19 +75,14 @@ pub fn try_again() {
 
 fn save() {
   var saving = @box
-  saving.save(it => write_album(it), it => write_basket(it))
+  saving.save(it => write(@album_slot, it), it => write(@basket_slot, it))
   @box = saving
 
   // The words that failed may have given way to another tab's, and then the notice has to go.
-  if @basket_slot.has_failed and @work == @box.saved.basket { @basket_slot.set(@work) }
+  if @basket_slot.has_failed and @basket == @box.saved.basket { @basket_slot.set(@basket) }
 }
 
-fn write_album(value: Album) -> Bool {
-  @album_slot.set(value)
-  not @album_slot.has_failed
-}
-
-fn write_basket(value: Basket) -> Bool {
-  @basket_slot.set(value)
-  not @basket_slot.has_failed
+fn write<T: Json + Copy + Owned>(slot: storage.slot<T>, value: T) -> Bool {
+  slot.set(value)
+  not slot.has_failed
 }

@@ -47,31 +47,31 @@ fn Workbox.basket_after(self, changes: [Change]) -> Basket {
     result.pieces == @saved.basket.pieces.filter(piece => piece.code != only.pattern.code())
   }
 
-  var work = Basket {
+  var basket = Basket {
     ..@saved.basket,
     has_practiced: @saved.basket.has_practiced or @has_practiced,
   }
 
   for at, change in changes {
-    invariant work.pieces.size
+    invariant basket.pieces.size
       <= @saved.basket.pieces.size + changes[..at].count(it => not it.joins().is_empty())
     invariant every code: Text {
       if fits {
-        work.words_of(code)
+        basket.words_of(code)
           == (last_to(code, changes[..at])?.joins() else @saved.basket.words_of(code))
       }
     }
 
     invariant every piece in @saved.basket.pieces {
-      work.pieces.has(piece)
+      basket.pieces.has(piece)
         or @saved.basket.pieces.size + changes.size > 200
         or any it in changes { it.pattern.code() == piece.code }
     }
 
-    change.make_in_basket(edit work)
+    change.make_in_basket(edit basket)
   }
 
-  work
+  basket
 }
 
 spec fn last_to(code: Str, changes: [Change]) -> Change? {
@@ -234,8 +234,8 @@ pub fn Workbox.save(edit self, write_album: fn(Album) -> Bool, write_basket: fn(
   if is_album_saved { @saved.album = @album }
   if @changes.is_empty() { return }
 
-  work = @basket_after(@changes.filter(it => not @has_unsaved_help(it.pattern)))
-  if not write_basket(work) { return }
-  @saved.basket = work
+  basket = @basket_after(@changes.filter(it => not @has_unsaved_help(it.pattern)))
+  if not write_basket(basket) { return }
+  @saved.basket = basket
   if is_album_saved { @changes.clear() }
 }

@@ -20,9 +20,11 @@ data Step { tab: Tab, nick: Nick, move: Move, album_fits: Bool, basket_fits: Boo
 
 fn nick(number: Size) -> Pattern { :numbered(:nick, number) }
 
-fn words_in(work: Basket, number: Size) -> List<Join> { work.joins_for(nick(number).code()) }
+fn words_in(basket: Basket, number: Size) -> List<Join> { basket.joins_for(nick(number).code()) }
 
-fn result_in(kept: Album, number: Size) -> Outcome { kept.outcome_of(nick(number), states[0].cut) }
+fn result_in(album: Album, number: Size) -> Outcome {
+  album.outcome_of(nick(number), states[0].cut)
+}
 
 fn save_to(edit disk: Saved, edit box: Workbox, album_fits: Bool = true, basket_fits: Bool = true) {
   box.save(
