@@ -2,7 +2,9 @@
 import browser
 import icons { Icon }
 import widgets/toasts
+import ./address
 import ./advice
+import ./dates
 import ./game
 import ./needle { HintButton }
 import ./tally { Spelling }
@@ -12,9 +14,11 @@ pub view NextSteps() {
     if not game.is_finest { <HintButton/> }
     <button on.click={await share()}><Icon name={icons.share_2}/>"Share"</button>
     if game.pattern == :practice {
-      <button class="primary" on.click={game.go_to(game.todays_cut())}>"Mend today's cut"</button>
+      <button class="primary" on.click={address.go_to(dates.todays_cut())}>
+        "Mend today's cut"
+      </button>
     } else {
-      <button class="primary" on.click={game.go_to(game.random_cut(game.pattern.length()))}>
+      <button class="primary" on.click={address.go_to_random_cut(game.pattern.length())}>
         "Another cut"
       </button>
     }

@@ -1,21 +1,20 @@
 // The state of play, and everything that the player can do to it.
-import locale
 import router
 import storage
-import time
 import worker
 import widgets/toasts
+import ./address
 import ./advice { Message }
 import ./aim { Aim }
 import ./album { Event }
 import ./basket
 import ./cut { Cut }
+import ./dates
 import ./entry
 import ./grip { Grip }
-import ./hint
 import ./joins { Join }
 import ./mending { Half, Mending, Side }
-import ./pattern { Length, Pattern, seed_count }
+import ./pattern { Pattern }
 import ./saves
 import ./scene { Scene }
 
@@ -25,11 +24,7 @@ pub const longest_bridge = 5
 live album_news = storage.watch(saves.album_key, on.outside_change: catch_up())
 live basket_news = storage.watch(saves.basket_key, on.outside_change: catch_up())
 
-// The cut for an address that doesn't name one.
-var home = if saves.basket.has_practiced { todays_cut() } else { Pattern.practice }
-live named = Pattern.from_code(router.query("cut") else "")
-
-pub var pattern = @named else @home
+pub var pattern = address.wanted
 pub var mending = basket.resume(@pattern.cut(), saves.basket.joins_for(@pattern.code()))
 
 // The pair that's being held together, and the letters that have been typed between them.
@@ -40,10 +35,7 @@ pub var draft = ""
 var first_choice: Half? = none
 
 // The half that the pointer is pressing or dragging.
-var grip: Grip? = none
-
-// The sewn word that the last tap on the patch was on.
-var tapped_word: Join? = none
+pub var grip: Grip? = none
 
 // The join that the last hint pointed to, so that the next can spell it out.
 var hinted: Join? = none
@@ -66,18 +58,17 @@ pub live best = saves.album.outcome_of(@pattern, @mending.cut).best
 // The needle only holds a pair that a word can still join, and a closed cut has no needle.
 tested claim if @held is some(pair) { aim.open_pairs(@mending).has(pair) and not @is_closed }
 
-// Choosing a pair in any way but by hand ends a drag, whose half may no longer be free.
-fn hold(pair: Aim?, by_hand: Bool = false) {
-  if not by_hand { @grip = none }
+// This ends any drag, whose half may no longer be free.
+pub fn hold(pair: Aim?) {
+  @grip = none
   if pair != @held { @draft = "" }
   @held = pair
   @first_choice = none
   @reply = none
 }
 
-// Choosing a half that's joined unpicks its word.
+// Holds a half that isn't joined, with a partner.
 pub fn choose(half: Half) {
-  if @mending.join_at(half) is some(join) { return unpick(join) }
   if @is_closed { return }
 
   pair = aim.after_choosing(@mending, @held, @first_choice, half) else {
@@ -86,10 +77,13 @@ pub fn choose(half: Half) {
   }
 
   // A pair that still has letters was settled before they were typed, so this starts a new one.
-  is_second = pair.half(half.side.opposite()) == @first_choice
+  completes_pair = pair.half(half.side.opposite()) == @first_choice
   hold(pair)
-  if not is_second or not @draft.is_empty() { @first_choice = half }
+  if not completes_pair or not @draft.is_empty() { @first_choice = half }
 }
+
+// Keeps the held pair, so that the next half to be chosen starts a new one.
+pub fn settle_on_pair() { @first_choice = none }
 
 pub fn step(side: Side, by: Int) {
   pair = @held else return
@@ -121,7 +115,7 @@ pub fn sew() {
   }
 
   hold(aim.next_loose(@mending, pair.left))
-  save(:sewn(today()))
+  save(:sewn(dates.today()))
 }
 
 // The letters are left in the needle, so that a word unpicked by mistake is easily sewn again.
@@ -138,47 +132,21 @@ pub fn unpick(join: Join) {
 
 pub fn take_hold(grip: Grip?) { @grip = grip }
 
-pub fn drag_to(x: F64, y: F64) {
-  edit hand = @grip else return
-  hand.move_to(x, y)
-  if not @is_closed and hand.pair(@mending) is some(pair) { hold(pair, by_hand: true) }
+// Holds the pair of a hint. If the last hint was the same, it types the letters too, and says so.
+pub fn hold_hint(join: Join) -> Bool {
+  hold(Aim { left: join.left, right: join.right })
+  is_repeat = @hinted == join
+  @hinted = join
+  @draft = if is_repeat { join.letters } else { "" }
+  is_repeat
 }
 
-pub fn let_go(is_second: Bool) {
-  hand = @grip.take() else return
-  if hand.has_moved { return }
-
-  // The first of a double tap can bring another word under the second.
-  word = if hand.tapped is some(half) { @mending.join_at(half) } else { none }
-  if is_second and word is not none and word != @tapped_word { return }
-  @tapped_word = word
-
-  // A tap in the slot settles on the pair, so the next click starts a new one.
-  if hand.tapped is some(half) { choose(half) } else { @first_choice = none }
-}
+pub fn say(reply: Message) { @reply = reply }
 
 // Any scar that was made before this has to reach the album first.
 pub fn take_help() {
   catch_up()
   saves.note(@pattern, @mending, :helped)
-}
-
-pub fn give_hint() {
-  take_help()
-  match hint.next(@mending) else return {
-    :unpick(join) => @reply = advice.try_unpicking(@mending, join)
-    :sew(join) => {
-      hold(Aim { left: join.left, right: join.right })
-      is_repeat = @hinted == join
-      @hinted = join
-      @draft = if is_repeat { join.letters } else { "" }
-      @reply = if is_repeat {
-        advice.try_word(@mending, join)
-      } else {
-        advice.try_pair(@mending, join)
-      }
-    }
-  }
 }
 
 fn save(event: Event) {
@@ -291,36 +259,10 @@ task check_older_work {
   saves.look_at(older, Mending(cut))
 }
 
-// A save writes back only what could be read, so the warning ends with the next one.
-task warn_of_damage {
-  if saves.was_damaged() {
-    toasts.show("Some saved work couldn't be read.", kind: :warning)
-  }
-}
-
-pub fn today() -> time.Date { locale.local_date(Clock.now()) else time.date(Clock.now()) }
-
-pub fn todays_cut() -> Pattern { :daily(today()) }
-
-pub fn yesterdays_cut() -> Pattern {
-  :daily(today().plus_days(-1) else panic("today isn't the first day of year 0"))
-}
-
-pub fn random_cut(length: Length) -> Pattern { :numbered(length, Random.below(seed_count)) }
-
-// A cut that's already showing may not be in the address yet.
-pub fn go_to(next: Pattern) {
-  if next != @named { router.push("?cut={next.code()}") }
-}
-
 task follow_address {
   restart on router.url
 
-  if @named is none and router.query("cut") is not none {
-    toasts.show("That link doesn't name a cut, so here is another.", kind: :warning)
-  }
-
-  next = @named else @home
+  next = address.wanted
   catch_up()
   if next != @pattern {
     offer_undo.stop()

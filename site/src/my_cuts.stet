@@ -1,8 +1,10 @@
 // The panel with the streak and the cuts that have been played.
 import icons { Icon }
 import widgets/dialog
+import ./address
 import ./badge { Badge }
 import ./calendar { Calendar }
+import ./dates
 import ./entry { Entry }
 import ./game
 import ./pattern { Pattern }
@@ -15,7 +17,7 @@ const close_id: HtmlName = "close-my-cuts"
 fn remove_id(pattern: Pattern) -> HtmlName { "remove-{pattern.code()}" }
 
 pub view MyCuts(on.close) {
-  var today = game.today()
+  var today = dates.today()
 
   live entries = entry.entries_of(saves.album, saves.basket)
   live listed = entry.numbered(@entries)
@@ -24,12 +26,12 @@ pub view MyCuts(on.close) {
   task follow_the_date {
     loop {
       await sleep(10s)
-      @today = game.today()
+      @today = dates.today()
     }
   }
 
   fn choose(chosen: Pattern) {
-    game.go_to(chosen)
+    address.go_to(chosen)
     on.close()
   }
 

@@ -4,6 +4,8 @@ import widgets/shortcuts { Command }
 import ./advice
 import ./aim { Aim }
 import ./game
+import ./gestures
+import ./hinting
 import ./keypad
 import ./mending { Half, Side }
 
@@ -52,7 +54,7 @@ pub view HintButton() {
     class="hint"
     aria-label="Hint"
     on.click={
-      game.give_hint()
+      hinting.give_hint()
       Window.focus(field_id)
     }
   >
@@ -66,7 +68,7 @@ view HalfPicker(label: Str, chosen: Half, rows: [Size]) {
     aria-label={label}
     class={chosen.side.name}
     value={Int(chosen.row)}
-    on.change={game.choose(Half { side: chosen.side, row: value })}
+    on.change={gestures.tap(Half { side: chosen.side, row: value })}
     on.keydown={spell(event)}
   >
     for row in rows {

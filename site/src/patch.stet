@@ -3,6 +3,7 @@ import browser
 import ./advice
 import ./frame { Frame }
 import ./game
+import ./gestures
 import ./grip { Grip }
 import ./loom { Loom }
 import ./motion { Motion }
@@ -77,14 +78,14 @@ pub view Patch() {
   fn drag(event: PointerEvent) {
     if @pointer != event.id { return }
     (x, y) = on_patch(event)
-    game.drag_to(x, y)
+    gestures.drag_to(x, y)
   }
 
   fn release(event: PointerEvent, is_canceled: Bool) {
     if @pointer != event.id { return }
     @pointer = none
     if is_canceled { return game.take_hold(none) }
-    game.let_go(@is_second)
+    gestures.let_go(@is_second)
     Window.focus(needle.field_id)
   }
 

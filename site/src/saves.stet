@@ -2,6 +2,7 @@
 // that happens to the basket can touch the album.
 import json { Json }
 import storage
+import widgets/toasts
 import ./album { Album, Event }
 import ./album_text
 import ./basket { Basket }
@@ -43,8 +44,11 @@ fn read<T: Json + Copy + Owned>(slot: storage.slot<T>, key: Str, parse: fn(Str) 
 
 fn text_of(key: Str) -> Text? { Storage.get(:local, key) }
 
-pub fn was_damaged() -> Bool {
-  @album.was_damaged or (text_of(basket_key) is some(text) and basket.is_damaged(text))
+// A save writes back only what could be read, so the warning ends with the next one.
+task warn_of_damage {
+  if @album.was_damaged or (text_of(basket_key) is some(text) and basket.is_damaged(text)) {
+    toasts.show("Some saved work couldn't be read.", kind: :warning)
+  }
 }
 
 pub fn note(pattern: Pattern, mending: Mending, event: Event) {

@@ -1,6 +1,8 @@
 // The buttons for choosing a cut, looking back at others, starting it over and getting help.
 import icons { Icon }
 import widgets/menus
+import ./address
+import ./dates
 import ./game
 import ./help { Help }
 import ./my_cuts { MyCuts }
@@ -16,16 +18,16 @@ pub view Toolbar() {
         <Icon name={icons.plus}/>
         <span class="wide-only">"New cut"</span>
       }
-      <menus.MenuItem on.click={game.go_to(game.todays_cut())}>"Today's cut"</menus.MenuItem>
-      <menus.MenuItem on.click={game.go_to(game.yesterdays_cut())}>
+      <menus.MenuItem on.click={address.go_to(dates.todays_cut())}>"Today's cut"</menus.MenuItem>
+      <menus.MenuItem on.click={address.go_to(dates.yesterdays_cut())}>
         "Yesterday's cut"
       </menus.MenuItem>
       for length in Length.all {
-        <menus.MenuItem on.click={game.go_to(game.random_cut(length))}>
+        <menus.MenuItem on.click={address.go_to_random_cut(length)}>
           "{length.label}, {length.rows} rows"
         </menus.MenuItem>
       }
-      <menus.MenuItem on.click={game.go_to(:practice)}>"The practice patch"</menus.MenuItem>
+      <menus.MenuItem on.click={address.go_to(:practice)}>"The practice patch"</menus.MenuItem>
     </menus.Menu>
     <button
       class="ghost"

@@ -1,0 +1,16 @@
+// What a press of Hint does.
+import ./advice
+import ./game
+import ./hint
+
+pub fn give_hint() {
+  game.take_help()
+  game.say(match hint.next(game.mending) else return {
+    :unpick(join) => advice.try_unpicking(game.mending, join)
+    :sew(join) => if game.hold_hint(join) {
+      advice.try_word(game.mending, join)
+    } else {
+      advice.try_pair(game.mending, join)
+    }
+  })
+}
