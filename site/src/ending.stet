@@ -5,7 +5,9 @@ import widgets/toasts
 import ./address
 import ./advice
 import ./dates
+import ./follow
 import ./game
+import ./moves
 import ./needle { HintButton }
 import ./tally { Spelling }
 
@@ -27,7 +29,7 @@ pub view NextSteps() {
 
 // This is folded away, since some players would rather go on looking.
 pub view FinestWords() {
-  <details class="finest" on.toggle={game.take_help()}>
+  <details class="finest" on.toggle={moves.take_help()}>
     <summary>"Show the finest scar"</summary>
     <ul>
       for join in game.mending.cut.finest key join.left { <li><Spelling join={join}/></li> }
@@ -40,7 +42,7 @@ fn share() {
 
   // The scar is the one that was showing, but another tab may have a newer best.
   shown = copy game.mending
-  game.catch_up()
+  follow.other_tabs()
   text = advice.summary(game.pattern.title(), shown, game.best?.is_helped == true, link)
   if await Clipboard.write(text) {
     toasts.show("Your scar and a link to this cut are copied.", kind: :success)

@@ -1,16 +1,9 @@
-// The state of play, and everything that the player can do to it.
-import router
-import storage
-import worker
-import widgets/toasts
+// The cut that's on the patch, and what's in the needle. Nothing here saves: moves.stet does that.
 import ./address
 import ./advice { Message }
 import ./aim { Aim }
-import ./album { Event }
 import ./basket
 import ./cut { Cut }
-import ./dates
-import ./entry
 import ./grip { Grip }
 import ./joins { Join }
 import ./mending { Half, Mending, Side }
@@ -20,9 +13,6 @@ import ./scene { Scene }
 
 // The longest listed word has nine letters, and its two halves have at least four of them.
 pub const longest_bridge = 5
-
-live album_news = storage.watch(saves.album_key, on.outside_change: catch_up())
-live basket_news = storage.watch(saves.basket_key, on.outside_change: catch_up())
 
 pub var pattern = address.wanted
 pub var mending = basket.resume(@pattern.cut(), saves.basket.joins_for(@pattern.code()))
@@ -42,12 +32,6 @@ var hinted: Join? = none
 
 // The reply to what the player last did, if that needed one.
 var reply: Message? = none
-
-// A change to all of one cut's words. A removal also has the place that it left in the basket.
-data Change { pattern: Pattern, before: List<Join>, after: List<Join>, removed_from: Size? = none }
-
-// The last change for which Undo was offered.
-var undoable: Change? = none
 
 pub live message = @reply else advice.overview(@pattern, @mending, @held)
 pub live scene = Scene { mending: @mending, held: @held, draft: @draft, grip: @grip }
@@ -102,34 +86,6 @@ pub fn write(text: Str) {
 
 pub fn erase() { write(@draft[..max(@draft.size - 1, 0)]) }
 
-pub fn sew() {
-  pair = @held else return
-  join = Join { left: pair.left, right: pair.right, letters: @draft }
-  begin_move()
-  if @is_closed { return }
-
-  // A pair is only held if it can meet, so any other refusal is for a word that has just appeared.
-  @mending.sew(join) catch refusal {
-    if refusal == :not_a_word { @reply = advice.not_a_word(@mending, join) }
-    return
-  }
-
-  hold(aim.next_loose(@mending, pair.left))
-  save(:sewn(dates.today()))
-}
-
-// The letters are left in the needle, so that a word unpicked by mistake is easily sewn again.
-pub fn unpick(join: Join) {
-  begin_move()
-  if not @mending.joins.has(join) { return }
-  @mending.unpick(join.left)
-
-  // Two whole halves didn't need their join, so the cut may still be closed.
-  hold(if @is_closed { none } else { Aim { left: join.left, right: join.right } })
-  write(join.letters)
-  save(:changed)
-}
-
 pub fn take_hold(grip: Grip?) { @grip = grip }
 
 // Holds the pair of a hint. If the last hint was the same, it types the letters too, and says so.
@@ -143,132 +99,39 @@ pub fn hold_hint(join: Join) -> Bool {
 
 pub fn say(reply: Message) { @reply = reply }
 
-// Any scar that was made before this has to reach the album first.
-pub fn take_help() {
-  catch_up()
-  saves.note(@pattern, @mending, :helped)
+// Returns false if the join is refused.
+pub fn add_word(join: Join) -> Bool {
+  if @is_closed { return false }
+
+  // A pair is only held if it can meet, so any other refusal is for a word that has just appeared.
+  @mending.sew(join) catch refusal {
+    if refusal == :not_a_word { @reply = advice.not_a_word(@mending, join) }
+    return false
+  }
+
+  hold(aim.next_loose(@mending, join.left))
+  true
 }
 
-fn save(event: Event) {
-  // Any undo that's on offer would now throw away newer work.
-  offer_undo.stop()
-  store(event)
+// The letters are left in the needle, so that a word unpicked by mistake is easily sewn again.
+pub fn take_out_word(join: Join) {
+  @mending.unpick(join.left)
+
+  // Two whole halves didn't need their join, so the cut may still be closed.
+  hold(if @is_closed { none } else { Aim { left: join.left, right: join.right } })
+  write(join.letters)
 }
 
-fn store(event: Event = :changed) { saves.note(@pattern, @mending, event) }
+pub fn replace_words(joins: [Join]) { resume(@mending.cut, joins) }
+
+pub fn open(next: Pattern) {
+  @pattern = next
+  resume(next.cut(), saves.basket.joins_for(next.code()))
+}
 
 fn resume(take cut: Cut, joins: [Join]) {
   @mending = basket.resume(cut, joins)
   @hinted = none
   hold(aim.next_loose(@mending, 0))
   @draft = ""
-}
-
-pub fn start_over() {
-  begin_move()
-  replace_words([], "Every word was unpicked.")
-}
-
-pub fn go_back_to_best() {
-  begin_move()
-  joins = @best?.joins else return
-  if joins != @mending.joins { replace_words(joins, "Your best is sewn again.") }
-}
-
-fn replace_words(joins: List<Join>, notice: Str) {
-  before = copy @mending.joins
-  resume(@mending.cut, joins)
-  store()
-  offer_undo(notice, Change { pattern: @pattern, before, after: joins })
-}
-
-// Takes a cut off the list in My cuts, and unpicks all of its words.
-pub fn remove(chosen: Pattern) {
-  begin_move()
-  update_album()
-  listed = entry.numbered(entry.entries_of(saves.album, saves.basket))
-  if not listed.any(each => each.pattern == chosen) { return }
-
-  before = saves.basket.joins_for(chosen.code())
-  place = saves.remove(chosen)
-  if chosen == @pattern { resume(@mending.cut, []) }
-  removal = Change { pattern: chosen, before, after: [], removed_from: place }
-  offer_undo("{chosen.title()} was removed.", removal)
-}
-
-fn put_back(chosen: Pattern, joins: [Join], place: Size) {
-  saves.put_back(chosen, joins, place)
-  if chosen == @pattern { resume(@mending.cut, joins) }
-}
-
-action offer_undo(notice: Text, change: Change) {
-  restart if running
-
-  @undoable = change
-  if not await toasts.show_with_button(notice, "Undo") { return }
-  begin_move()
-  if has_newer_work(change) { return }
-  if change.removed_from is some(place) { return put_back(change.pattern, change.before, place) }
-  resume(@mending.cut, change.before)
-  store()
-}
-
-fn has_newer_work(change: Change) -> Bool {
-  saves.basket.joins_for(change.pattern.code()) != change.after
-}
-
-// A tab that was frozen, or in the back/forward cache, may have missed another's saves. A save
-// replaces all of a cut's joins, so call this before changing them.
-pub fn catch_up() {
-  if saves.catch_up() { follow_other_tab() }
-}
-
-// Even a move that comes to nothing saves what there was no room for before.
-fn begin_move() {
-  catch_up()
-  saves.try_again()
-}
-
-fn follow_other_tab() {
-  if @undoable is some(change) and has_newer_work(change) { offer_undo.stop() }
-  joins = saves.basket.joins_for(@pattern.code())
-  if joins != @mending.joins { resume(@mending.cut, joins) }
-  update_album()
-}
-
-// Brings all that My cuts shows up to date.
-pub fn look_back() {
-  catch_up()
-  update_album()
-}
-
-fn update_album() { saves.look_at(@pattern, @mending) }
-
-live next_unchecked = saves.album.outcomes.last_where(it => not it.unchecked.is_empty())?.pattern
-
-// A full basket's cuts take many seconds to make, so that's done in a worker, the newest first.
-task check_older_work {
-  restart on @next_unchecked
-
-  older = @next_unchecked else return
-
-  // A hidden tab gets no frames, which leaves the saving to the one that's in use.
-  _ = await Window.next_frame()
-  cut = (await worker.run(() => older.cut())) else older.cut()
-  catch_up()
-  saves.look_at(older, Mending(cut))
-}
-
-task follow_address {
-  restart on router.url
-
-  next = address.wanted
-  catch_up()
-  if next != @pattern {
-    offer_undo.stop()
-    @pattern = next
-    resume(next.cut(), saves.basket.joins_for(next.code()))
-  }
-
-  update_album()
 }

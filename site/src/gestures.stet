@@ -2,6 +2,7 @@
 import ./game
 import ./joins { Join }
 import ./mending { Half }
+import ./moves
 
 // The sewn word that the last tap on the patch was on.
 var tapped_word: Join? = none
@@ -28,5 +29,5 @@ pub fn let_go(is_second: Bool) {
 
 // Choosing a half from one of the needle's lists is the same as a tap on it.
 pub fn tap(half: Half) {
-  if game.mending.join_at(half) is some(join) { game.unpick(join) } else { game.choose(half) }
+  if game.mending.join_at(half) is some(join) { moves.unpick(join) } else { game.choose(half) }
 }

@@ -2,9 +2,10 @@
 import ./advice
 import ./game
 import ./hint
+import ./moves
 
 pub fn give_hint() {
-  game.take_help()
+  moves.take_help()
   game.say(match hint.next(game.mending) else return {
     :unpick(join) => advice.try_unpicking(game.mending, join)
     :sew(join) => if game.hold_hint(join) {

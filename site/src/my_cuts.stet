@@ -4,9 +4,11 @@ import widgets/dialog
 import ./address
 import ./badge { Badge }
 import ./calendar { Calendar }
+import ./checking
 import ./dates
 import ./entry { Entry }
-import ./game
+import ./follow
+import ./moves
 import ./pattern { Pattern }
 import ./saves
 import ./streak
@@ -15,6 +17,12 @@ const list_id: HtmlName = "numbered-cuts"
 const close_id: HtmlName = "close-my-cuts"
 
 fn remove_id(pattern: Pattern) -> HtmlName { "remove-{pattern.code()}" }
+
+// Call this before the panel opens.
+pub fn bring_up_to_date() {
+  follow.other_tabs()
+  checking.check_album()
+}
 
 pub view MyCuts(on.close) {
   var today = dates.today()
@@ -37,7 +45,7 @@ pub view MyCuts(on.close) {
 
   fn remove(chosen: Pattern) {
     shown = @listed.map(each => each.pattern)
-    game.remove(chosen)
+    moves.remove(chosen)
     nearest = entry.nearest_to(chosen, shown, @listed.map(each => each.pattern))
       else return Window.focus(close_id)
 

@@ -8,6 +8,7 @@ import ./gestures
 import ./hinting
 import ./keypad
 import ./mending { Half, Side }
+import ./moves
 
 pub const field_id = "letters"
 
@@ -25,7 +26,7 @@ pub view Needle(pair: Aim) {
   live beginnings = Set.of(aim.open_pairs(game.mending).map(each => each.left)).keys()
   live endings = aim.pairs_with(game.mending, pair.half(:left)).map(each => each.right)
 
-  <form class="needle" on.submit={game.sew()}>
+  <form class="needle" on.submit={moves.sew()}>
     <div class="word">
       <HalfPicker label="Beginning" chosen={pair.half(:left)} rows={@beginnings}/>
       <input
@@ -80,7 +81,7 @@ view HalfPicker(label: Str, chosen: Half, rows: [Size]) {
 // Handles a key that's pressed outside any field, so that typing works wherever the focus is.
 pub fn press(event: KeyEvent) {
   if event.in_text_field { return }
-  if event.key == "Enter" and event.target_is_self { return game.sew() }
+  if event.key == "Enter" and event.target_is_self { return moves.sew() }
   steer(event)
   spell(event)
 }

@@ -25,7 +25,7 @@ pub live basket = @box.basket()
 
 // A save replaces all that's there, so call this before any change. It returns whether another tab
 // has changed the basket.
-pub fn catch_up() -> Bool {
+pub fn read_again() -> Bool {
   before = copy @basket
   @box.follow(Saved {
     album: read(@album_slot, album_key, album_text.read) else Album {},

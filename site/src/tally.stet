@@ -3,6 +3,7 @@ import icons { Icon }
 import ./advice
 import ./game
 import ./joins { Join, count_letters }
+import ./moves
 
 pub view Score() {
   <div class="figures">
@@ -20,7 +21,7 @@ pub view Score() {
           </dd>
         </dl>
         if best.joins != game.mending.joins {
-          <button class="small" on.click={game.go_back_to_best()}>"Back to my best"</button>
+          <button class="small" on.click={moves.go_back_to_best()}>"Back to my best"</button>
         }
       </div>
     }
@@ -41,7 +42,7 @@ pub view SewnWords() {
           <button
             class="ghost icon small"
             aria-label="Unpick {advice.sewn_name_of(game.mending, join)}"
-            on.click={game.unpick(join)}
+            on.click={moves.unpick(join)}
           >
             <Icon name={icons.scissors}/>
           </button>

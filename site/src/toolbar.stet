@@ -5,6 +5,7 @@ import ./address
 import ./dates
 import ./game
 import ./help { Help }
+import ./moves
 import ./my_cuts { MyCuts }
 import ./pattern { Length }
 
@@ -33,7 +34,7 @@ pub view Toolbar() {
       class="ghost"
       aria-label="My cuts"
       on.click={
-        game.look_back()
+        my_cuts.bring_up_to_date()
         @shows_my_cuts = true
       }
     >
@@ -45,7 +46,7 @@ pub view Toolbar() {
       aria-label="Start over"
       data-tip="Start over"
       disabled={game.mending.joins.is_empty()}
-      on.click={game.start_over()}
+      on.click={moves.start_over()}
     >
       <Icon name={icons.rotate_ccw}/>
     </button>
