@@ -12,13 +12,7 @@ import ./tally { Score, SewnWords }
 import ./toolbar { Toolbar }
 
 view Page() {
-  <main
-    class="dark"
-    tabindex="-1"
-    on.keydown={needle.press(event)}
-    on.pointerdown={presses.check_double(event)}
-    on.mount={presses.watch()}
-  >
+  <presses.Main class="dark" tabindex="-1" on.keydown={needle.press(event)}>
     <header>
       <h1>"Words Knit the Cut"</h1>
       <p class="pattern">{game.pattern.title()}</p>
@@ -45,5 +39,5 @@ view Page() {
     </aside>
     <toasts.ToastList/>
     <tooltips.Tooltips/>
-  </main>
+  </presses.Main>
 }

@@ -1,11 +1,8 @@
 // What a drag or a tap on the patch does.
 import ./game
-import ./joins { Join }
 import ./mending { Half }
 import ./moves
-
-// The sewn word that the last tap on the patch was on.
-var tapped_word: Join? = none
+import ./presses
 
 pub fn drag_to(x: F64, y: F64) {
   var hand = game.grip else return
@@ -14,16 +11,11 @@ pub fn drag_to(x: F64, y: F64) {
   game.take_hold(hand)
 }
 
-pub fn let_go(is_second: Bool) {
+pub fn let_go() {
   hand = game.grip else return
   game.take_hold(none)
   if hand.has_moved { return }
-
-  // The first of a double tap can bring another word under the second.
-  word = if hand.tapped is some(half) { game.mending.join_at(half) } else { none }
-  if is_second and word is not none and word != @tapped_word { return }
-  @tapped_word = word
-
+  if not presses.may_tap(hand.tapped_word(game.mending)) { return }
   if hand.tapped is some(half) { tap(half) } else { game.settle_on_pair() }
 }
 

@@ -1,5 +1,6 @@
 // Sliding an edge of the cut by hand. Positions are in stitches.
 import ./aim { Aim }
+import ./joins { Join }
 import ./mending { Half, Mending }
 import ./pose { Pose, is_in_slot, row_pitch }
 
@@ -32,6 +33,8 @@ fn tapped_at(pose: Pose, held: Aim?, x: F64, y: F64) -> Half? {
   if not is_in_slot(left, right, x, y) { return pose.half_at(x, y) }
   if x < left.x { pair.half(:left) } else if x > right.x { pair.half(:right) } else { none }
 }
+
+pub fn Grip.tapped_word(self, mending: Mending) -> Join? { mending.join_at(try @tapped) }
 
 pub fn Grip.move_to(edit self, x: F64, y: F64) {
   (across, down) = (x - @pressed_at.0, y - @pressed_at.1)

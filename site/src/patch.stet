@@ -25,9 +25,6 @@ pub view Patch() {
   // Only the first finger down moves the cloth.
   var pointer: Int? = none
 
-  // Whether its press is the second of a double.
-  var is_second = false
-
   fn fit(canvas: HTMLCanvasElement) {
     width = (F64(canvas.client_width) * window.device_pixel_ratio).round()
     height = (F64(canvas.client_height) * window.device_pixel_ratio).round()
@@ -68,9 +65,8 @@ pub view Patch() {
 
   fn press(event: PointerEvent) {
     if event.button != 0 or (@pointer is some(id) and id != event.id) { return }
-    if presses.crosses_edge(event) { return }
+    if not presses.may_grip(event) { return }
     @pointer = event.id
-    @is_second = presses.is_second(event)
     (x, y) = on_patch(event)
     game.take_hold(Grip.at(@motion.pose, game.held, x, y))
   }
@@ -85,7 +81,7 @@ pub view Patch() {
     if @pointer != event.id { return }
     @pointer = none
     if is_canceled { return game.take_hold(none) }
-    gestures.let_go(@is_second)
+    gestures.let_go()
     Window.focus(needle.field_id)
   }
 
