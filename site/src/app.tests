@@ -1,7 +1,7 @@
 import test_tabs { css }
 import ./helpers {
-  held_rows, message, open_page, open_practice, score, sew_word, sew_finest, sew_straight_across,
-  sewn_words,
+  held_rows, message, open_page, open_practice, practice_across, practice_finest, score, sew_all,
+  sew_word, sewn_words,
 }
 
 with test_tabs
@@ -18,7 +18,7 @@ test "the finest scar can be sewn with the keyboard alone" {
 
 test "going straight across closes the cut with a wider scar" {
   tab = open_practice()
-  sew_straight_across(tab)
+  sew_all(tab, practice_across)
   expect score(tab) == ["6", "3", "0"]
   expect tab.texts(css(".sewn .cost")) == ["+1", "+2", "+2", "+1"]
   expect message(tab) == "Closed with 6 letters. Unpick and sew again, and you could save 3."
@@ -62,7 +62,7 @@ test "a dead end is pointed out, and unpicking gets out of it" {
   expect message(tab) == "Nothing can reach LE now. Unpick a word to make room."
   tab.click("Unpick NEEDLED")
   expect score(tab) == ["0", "3", "6"]
-  sew_finest(tab)
+  sew_all(tab, practice_finest)
   expect score(tab) == ["3", "3", "0"]
 }
 
@@ -72,7 +72,7 @@ test "the legend says what a pink half is" {
 
 test "a word that's unpicked by mistake is sewn again with one key" {
   tab = open_practice()
-  sew_finest(tab)
+  sew_all(tab, practice_finest)
   tab.click("Unpick THREAD")
   expect score(tab) == ["2", "3", "2"] and held_rows(tab) == "1-2"
   tab.press("enter")
@@ -101,7 +101,7 @@ test "a hint gives the pair, and a second one gives its letters" {
 
 test "a hint for a wide scar says what to unpick, and the finest scar has none" {
   tab = open_practice()
-  sew_straight_across(tab)
+  sew_all(tab, practice_across)
   tab.click("Hint")
   expect message(tab) == "Unpick THRILLED. There's a finer way without it."
   tab.click("Unpick THRILLED")
@@ -113,12 +113,7 @@ test "a hint for a wide scar says what to unpick, and the finest scar has none" 
 test "a hint names the one word that's in the way, and then the pair to sew in its place" {
   set_time_limit(120s)
   tab = open_page("/?cut=2027-01-08")
-  sew_word(tab, "LIN", "ge", "RIE")
-  sew_word(tab, "CA", "p", "ER")
-  sew_word(tab, "HID", "e", "OUS")
-  sew_word(tab, "ST", "ow", "AWAY")
-  sew_word(tab, "PL", "ay", "MATE")
-  sew_word(tab, "HESI", "ta", "NT")
+  sew_all(tab, "lin-ge-rie ca-p-er hid-e-ous st-ow-away pl-ay-mate hesi-ta-nt")
   expect score(tab) == ["10", "8", "0"]
   tab.click("Hint")
   expect message(tab) == "Unpick PLAYMATE. There's a finer way without it."
@@ -132,8 +127,7 @@ test "a hint names the one word that's in the way, and then the pair to sew in i
 test "when a word is sewn twice, a hint and the buttons say which one they mean" {
   set_time_limit(120s)
   tab = open_page("/?cut=2027-05-23")
-  sew_word(tab, "DAR", "k", "EN")
-  sew_word(tab, "DA", "r", "KEN")
+  sew_all(tab, "dar-k-en da-r-ken")
   tab.click("Hint")
   expect message(tab) == "Unpick DARKEN, from DA to KEN. There's a finer way without it."
   expect tab.is_visible("Unpick DARKEN, from DAR to EN")
@@ -214,8 +208,7 @@ test "a hint that's been given is spelled out at the next press, until the cut i
 test "a letter that's pressed with Ctrl or Alt is left to the browser" {
   set_time_limit(120s)
   tab = open_page("/?cut=nick-12")
-  sew_word(tab, "LEV", "ita", "TE")
-  sew_word(tab, "HES", "i", "TATE")
+  sew_all(tab, "lev-ita-te hes-i-tate")
   tab.click(css("h1"))
   for key in ["ctrl+a", "alt+b", "c"] { tab.press(key) }
   expect tab.value("Bridging letters") == "c"

@@ -1,7 +1,7 @@
 import json
-import test_tabs { BrowserTab, becomes_true, css, open_blank_tab }
+import test_tabs { BrowserTab, becomes_true, css }
 import ./album { Album }
-import ./helpers { best, clock_at, day_button, day_summaries, earlier_work, open_with, sewn_words }
+import ./helpers { best, clock_at, day_button, day_summaries, earlier_work, open_page, sewn_words }
 import ./joins { Join }
 import ./outcome { Best, Outcome }
 
@@ -12,7 +12,7 @@ fn month_of(tab: BrowserTab) -> Text { tab.texts(css(".months h3")).join("") }
 test "an earlier version's work is all in My cuts, and each cut opens from there" {
   set_time_limit(120s)
   with Clock = clock_at("2027-01-09T12:00:00Z") {
-    tab = open_with("basket", earlier_work, "/")
+    tab = open_page("/", basket: earlier_work)
     expect not tab.is_visible("Some saved work couldn't be read.")
     tab.click("My cuts")
     expect becomes_true(2s, () => not tab.has_text(css(".my-cuts"), "Being checked"))
@@ -34,10 +34,7 @@ test "an earlier version's work is all in My cuts, and each cut opens from there
 test "it opens on the player's own month, and turns to any earlier one but no later" {
   set_time_limit(120s)
   with Clock = clock_at("2028-03-31T20:00:00-10:00") {
-    tab = open_blank_tab()
-    tab.set_time_zone("Pacific/Honolulu")
-    tab.set_reduced_motion(true)
-    tab.visit("/")
+    tab = open_page("/", zone: "Pacific/Honolulu")
     tab.click("My cuts")
     expect month_of(tab) == "March 2028" and tab.is_disabled("Next month")
     for (button, month, days) in [
@@ -55,10 +52,7 @@ test "it opens on the player's own month, and turns to any earlier one but no la
 
 test "each day is under its weekday, wherever the week starts" {
   (language, first) = each(("en-US", "Su"), ("en-GB", "Mo"))
-  tab = open_blank_tab()
-  tab.set_language(language)
-  tab.set_reduced_motion(true)
-  tab.visit("/")
+  tab = open_page("/", language: language)
   tab.click("My cuts")
   expect tab.texts(css(".days abbr"))[0] == first
 
@@ -68,7 +62,7 @@ test "each day is under its weekday, wherever the week starts" {
 
 test "it works by the keyboard alone, whose keys don't reach the patch" {
   set_time_limit(120s)
-  tab = open_with("basket", earlier_work, "/?cut=practice")
+  tab = open_page("/?cut=practice", basket: earlier_work)
   tab.press_in("My cuts", "enter")
   expect tab.is_focused(day_button(1))
   for (key, month, day) in [
@@ -103,7 +97,7 @@ test "the widest entries fit on a phone, either way up, and say that they had he
     best: Best { joins, finest: 20, is_helped: true },
   })
 
-  tab = open_with("album", json.encode(Album { outcomes }), "/")
+  tab = open_page("/", album: json.encode(Album { outcomes }))
   tab.resize(width, height)
   tab.click("My cuts")
   expect tab.texts(day_button(28)) == ["28 28/20 with help"]

@@ -1,6 +1,6 @@
-import test_tabs { BrowserTab, css, open_tab }
+import test_tabs { css }
 import ./helpers {
-  message, open_page, open_practice, score, sew_all, sew_finest, sew_straight_across,
+  message, open_page, open_practice, practice_across, practice_finest, score, sew_all,
 }
 
 with test_tabs
@@ -8,7 +8,7 @@ with test_tabs
 test "the finest words are offered only after a wider scar has closed the cut" {
   tab = open_practice()
   expect not tab.is_visible("Show the finest scar")
-  sew_straight_across(tab)
+  sew_all(tab, practice_across)
   expect tab.texts(css(".finest .spelling")).is_empty()
   tab.click("Show the finest scar")
   expect tab.texts(css(".finest .spelling")).map(word => word.lower_ascii())
@@ -18,7 +18,7 @@ test "the finest words are offered only after a wider scar has closed the cut" {
 
 test "sharing copies the scar's shape and a link, and none of the words" {
   tab = open_practice()
-  sew_straight_across(tab)
+  sew_all(tab, practice_across)
   tab.click("Share")
   lines = (tab.copied() else "").lines().map(line => Text(line))
   expect lines[..7].join("\n") == """
@@ -35,14 +35,14 @@ test "sharing copies the scar's shape and a link, and none of the words" {
 
 test "the practice patch leads on to the day's cut" {
   tab = open_practice()
-  sew_finest(tab)
+  sew_all(tab, practice_finest)
   tab.click("Mend today's cut")
   expect tab.address() == "/?cut=2027-03-01" and score(tab)[0] == "0"
 }
 
 test "hints close a made cut with its finest scar, and it leads on to another of its length" {
   set_time_limit(120s)
-  tab = open_tab("/?cut=nick-7")
+  tab = open_page("/?cut=nick-7", animated: true)
   tab.set_frame_rate(4)
   for _ in 0..5 {
     if not tab.is_visible("Hint") { break }

@@ -1,5 +1,5 @@
 import ./album { Event }
-import ./helpers { sewn_on }
+import ./helpers { practice_finest, sewn_on }
 import ./joins { Join }
 import ./mending { Mending }
 import ./workbox { Saved, Workbox }
@@ -33,7 +33,7 @@ type Move =
 const states: List<Mending> = [
   sewn_on("practice", ""),
   sewn_on("practice", "nee-d-le"),
-  sewn_on("practice", "nee-d-le thr-e-ad sti-t-ch"),
+  sewn_on("practice", practice_finest),
 ]
 
 // `words` is a place in `states`.

@@ -1,11 +1,11 @@
 import json
 import random { Rng }
-import test_tabs { BrowserTab, css, open_blank_tab, open_tab, role, wait }
+import test_tabs { BrowserTab, css, role, wait }
 import ./basket { Basket }
 import ./joins { count_letters }
 import ./helpers {
-  clock_at, held_rows, open_page, open_practice, message, score, sew_word, sew_finest, sewn_on,
-  sewn_words,
+  clock_at, finest_of, held_rows, message, open_page, open_practice, practice_finest, score,
+  sew_all, sew_word, sewn_on, sewn_words, spelling, warning,
 }
 
 with test_tabs
@@ -19,19 +19,16 @@ fn choose_cut(tab: BrowserTab, item: Str) {
 
 test "work is kept through a reload" {
   tab = open_practice()
-  sew_word(tab, "THR", "e", "AD")
-  sew_word(tab, "STI", "t", "CH")
+  sew_all(tab, "thr-e-ad sti-t-ch")
   tab.click("Unpick STITCH")
   tab.reload()
   expect sewn_words(tab) == ["thread"] and score(tab) == ["1", "3", "4"]
 }
 
 test "someone who has closed the practice patch comes back to the day's cut, by their own calendar" {
-  tab = open_blank_tab()
-  tab.set_time_zone("Pacific/Honolulu")
-  tab.visit("/")
+  tab = open_page("/", zone: "Pacific/Honolulu")
   expect title_of(tab) == "A practice patch"
-  sew_finest(tab)
+  sew_all(tab, practice_finest)
   tab.reload()
   expect title_of(tab) == "The cut of 28 February 2027"
 }
@@ -54,7 +51,7 @@ test "each cut has its own address and its own work, and Back returns to the las
 test "choosing today's cut gives its link, even if it's already showing" {
   set_time_limit(120s)
   tab = open_practice()
-  sew_finest(tab)
+  sew_all(tab, practice_finest)
   tab.reload()
   choose_cut(tab, "Today's cut")
   expect tab.address() == "/?cut=2027-03-01"
@@ -64,9 +61,7 @@ test "after any choice from the menu, the address names the cut that's showing" 
   set_time_limit(120s)
   start = each("/", "/?cut=gash-x", "/?cut=practice")
   has_practiced = each(false, true)
-  tab = open_blank_tab()
-  tab.set_reduced_motion(true)
-  tab.store(:local, "basket", json.encode(Basket { has_practiced }))
+  tab = open_page(start, basket: json.encode(Basket { has_practiced }))
   for item in ["Today's cut", "Yesterday's cut", "The practice patch", "Nick, 5 rows"] {
     tab.visit(start)
     choose_cut(tab, item)
@@ -75,20 +70,13 @@ test "after any choice from the menu, the address names the cut that's showing" 
   }
 }
 
-// Opens the bare address for someone who has played before.
-fn come_back_in(zone: Str) -> BrowserTab {
-  tab = open_blank_tab()
-  tab.set_time_zone(zone)
-  tab.set_reduced_motion(true)
-  tab.store(:local, "basket", json.encode(Basket { has_practiced: true }))
-  tab.visit("/")
-  tab
-}
+// What's saved for someone who has played before.
+const practiced = `{"pieces":[],"has_practiced":true}`
 
 test "after midnight, Yesterday's cut has the work that was done at the bare address" {
   set_time_limit(120s)
   with Clock = clock_at("2027-01-08T23:50:00-10:00") {
-    tab = come_back_in("Pacific/Honolulu")
+    tab = open_page("/", basket: practiced, zone: "Pacific/Honolulu")
     sew_word(tab, "PL", "", "ANT")
     wait(20m)
     if each(true, false) {
@@ -113,7 +101,7 @@ test "Yesterday's cut is that of the calendar day before the player's own" {
   )
 
   with Clock = clock_at(now) {
-    tab = come_back_in(zone)
+    tab = open_page("/", basket: practiced, zone: zone)
     choose_cut(tab, "Yesterday's cut")
     expect tab.address() == "/?cut={yesterday}"
   }
@@ -127,7 +115,7 @@ test "Yesterday's cut is offered just under Today's, even on a first visit" {
 
 test "a link gives the same cut in the browser as it does here" {
   made = Pattern.numbered(:nick, 12).cut()
-  tab = open_tab("/?cut=nick-12")
+  tab = open_page("/?cut=nick-12")
   expect tab.texts(css("select.left option")) == made.rows.map(row => row.beginning.upper_ascii())
   expect score(tab)[1] == "{count_letters(made.finest)}"
 }
@@ -156,50 +144,27 @@ test "a link that was recut for a rude half can be closed, and is the same after
 
   tab = open_page("/?cut={code}")
   expect tab.texts(css("select.left option")).join(" ") == beginnings
-  made = sewn_on(code, "").cut
-  for join in made.finest {
-    (beginning, ending) = (made.rows[join.left].beginning, made.rows[join.right].ending)
-    sew_word(tab, beginning.upper_ascii(), join.letters, ending.upper_ascii())
-  }
-
+  sew_all(tab, finest_of(code).join(" "))
   description = tab.name_of(css("canvas"))
   tab.reload()
   expect tab.name_of(css("canvas")) == description and message(tab).starts_with("Closed")
 }
 
 test "work that an earlier version saved comes back" {
-  tab = open_blank_tab()
-  tab.store(
-    :local,
-    "basket",
-    `{"pieces":[{"code":"gash-4821","joins":[{"left":2,"right":2,"letters":"odw"}]},`
-      + `{"code":"2027-01-12","joins":[{"left":3,"right":2,"letters":""}]}],"has_practiced":true}`,
-  )
+  saved = `{"pieces":[{"code":"gash-4821","joins":[{"left":2,"right":2,"letters":"odw"}]},`
+    + `{"code":"2027-01-12","joins":[{"left":3,"right":2,"letters":""}]}],"has_practiced":true}`
 
-  tab.visit("/?cut=gash-4821")
+  tab = open_page("/?cut=gash-4821", basket: saved)
   expect sewn_words(tab) == ["woodworm"]
   tab.visit("/?cut=2027-01-12")
   expect sewn_words(tab) == ["over"]
 }
 
 test "a damaged link or damaged storage still gives a cut to play" {
-  tab = open_blank_tab()
-  tab.store(:local, "basket", "[not json")
-  tab.visit("/?cut=gash-x")
+  tab = open_page("/?cut=gash-x", basket: "[not json")
   expect tab.has_text(css(".toasts"), "That link doesn't name a cut")
   sew_word(tab, "NEE", "d", "LE")
   expect sewn_words(tab) == ["needle"]
-}
-
-const warning = "Some saved work couldn't be read."
-
-fn open_with_saved(text: Str, address: Str) -> BrowserTab {
-  tab = open_blank_tab()
-  tab.set_reduced_motion(true)
-  tab.set_frame_rate(10)
-  tab.store(:local, "basket", text)
-  tab.visit(address)
-  tab
 }
 
 const damaged_work = `{"pieces":[{"code":"practice","joins":[{"left":0,"right":0,"letters":"d"},`
@@ -208,7 +173,7 @@ const damaged_work = `{"pieces":[{"code":"practice","joins":[{"left":0,"right":0
 
 test "a damaged join or entry loses only itself, with a warning until the next save" {
   set_time_limit(120s)
-  tab = open_with_saved(damaged_work, "/?cut=2027-01-08")
+  tab = open_page("/?cut=2027-01-08", basket: damaged_work)
   expect sewn_words(tab) == ["plant"] and score(tab) == ["0", "8", "8"]
   expect tab.is_visible(warning)
   tab.reload()
@@ -225,7 +190,7 @@ test "a damaged join or entry loses only itself, with a warning until the next s
 
 test "saved text that can't be told apart starts afresh, with a warning until the next save" {
   set_time_limit(120s)
-  tab = open_with_saved(each("[not json", damaged_work[..damaged_work.size - 1]), "/")
+  tab = open_page("/", basket: each("[not json", damaged_work[..damaged_work.size - 1]))
   expect title_of(tab) == "A practice patch" and sewn_words(tab).is_empty()
   expect tab.is_visible(warning)
   sew_word(tab, "NEE", "d", "LE")
@@ -235,7 +200,7 @@ test "saved text that can't be told apart starts afresh, with a warning until th
 
 test "the warning outlasts a save that fails, and ends with any that succeeds" {
   set_time_limit(120s)
-  tab = open_with_saved(damaged_work, "/?cut=practice")
+  tab = open_page("/?cut=practice", basket: damaged_work)
   tab.set_storage_full(true)
   sew_word(tab, "STI", "t", "CH")
   tab.reload()
@@ -262,14 +227,14 @@ test "damage that's done while the page is open costs no other work either" {
 test "a first visit has no warning, and nor does a join that the rules refuse" {
   expect not open_practice().is_visible(warning)
   refused = `{"left":0,"right":0,"letters":"x"},{"left":90,"right":90,"letters":""}`
-  tab = open_with_saved(`{"pieces":[{"code":"practice","joins":[` + refused + "]}]}", "/")
+  tab = open_page("/", basket: `{"pieces":[{"code":"practice","joins":[` + refused + "]}]}")
   expect sewn_words(tab).is_empty() and not tab.is_visible(warning)
 }
 
 test "starting over can be undone, until something new is sewn" {
   tab = open_practice()
   expect tab.is_disabled("Start over")
-  sew_finest(tab)
+  sew_all(tab, practice_finest)
   tab.click("Start over")
   expect score(tab) == ["0", "3", "6"] and held_rows(tab) == "0-0"
   tab.click("Undo")
@@ -344,8 +309,7 @@ test "looking for a missed save doesn't drop words that couldn't be saved" {
   tab = open_practice()
   sew_word(tab, "NEE", "d", "LE")
   tab.set_storage_full(true)
-  sew_word(tab, "STI", "t", "CH")
-  sew_word(tab, "THR", "il", "LED")
+  sew_all(tab, "sti-t-ch thr-il-led")
   choose_cut(tab, "Today's cut")
   tab.back()
   expect sewn_words(tab) == ["needle", "thrilled", "stitch"]
@@ -370,11 +334,9 @@ test "unpicking a word that the cut didn't need leaves it closed, with a finer s
   spare = closed.open_choices().first() else panic("this test needs another cut")
   closed.sew(spare)
 
-  var kept = Basket {}
-  kept.keep(chosen.code(), closed.joins)
-  tab = open_blank_tab()
-  tab.store(:local, "basket", json.encode(kept))
-  tab.visit("/?cut={chosen.code()}")
+  var saved = Basket {}
+  saved.keep(chosen.code(), closed.joins)
+  tab = open_page("/?cut={chosen.code()}", basket: json.encode(saved))
   tab.click("Unpick {advice.word_of(closed, spare)}")
   expect score(tab)[0] == score(tab)[1]
   expect tab.is_visible("Another cut") and not tab.is_visible("Sew")
@@ -411,13 +373,7 @@ test "two tabs show and keep just what was sewn on each of two cuts" {
     edit model = models[cut_in[in_use]]
     match rng.below(12) {
       0..=5 => if tab.is_visible("Sew") and rng.choice(model.open_choices()) is some(join) {
-        rows = model.cut.rows
-        sew_word(
-          tab,
-          rows[join.left].beginning.upper_ascii(),
-          join.letters,
-          rows[join.right].ending.upper_ascii(),
-        )
+        sew_all(tab, spelling(model, join))
         model.sew(join)
       }
       6 => if not model.joins.is_empty() {
@@ -473,8 +429,7 @@ test "whatever a tab does after it has missed a save, it does to the newest work
       :sew => {
         if not tab.is_visible("Sew") { continue }
         join = rng.choice(shown.open_choices()) else panic("the needle holds a pair")
-        (beginning, ending) = (made.rows[join.left].beginning, made.rows[join.right].ending)
-        sew_word(tab, beginning.upper_ascii(), join.letters, ending.upper_ascii())
+        sew_all(tab, spelling(shown, join))
         if not newest.is_closed() and newest.open_choices().has(join) { newest.sew(join) }
       }
       :unpick => {

@@ -28,6 +28,12 @@ pub fn sewn_on(code: Str, words: Str) -> Mending {
   mending
 }
 
+// The words of a cut's finest scar.
+pub fn finest_of(code: Str) -> List<Text> {
+  blank = sewn_on(code, "")
+  blank.cut.finest.map(join => spelling(blank, join))
+}
+
 // Draws the stitches in one yarn that lie within two courses of `y`, cropped to their width.
 pub fn chart_of(stitches: [Stitch], yarn: Yarn, y: F64) -> Text {
   inked = stitches
@@ -48,26 +54,36 @@ pub fn chart_of(stitches: [Stitch], yarn: Yarn, y: F64) -> Text {
   lines.join("\n")
 }
 
-pub fn open_practice(animated: Bool = false) -> BrowserTab { open_page("/", animated: animated) }
-
-// Drawing takes most of a test's time, so the cloth jumps into place unless it's `animated`.
-pub fn open_page(address: Str, animated: Bool = false) -> BrowserTab {
-  tab = open_blank_tab()
+// Opens a tab, with any texts already saved. Drawing takes most of a test's time, so the cloth
+// jumps into place unless it's `animated`. A `touch_screen` has this width and height.
+pub fn open_page(
+  address: Str,
+  album: Str? = none,
+  basket: Str? = none,
+  touch_screen: (Int, Int)? = none,
+  zone: Str? = none,
+  language: Str? = none,
+  animated: Bool = false,
+  browser: Str = "tab",
+) -> BrowserTab {
+  tab = open_blank_tab(browser: browser)
   tab.set_reduced_motion(not animated)
   tab.set_frame_rate(10)
+  if album is not none { tab.store(:local, "album", album) }
+  if basket is not none { tab.store(:local, "basket", basket) }
+  if zone is some(name) { tab.set_time_zone(name) }
+  if language is some(name) { tab.set_language(name) }
+  if touch_screen is some((width, height)) {
+    tab.add_touch_screen()
+    tab.resize(width, height)
+  }
+
   tab.visit(address)
   tab
 }
 
-pub fn open_touch_screen(address: Str, width: Int, height: Int) -> BrowserTab {
-  tab = open_blank_tab()
-  tab.add_touch_screen()
-  tab.set_reduced_motion(true)
-  tab.set_frame_rate(10)
-  tab.resize(width, height)
-  tab.visit(address)
-  tab
-}
+// A first visit starts on the practice patch.
+pub fn open_practice() -> BrowserTab { open_page("/") }
 
 // The size of the scar, the finest possible, and the number of loose halves.
 pub fn score(tab: BrowserTab) -> List<Text> { tab.texts(css(".score dd")) }
@@ -98,19 +114,6 @@ pub fn sew_word(tab: BrowserTab, beginning: Str, letters: Str, ending: Str) {
   tab.click("Sew")
 }
 
-pub fn sew_finest(tab: BrowserTab) {
-  sew_word(tab, "NEE", "d", "LE")
-  sew_word(tab, "THR", "e", "AD")
-  sew_word(tab, "STI", "t", "CH")
-}
-
-pub fn sew_straight_across(tab: BrowserTab) {
-  sew_word(tab, "NEE", "d", "LE")
-  sew_word(tab, "THR", "il", "LED")
-  sew_word(tab, "OVER", "he", "AD")
-  sew_word(tab, "STI", "t", "CH")
-}
-
 // Sews some words, each given by its `spelling`.
 pub fn sew_all(tab: BrowserTab, words: Str) {
   for word in words.words() {
@@ -124,6 +127,10 @@ pub const nick_12 = Pattern.numbered(:nick, 12)
 pub fn best_on_nick_12(album: Album) -> Best? {
   album.outcome_of(nick_12, sewn_on("nick-12", "").cut).best
 }
+
+// Two ways to close the practice patch.
+pub const practice_finest = "nee-d-le thr-e-ad sti-t-ch"
+pub const practice_across = "nee-d-le thr-il-led over-he-ad sti-t-ch"
 
 // Three ways to close nick-12, named for their letters. The last is a finest scar.
 pub const eleven = "lev-ita-te hes-i-tate of-fic-ial imp-or-tant co-mm-end"
@@ -139,13 +146,12 @@ pub const earlier_work = `{"pieces":[{"code":"nick-12","joins":[`
   + `{"left":4,"right":5,"letters":""},{"left":6,"right":6,"letters":"ter"}]},`
   + `{"code":"2027-01-08","joins":[{"left":4,"right":5,"letters":""}]}],"has_practiced":true}`
 
+pub const warning = "Some saved work couldn't be read."
+
 // Takes some steps in another tab, whose saves this one misses.
 pub fn miss(tab: BrowserTab, address: Str, steps: fn(BrowserTab)) {
-  other = open_blank_tab(browser: "elsewhere")
-  other.set_reduced_motion(true)
-  other.set_frame_rate(10)
-  for key in ["album", "basket"] { other.store(:local, key, tab.stored(:local, key)) }
-  other.visit(address)
+  (album, basket) = (tab.stored(:local, "album"), tab.stored(:local, "basket"))
+  other = open_page(address, album: album, basket: basket, browser: "elsewhere")
   steps(other)
   for key in ["album", "basket"] {
     tab.store(:local, key, other.stored(:local, key), is_heard: false)
@@ -184,15 +190,6 @@ pub fn remove_nick(tab: BrowserTab, number: Int) {
   tab.click("My cuts")
   tab.click("Remove Nick no. {number}")
   tab.click("Close")
-}
-
-pub fn open_with(key: Str, text: Str, address: Str) -> BrowserTab {
-  tab = open_blank_tab()
-  tab.set_reduced_motion(true)
-  tab.set_frame_rate(10)
-  tab.store(:local, key, text)
-  tab.visit(address)
-  tab
 }
 
 pub fn clock_at(moment: Str) -> FakeClock {

@@ -1,5 +1,5 @@
 import ./cut { Cut, Row }
-import ./helpers { practice, sewn_on, spelling }
+import ./helpers { practice, practice_across, sewn_on, spelling }
 import ./pattern { Pattern }
 
 type SmallRow = Int where 0 <= it < 4
@@ -59,7 +59,7 @@ test "when either of two words could stay, a hint names the upper one" {
 }
 
 test "hints take out words from the top down" {
-  var mending = sewn_on("practice", "nee-d-le thr-il-led over-he-ad sti-t-ch")
+  var mending = sewn_on("practice", practice_across)
   expect unpicked_by_hints(edit mending) == ["thrilled", "overhead"]
 }
 

@@ -1,12 +1,12 @@
 import test_tabs { BrowserTab, css, wait }
-import ./helpers { earlier_work, open_practice, open_touch_screen, sewn_words }
+import ./helpers { earlier_work, open_page, open_practice, sewn_words }
 
 with test_tabs
 
 test "a touch screen gets letter keys, in place of its own keyboard" {
   expect not open_practice().is_visible("Erase")
 
-  tab = open_touch_screen("/", 390, 800)
+  tab = open_page("/", touch_screen: (390, 800))
   expect tab.attribute("Bridging letters", "inputmode") == "none"
   for key in ["Erase", "d", "x", "Erase", "Sew"] { tab.tap(key) }
   expect sewn_words(tab) == ["needle"]
@@ -15,7 +15,7 @@ test "a touch screen gets letter keys, in place of its own keyboard" {
 test "the patch, the needle and the keys all fit on a phone, either way up" {
   set_time_limit(120s)
   (width, height) = each((390, 800), (320, 568), (800, 380))
-  tab = open_touch_screen("/", width, height)
+  tab = open_page("/", touch_screen: (width, height))
 
   // A day's cut has a longer title, and a best adds a line to the figures.
   if each(false, true) {
@@ -45,7 +45,7 @@ fn tap_key(tab: BrowserTab, key: Str) {
 test "on a short screen, every key takes a tap, on a new cut and once it has a best" {
   set_time_limit(120s)
   (width, height) = each((740, 280), (740, 300), (360, 480), (320, 454))
-  tab = open_touch_screen("/?cut=nick-12", width, height)
+  tab = open_page("/?cut=nick-12", touch_screen: (width, height))
   if each(false, true) {
     tab.store(:local, "basket", earlier_work)
     tab.click("Start over")

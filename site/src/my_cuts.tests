@@ -1,10 +1,11 @@
 import json
-import test_tabs { BrowserTab, css, open_blank_tab, wait }
+import test_tabs { BrowserTab, css, wait }
 import ./album { Album }
 import ./basket { Basket }
 import ./helpers {
-  best, choose_numbered, clock_at, day_summaries, eight, listed_numbers, miss, nine, numbers,
-  open_page, open_practice, remove_nick, score, sew_all, sew_finest, sewn_on, sewn_words, spelling,
+  best, choose_numbered, clock_at, day_summaries, eight, finest_of, listed_numbers, miss, nine,
+  numbers, open_page, open_practice, practice_finest, remove_nick, score, sew_all, sewn_on,
+  sewn_words,
 }
 import ./joins { Join }
 import ./outcome { Outcome }
@@ -26,7 +27,7 @@ fn streaks(tab: BrowserTab) -> List<Text> { read_panel(tab, ".streaks dd") }
 test "neither the practice patch nor a cut that has only had a hint is listed" {
   set_time_limit(120s)
   tab = open_practice()
-  sew_finest(tab)
+  sew_all(tab, practice_finest)
   tab.visit("/?cut=nick-12")
   tab.click("Hint")
   expect listed(tab).is_empty() and streaks(tab) == ["0", "0"]
@@ -100,29 +101,15 @@ test "a best and a help mark outlast work on 200 other cuts" {
   expect best(tab) == "8 with help"
 }
 
-// The words of a cut's finest scar.
-fn finest_of(code: Str) -> List<Text> {
-  blank = sewn_on(code, "")
-  blank.cut.finest.map(join => spelling(blank, join))
-}
-
 fn close_cut(tab: BrowserTab, code: Str) {
   tab.visit("/?cut={code}")
   sew_all(tab, finest_of(code).join(" "))
 }
 
-fn open_in(zone: Str) -> BrowserTab {
-  tab = open_blank_tab()
-  tab.set_time_zone(zone)
-  tab.set_reduced_motion(true)
-  tab.set_frame_rate(10)
-  tab
-}
-
 test "the streak counts the days whose cut was closed on the day" {
   set_time_limit(5m)
   with Clock = clock_at("2027-01-04T12:00:00Z") {
-    tab = open_in("UTC")
+    tab = open_page("/", zone: "UTC")
     close_cut(tab, "2027-01-04")
     wait(24h)
     close_cut(tab, "2027-01-05")
@@ -152,7 +139,7 @@ test "the streak counts the days whose cut was closed on the day" {
 test "a day is the player's own, and ends at their midnight" {
   set_time_limit(5m)
   with Clock = clock_at("2028-02-28T23:50:00-10:00") {
-    tab = open_in("Pacific/Honolulu")
+    tab = open_page("/", zone: "Pacific/Honolulu")
     for days, code in ["2028-02-28", "2028-02-29", "2028-03-01"] {
       close_cut(tab, code)
       expect streaks(tab) == ["{days + 1}", "{days + 1}"]
@@ -195,7 +182,7 @@ fn begin_three(tab: BrowserTab) {
 }
 
 fn open_three() -> BrowserTab {
-  tab = open_in("UTC")
+  tab = open_practice()
   begin_three(tab)
   tab
 }
@@ -367,8 +354,7 @@ test "removing a cut that another tab has just removed offers no Undo" {
 
 test "the focus goes to the next Remove button, or the one before, or Close" {
   set_time_limit(120s)
-  tab = open_in("UTC")
-  tab.visit("/")
+  tab = open_practice()
   for_a_new_player = read_panel(tab, ".numbered")
   begin_three(tab)
   tab.press_in("My cuts", "enter")
@@ -422,9 +408,7 @@ fn expect_notice_clear_of(tab: BrowserTab, parts: Str, width: Int, height: Int) 
 test "on a touch screen, Remove shows in full, and no notice covers what's needed next" {
   set_time_limit(120s)
   (width, height) = each((375, 667), (320, 568), (430, 932), (568, 320), (800, 380), (1366, 650))
-  tab = open_in("UTC")
-  tab.add_touch_screen()
-  tab.resize(width, height)
+  tab = open_page("/", touch_screen: (width, height))
   begin_three(tab)
   tab.tap("My cuts")
   expect not tab.overflows_horizontally(css("html, .my-cuts, .swatches, .numbered :is(ul, li)"))

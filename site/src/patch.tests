@@ -1,6 +1,7 @@
 import test_tabs { BrowserTab, TestColor, css, wait }
 import ./helpers {
-  held_rows, message, open_page, open_practice, score, sew_word, sew_finest, sewn_on, sewn_words,
+  held_rows, message, open_page, open_practice, practice_finest, score, sew_all, sew_word, sewn_on,
+  sewn_words,
 }
 import ./scene { Scene }
 import ./aim { Aim }
@@ -35,7 +36,7 @@ fn across_letter(tab: BrowserTab, x: F64, y: F64) -> Text {
 
 test "typed letters hang in the cut, and sewing knits the scar around them" {
   set_time_limit(120s)
-  tab = open_practice(animated: true)
+  tab = open_page("/", animated: true)
   tab.press("h")
   wait(2s)
   expect across_letter(tab, 0.0, 0.0) == "#####" and across_letter(tab, 0.0, -2.0) == "#...#"
@@ -51,8 +52,8 @@ test "typed letters hang in the cut, and sewing knits the scar around them" {
 
 test "a closed cut leaves no hole, and unpicking opens it again" {
   set_time_limit(120s)
-  tab = open_practice(animated: true)
-  sew_finest(tab)
+  tab = open_page("/", animated: true)
+  sew_all(tab, practice_finest)
   wait(2s)
   for y in -6..=30 {
     for x in [-3.0, 0.0, 3.0] { expect color_of(tab, x, F64(y)) != "hole" }
@@ -110,10 +111,7 @@ test "PLANT has nothing pale in it, with the cut open or closed, and PLIANT has 
   sew_word(tab, "PL", "", "ANT")
   expect where_pl_meets_ant(tab) == l_beside_a
 
-  sew_word(tab, "LIN", "ge", "RIE")
-  sew_word(tab, "CA", "p", "ER")
-  sew_word(tab, "ST", "udi", "OUS")
-  sew_word(tab, "HESI", "ta", "NT")
+  sew_all(tab, "lin-ge-rie ca-p-er st-udi-ous hesi-ta-nt")
   expect message(tab).starts_with("Closed") and where_pl_meets_ant(tab) == l_beside_a
 }
 
@@ -164,13 +162,13 @@ test "the patch is drawn again when the window changes size" {
   expect across_letter(tab, 0.0, -2.0) == "####."
 }
 
-fn point_at(tab: BrowserTab, x: F64, y: F64, rows: Size = 4) {
+fn point_at_stitch(tab: BrowserTab, x: F64, y: F64, rows: Size = 4) {
   (left, top) = on_canvas(tab, x, y, rows: rows)
   tab.point_at(canvas, left, top)
 }
 
-fn click_at(tab: BrowserTab, x: F64, y: F64, rows: Size = 4) {
-  point_at(tab, x, y, rows: rows)
+fn click_stitch(tab: BrowserTab, x: F64, y: F64, rows: Size = 4) {
+  point_at_stitch(tab, x, y, rows: rows)
   tab.pointer_down()
   tab.pointer_up()
   wait(200ms)
@@ -184,8 +182,8 @@ fn settled_practice() -> BrowserTab {
 
 test "clicking a beginning and an ending holds them, ready for typing" {
   tab = settled_practice()
-  click_at(tab, -18.0, 8.0)
-  click_at(tab, 18.0, 17.0)
+  click_stitch(tab, -18.0, 8.0)
+  click_stitch(tab, 18.0, 17.0)
   expect held_rows(tab) == "1-2" and tab.is_focused("Bridging letters")
   for key in ["e", "enter"] { tab.press(key) }
   expect sewn_words(tab) == ["thread"]
@@ -207,7 +205,7 @@ test "a click on the slot or a held half keeps the pair and its letters" {
   set_time_limit(120s)
   tab = thread_typed()
   for x in [-4.0, 2.0, 8.0, -14.0, 14.0] {
-    click_at(tab, x, 12.0)
+    click_stitch(tab, x, 12.0)
     expect needle_of(tab) == "1-2 e" and tab.is_focused("Bridging letters")
   }
 
@@ -216,7 +214,7 @@ test "a click on the slot or a held half keeps the pair and its letters" {
   for key in ["backspace", "enter"] { tab.press(key) }
   expect sewn_words(tab) == ["thread"] and score(tab)[0] == "1"
   wait(200ms)
-  click_at(tab, 2.0, 12.0)
+  click_stitch(tab, 2.0, 12.0)
   expect sewn_words(tab).is_empty()
 }
 
@@ -226,9 +224,9 @@ test "a held half can be the first of two clicks that pick another pair" {
     each(((-14.0, 12.0), (14.0, 5.3), "1-1"), ((14.0, 12.0), (-14.0, 18.7), "2-2"))
 
   tab = thread_typed()
-  click_at(tab, first.0, first.1)
+  click_stitch(tab, first.0, first.1)
   expect needle_of(tab) == "1-2 e"
-  click_at(tab, second.0, second.1)
+  click_stitch(tab, second.0, second.1)
   expect needle_of(tab) == picked
 }
 
@@ -236,18 +234,18 @@ test "a held half can be the first of two clicks that pick another pair" {
 test "a held ending starts a new pair once letters are typed, or the slot has been clicked" {
   set_time_limit(120s)
   tab = settled_practice()
-  click_at(tab, -18.0, 8.0)
-  if each(true, false) { tab.press("i") } else { click_at(tab, 0.0, 8.0) }
-  click_at(tab, 18.0, 8.0)
-  click_at(tab, -18.0, 16.0)
+  click_stitch(tab, -18.0, 8.0)
+  if each(true, false) { tab.press("i") } else { click_stitch(tab, 0.0, 8.0) }
+  click_stitch(tab, 18.0, 8.0)
+  click_stitch(tab, -18.0, 16.0)
   expect needle_of(tab) == "2-1"
 }
 
 test "a drag that starts in the slot still slides the edge" {
   tab = thread_typed()
-  point_at(tab, -2.0, 12.0)
+  point_at_stitch(tab, -2.0, 12.0)
   tab.pointer_down()
-  point_at(tab, -2.0, 8.0)
+  point_at_stitch(tab, -2.0, 8.0)
   tab.pointer_up()
   expect needle_of(tab) == "1-1"
 }
@@ -264,7 +262,7 @@ test "a click or a tap in a corner of the slot doesn't pick the row beside it" {
   wait(200ms)
 
   (left, right) = (at_rest.left[pair.left], at_rest.right[pair.right])
-  click_at(tab, left.x + 0.3, left.y + 3.2, rows: 7)
+  click_stitch(tab, left.x + 0.3, left.y + 3.2, rows: 7)
   expect needle_of(tab) == "1-3 ab"
   (x, y) = on_canvas(tab, right.x - 0.3, right.y - 3.2, rows: 7)
   tab.finger_down(canvas, x, y)
@@ -274,15 +272,15 @@ test "a click or a tap in a corner of the slot doesn't pick the row beside it" {
 
 test "dragging an edge slides it past the other, as far as a word can reach" {
   tab = settled_practice()
-  point_at(tab, 18.0, 16.0)
+  point_at_stitch(tab, 18.0, 16.0)
   tab.pointer_down()
-  point_at(tab, 18.0, 12.0)
+  point_at_stitch(tab, 18.0, 12.0)
   expect held_rows(tab) == "1-2"
 
   // No word starts with NEE and ends with AD, so the edge stops short of that.
-  point_at(tab, 18.0, -5.0)
+  point_at_stitch(tab, 18.0, -5.0)
   expect held_rows(tab) == "1-2"
-  point_at(tab, 18.0, 15.0)
+  point_at_stitch(tab, 18.0, 15.0)
   tab.pointer_up()
   expect held_rows(tab) == "2-2"
 }
@@ -290,12 +288,12 @@ test "dragging an edge slides it past the other, as far as a word can reach" {
 test "clicking a sewn word unpicks it, but dragging it doesn't" {
   tab = settled_practice()
   sew_word(tab, "NEE", "d", "LE")
-  point_at(tab, -18.0, 0.0)
+  point_at_stitch(tab, -18.0, 0.0)
   tab.pointer_down()
-  point_at(tab, -18.0, 9.0)
+  point_at_stitch(tab, -18.0, 9.0)
   tab.pointer_up()
   expect sewn_words(tab) == ["needle"]
-  click_at(tab, -18.0, 0.0)
+  click_stitch(tab, -18.0, 0.0)
   expect sewn_words(tab).is_empty() and tab.value("Bridging letters") == "d"
 }
 
@@ -306,7 +304,7 @@ test "clicking the far end of a tugged half doesn't unpick the word beside it" {
   wait(200ms)
 
   // This is the R of WEAR, which lies higher than its W now that WAY has been pulled down to GE.
-  point_at(tab, 30.0, 10.0, rows: 7)
+  point_at_stitch(tab, 30.0, 10.0, rows: 7)
   tab.pointer_down()
   tab.pointer_up()
   expect sewn_words(tab) == ["getaway"]
@@ -316,17 +314,17 @@ test "clicking a half that nothing can reach says so" {
   tab = settled_practice()
   sew_word(tab, "THR", "e", "AD")
   wait(200ms)
-  click_at(tab, -18.0, 18.5)
+  click_stitch(tab, -18.0, 18.5)
   expect message(tab) == "Nothing can reach OVER now. It's whole, so it can stay."
 }
 
 test "sewing in the middle of a drag ends the drag" {
   tab = settled_practice()
-  point_at(tab, -18.0, 8.0)
+  point_at_stitch(tab, -18.0, 8.0)
   tab.pointer_down()
-  point_at(tab, -18.0, 12.0)
+  point_at_stitch(tab, -18.0, 12.0)
   for key in ["e", "enter"] { tab.press(key) }
-  point_at(tab, -18.0, 4.0)
+  point_at_stitch(tab, -18.0, 4.0)
   tab.pointer_up()
   expect sewn_words(tab) == ["thread"] and held_rows(tab) == "3-3"
 }
@@ -334,24 +332,21 @@ test "sewing in the middle of a drag ends the drag" {
 test "dragging a spare half of a closed cut leaves the way on to another" {
   set_time_limit(120s)
   tab = open_page("/?cut=nick-68")
-  sew_word(tab, "SMOU", "l", "DER")
-  sew_word(tab, "SHU", "dd", "ER")
-  sew_word(tab, "UP", "he", "AVAL")
-  sew_word(tab, "UPH", "ea", "VAL")
+  sew_all(tab, "smou-l-der shu-dd-er up-he-aval uph-ea-val")
   wait(200ms)
   expect tab.is_visible("Another cut")
 
   // GOO and ILL are whole, and GOODWILL would still fit between the others.
-  point_at(tab, -10.0, 24.0, rows: 5)
+  point_at_stitch(tab, -10.0, 24.0, rows: 5)
   tab.pointer_down()
-  point_at(tab, -10.0, 27.0, rows: 5)
+  point_at_stitch(tab, -10.0, 27.0, rows: 5)
   tab.pointer_up()
   expect tab.is_visible("Another cut") and not tab.is_visible("Sew")
 
   // Nor does a drag on a sewn word pass for a click, which would unpick it.
-  point_at(tab, -10.0, 0.0, rows: 5)
+  point_at_stitch(tab, -10.0, 0.0, rows: 5)
   tab.pointer_down()
-  point_at(tab, -10.0, 3.0, rows: 5)
+  point_at_stitch(tab, -10.0, 3.0, rows: 5)
   tab.pointer_up()
   expect sewn_words(tab).size == 4
 }
@@ -374,14 +369,14 @@ test "a second finger is ignored, and a touch that's interrupted isn't a tap" {
 
 test "an ending can be clicked first, and the next beginning starts a new pair" {
   tab = settled_practice()
-  click_at(tab, 18.0, 24.0)
-  click_at(tab, 18.0, 8.0)
+  click_stitch(tab, 18.0, 24.0)
+  click_stitch(tab, 18.0, 8.0)
   expect held_rows(tab) == "3-1"
-  click_at(tab, -18.0, 5.0)
+  click_stitch(tab, -18.0, 5.0)
   expect held_rows(tab) == "1-1"
 
   // OVER has a strand to LED too, but LED has already been given its partner.
-  click_at(tab, -18.0, 16.0)
+  click_stitch(tab, -18.0, 16.0)
   expect held_rows(tab) == "2-2"
 }
 
@@ -395,7 +390,7 @@ test "the canvas is described to a screen reader" {
 
 test "a press that's still down when its word is sewn doesn't unpick it" {
   tab = settled_practice()
-  point_at(tab, -18.0, 0.0)
+  point_at_stitch(tab, -18.0, 0.0)
   tab.pointer_down()
   for key in ["d", "enter"] { tab.press(key) }
   tab.pointer_up()
@@ -406,15 +401,14 @@ test "a press that's still down when its word is sewn doesn't unpick it" {
 test "the mouse's right button doesn't unpick a word, and its left one does" {
   set_time_limit(120s)
   tab = open_page("/?cut=nick-12")
-  sew_word(tab, "LEV", "ita", "TE")
-  sew_word(tab, "HES", "i", "TATE")
+  sew_all(tab, "lev-ita-te hes-i-tate")
   wait(200ms)
-  point_at(tab, 0.0, 0.0, rows: 5)
+  point_at_stitch(tab, 0.0, 0.0, rows: 5)
   tab.right_click(canvas)
   expect sewn_words(tab) == ["levitate", "hesitate"]
 
   // Any sooner, this would be the second press of a double.
   wait(600ms)
-  click_at(tab, 0.0, 0.0, rows: 5)
+  click_stitch(tab, 0.0, 0.0, rows: 5)
   expect sewn_words(tab) == ["hesitate"]
 }

@@ -1,9 +1,7 @@
 import json
 import test_tabs { BoundingBox, BrowserTab, css, wait }
 import ./basket { Basket }
-import ./helpers {
-  best, day_button, open_page, open_touch_screen, sew_all, sewn_on, sewn_words, shared,
-}
+import ./helpers { best, day_button, open_page, sew_all, sewn_on, sewn_words, shared }
 
 with test_tabs
 
@@ -26,7 +24,7 @@ const rent_1_across =
 
 test "a tap that unpicks a word doesn't press the Hint or the Sew that comes up under it" {
   set_time_limit(120s)
-  tab = open_touch_screen("/?cut=rent-1", 390, 664)
+  tab = open_page("/?cut=rent-1", touch_screen: (390, 664))
   sew_all(tab, rent_1_across)
   all_nine = sewn_words(tab)
   wait(1s)
@@ -59,7 +57,7 @@ fn put_on_rent_1(tab: BrowserTab, words: Str) {
 // Sizes in which the needle comes up where a closed rent's last rows were.
 fn phone_with_rent_1() -> BrowserTab {
   (width, height) = each((390, 664), (320, 568), (768, 1024))
-  open_touch_screen("/?cut=rent-1", width, height)
+  open_page("/?cut=rent-1", touch_screen: (width, height))
 }
 
 // A mouse's click never goes to something that wasn't there when its button went down.
@@ -128,7 +126,7 @@ const six_across = "co-mp-ose di-str-ict over-bo-ard down-fa-ll ove-r-stay up-si
 
 test "a double tap on the Sew that closes a cut unpicks nothing" {
   set_time_limit(120s)
-  tab = open_touch_screen("/?cut=2027-01-09", 375, 553)
+  tab = open_page("/?cut=2027-01-09", touch_screen: (375, 553))
   sew_all(tab, six_across)
   tab.type("Bridging letters", "erk")
   double_tap(tab, "Sew")
@@ -137,7 +135,7 @@ test "a double tap on the Sew that closes a cut unpicks nothing" {
 
 test "a double tap on Undo brings back every word" {
   set_time_limit(120s)
-  tab = open_touch_screen("/?cut=2027-01-09", 375, 667)
+  tab = open_page("/?cut=2027-01-09", touch_screen: (375, 667))
   sew_all(tab, "{six_across} ov-erk-ill")
   tab.click("Start over")
   double_tap(tab, "Undo")
@@ -169,7 +167,7 @@ test "a double press that begins on anything over the patch does nothing to what
     (375, 667, "Start over", "Dismiss"),
   )
 
-  tab = open_touch_screen("/?cut=rent-1", width, height)
+  tab = open_page("/?cut=rent-1", touch_screen: (width, height))
   for is_touch in [false, true] {
     tab.visit("/?cut=rent-1")
     put_on_rent_1(tab, rent_1_across)
@@ -206,7 +204,7 @@ test "a double press on a sewn word unpicks that one, and does nothing else" {
 
 test "a quick press elsewhere works, and so do a later one and two quick presses of Hint" {
   set_time_limit(120s)
-  tab = open_touch_screen("/?cut=2027-01-09", 375, 667)
+  tab = open_page("/?cut=2027-01-09", touch_screen: (375, 667))
   sew_all(tab, "{six_across} ov-erk-ill")
   tab.click("Start over")
   wait(1s)
@@ -225,7 +223,7 @@ test "a quick press elsewhere works, and so do a later one and two quick presses
 // Stet draws this notice outside the page's own elements.
 test "a double press that dismisses the notice of a failed save does nothing to the patch" {
   set_time_limit(120s)
-  tab = open_touch_screen("/?cut=rent-1", 320, 330)
+  tab = open_page("/?cut=rent-1", touch_screen: (320, 330))
   put_on_rent_1(tab, rent_1_across)
   tab.set_storage_full(true)
   tab.click("Hint")

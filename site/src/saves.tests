@@ -3,8 +3,8 @@ import random
 import test_tabs { BrowserTab, becomes_true, css, wait }
 import ./helpers {
   best, choose_numbered, earlier_work, eight, eleven, fill_storage, listed_numbers, make_room, miss,
-  nine, open_page, open_practice, open_with, remove_nick, score, sew_all, sew_finest,
-  sew_straight_across, sewn_on, sewn_words, shared,
+  nine, open_page, open_practice, practice_across, practice_finest, remove_nick, score, sew_all,
+  sewn_on, sewn_words, shared, warning,
 }
 import ./joins { Join }
 
@@ -35,7 +35,7 @@ test "the first scar is the best through a tie, Start over and a reload, and can
 test "going back to the best is saved, and its Undo is withdrawn at the next move" {
   set_time_limit(120s)
   tab = open_page("/?cut=practice")
-  sew_finest(tab)
+  sew_all(tab, practice_finest)
   tab.click("Start over")
   tab.click("Back to my best")
   wait(1s)
@@ -58,7 +58,7 @@ test "unpicking a word that the cut didn't need makes a finer best" {
 test "opening a cut saves nothing, and the practice patch has a best too" {
   tab = open_practice()
   expect tab.stored(:local, "album") is none
-  sew_finest(tab)
+  sew_all(tab, practice_finest)
   expect best(tab) == "3"
 }
 
@@ -96,7 +96,7 @@ test "a best that's made while the storage is full stays, and is saved once ther
   set_time_limit(120s)
   tab = open_practice()
   tab.set_storage_full(true)
-  sew_finest(tab)
+  sew_all(tab, practice_finest)
   expect best(tab) == "3"
   tab.set_storage_full(false)
   tab.click("Start over")
@@ -111,7 +111,7 @@ test "a hint that couldn't be saved still counts, even after another tab has sav
   tab.click("Hint")
   tab.set_storage_full(false)
   miss(tab, "/?cut=practice", other => {
-    sew_finest(other)
+    sew_all(other, practice_finest)
     other.click("Start over")
   })
 
@@ -167,7 +167,7 @@ test "one cut's finest scar doesn't stay open for the next" {
   sew_all(tab, nine)
   tab.click("New cut")
   tab.click("The practice patch")
-  sew_straight_across(tab)
+  sew_all(tab, practice_across)
   tab.click("Show the finest scar")
   expect tab.texts(css(".finest .spelling")).size == 3
   tab.back()
@@ -177,19 +177,17 @@ test "one cut's finest scar doesn't stay open for the next" {
   expect best(tab) == "8"
 }
 
-const warning = "Some saved work couldn't be read."
-
 // Nick no. 12 has the best of nine letters, and the practice patch has its finest.
 fn saved_album() -> Text {
   var made = Workbox(Saved {})
   made.note(:numbered(:nick, 12), sewn_on("nick-12", nine), :changed)
-  made.note(:practice, sewn_on("practice", "nee-d-le thr-e-ad sti-t-ch"), :changed)
+  made.note(:practice, sewn_on("practice", practice_finest), :changed)
   json.encode(made.album)
 }
 
 test "damage loses only one cut's result, with a warning until the next word is saved" {
   set_time_limit(120s)
-  tab = open_with("album", saved_album().replace(`"ita"`, each("7", `"ita`)), "/?cut=nick-12")
+  tab = open_page("/?cut=nick-12", album: saved_album().replace(`"ita"`, each("7", `"ita`)))
   expect best(tab) == "" and tab.is_visible(warning)
   tab.click("Hint")
   tab.visit("/?cut=practice")
@@ -200,7 +198,7 @@ test "damage loses only one cut's result, with a warning until the next word is 
 }
 
 test "a basket that's beyond reading costs no best" {
-  tab = open_with("album", saved_album(), "/?cut=nick-12")
+  tab = open_page("/?cut=nick-12", album: saved_album())
   tab.store(:local, "basket", "[not json")
   tab.reload()
   expect best(tab) == "9" and tab.is_visible(warning)
@@ -212,7 +210,7 @@ fn stored_bests(tab: BrowserTab) -> List<Int?> {
 
 test "a best that doesn't close its cut is dropped as that's opened, with no warning" {
   set_time_limit(120s)
-  tab = open_with("album", saved_album().replace(`"ita"`, `""`), "/?cut=nick-12")
+  tab = open_page("/?cut=nick-12", album: saved_album().replace(`"ita"`, `""`))
   expect best(tab) == "" and not tab.is_visible(warning)
   expect stored_bests(tab) == [none, 3]
   sew_all(tab, eleven)
@@ -221,7 +219,7 @@ test "a best that doesn't close its cut is dropped as that's opened, with no war
 
 test "cuts that an earlier version left closed get their bests without being opened" {
   set_time_limit(120s)
-  tab = open_with("basket", earlier_work, "/?cut=practice")
+  tab = open_page("/?cut=practice", basket: earlier_work)
   expect becomes_true(10s, () => stored_bests(tab) == [9, 7, none])
   tab.visit("/?cut=nick-12")
   tab.click("Hint")
@@ -234,7 +232,7 @@ test "an earlier version's scar is kept, even if the basket drops it before it's
   var earlier = Basket {}
   earlier.keep("nick-12", sewn_on("nick-12", nine).joins)
   for number in 0..199 { earlier.keep("gash-{number}", [Join { left: 0, right: 0 }]) }
-  tab = open_with("basket", json.encode(earlier), "/?cut=practice")
+  tab = open_page("/?cut=practice", basket: json.encode(earlier))
   tab.set_frame_rate(1)
   sew_all(tab, "nee-d-le")
   expect stored_bests(tab)[0] is none
@@ -509,9 +507,7 @@ test "a hint, a best, a word and a removal are saved as exactly these two texts"
 
 test "a new browser that's given those texts has the best, the word and the removal" {
   set_time_limit(120s)
-  tab = open_with("album", exact_album, "/?cut=nick-12")
-  tab.store(:local, "basket", exact_basket)
-  tab.reload()
+  tab = open_page("/?cut=nick-12", album: exact_album, basket: exact_basket)
   expect sewn_words(tab).is_empty() and best(tab) == "9 with help"
   expect not tab.is_visible(warning) and listed_numbers(tab) == "8"
 }

@@ -1,4 +1,4 @@
-import ./helpers { sewn_on }
+import ./helpers { practice_across, practice_finest, sewn_on }
 import ./outcome { Outcome }
 
 type Tab = Size where it < 2
@@ -9,8 +9,8 @@ type Words = Size where it < 4
 const states: List<Mending> = [
   sewn_on("practice", ""),
   sewn_on("practice", "nee-d-le"),
-  sewn_on("practice", "nee-d-le thr-il-led over-he-ad sti-t-ch"),
-  sewn_on("practice", "nee-d-le thr-e-ad sti-t-ch"),
+  sewn_on("practice", practice_across),
+  sewn_on("practice", practice_finest),
 ]
 
 type Move = sew(Words) | hint | remove | reload
