@@ -1,10 +1,4 @@
-import ./cut { Cut, Row }
-import ./helpers { practice }
-
-fn mending_of(rows: [(Str, Str)], words: [Text]) -> Mending {
-  halves = rows.map(((beginning, ending)) => Row { beginning, ending })
-  Mending(Cut.through(halves, words) else panic("it closes"))
-}
+import ./helpers { mending_of, practice, sew_picks }
 
 test "a dead end is reported even when each loose half still has a strand" {
   // Once WARM is sewn, CO and FO both need the one ending that's left.
@@ -40,11 +34,7 @@ test "a hint to unpick could only mean one of the sewn words" (picks: [u8; 4]) {
     ["darken", "darn", "dark", "darke", "rken", "arken"],
   )
 
-  for pick in picks {
-    choices = mending.open_choices()
-    if not choices.is_empty() { mending.sew(choices[Int(pick) % choices.size]) }
-  }
-
+  sew_picks(edit mending, picks)
   hints = mending.joins.map(join => try_unpicking(mending, join).text)
   expect Set.of(hints).size == hints.size
 }

@@ -1,6 +1,5 @@
 import ./course { Stitch }
-import ./cut { Cut, Row }
-import ./helpers { chart_of, practice }
+import ./helpers { chart_of, knit_patch, practice }
 import ./joins { Join }
 import ./mending { uses }
 import ./scene { Scene }
@@ -67,13 +66,7 @@ test "a click on any stitch of a row finds that row's half, however the cloth is
   held_pick: u8?,
 ) {
   set_time_limit(120s)
-  rows = List.filled(9, Row { beginning: "kn", ending: "it" })
-  var mending = Mending(Cut.through(rows, ["knit", "knobkit"]) else panic("it closes"))
-  for pick in picks {
-    choices = mending.open_choices()
-    if not choices.is_empty() { mending.sew(choices[Int(pick) % choices.size]) }
-  }
-
+  mending = knit_patch(picks)
   pairs = aim.open_pairs(mending)
   held = if held_pick is some(pick) and not pairs.is_empty() {
     pairs[Int(pick) % pairs.size]
@@ -84,7 +77,7 @@ test "a click on any stitch of a row finds that row's half, however the cloth is
   pose = Scene { mending, held, draft: "", grip: none }.pose()
   for line in courses(mending, pose, held) {
     row = whole(line.rest_y / row_pitch)
-    if not 0 <= row < rows.size or (line.rest_y - F64(row) * row_pitch).abs() > 2.0 { continue }
+    if not 0 <= row < 9 or (line.rest_y - F64(row) * row_pitch).abs() > 2.0 { continue }
     half = Half { side: line.side, row }
     for count in 0..line.length() {
       along = F64(count) + 0.5

@@ -1,20 +1,13 @@
 import ./cloth
 import ./course { whole }
-import ./cut { Cut, Row }
+import ./helpers { knit_patch }
 import ./mending { uses }
 import ./scar
 import ./scene { Scene }
 
-// A patch of nine rows, in which any two near ones can be joined, with up to four words sewn and a
-// pair held.
+// A patch with up to four words sewn, and a pair held.
 fn some_scene(picks: [u8], held_pick: u8, letters: u8) -> Scene? {
-  rows = List.filled(9, Row { beginning: "kn", ending: "it" })
-  var mending = Mending(Cut.through(rows, ["knit", "knobkit"]) else panic("it closes"))
-  for pick in picks {
-    choices = mending.open_choices()
-    if not choices.is_empty() { mending.sew(choices[Int(pick) % choices.size]) }
-  }
-
+  mending = knit_patch(picks)
   pairs = aim.open_pairs(mending)
   if pairs.is_empty() { return none }
   draft = "a".repeat(Int(letters) % 6)

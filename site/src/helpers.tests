@@ -3,6 +3,7 @@ import test_tabs { BrowserTab, css, open_blank_tab }
 import time
 import ./album { Album }
 import ./course { Stitch, whole }
+import ./cut { Cut, Row }
 import ./joins { Join }
 import ./mending { Mending }
 import ./outcome { Best }
@@ -25,6 +26,29 @@ pub fn sewn_on(code: Str, words: Str) -> Mending {
     mending.sew(found else panic("{word} can't be sewn"))
   }
 
+  mending
+}
+
+// A cut of these beginnings and endings, with a word list of its own.
+pub fn mending_of(rows: [(Str, Str)], words: [Text]) -> Mending {
+  halves = rows.map(((beginning, ending)) => Row { beginning, ending })
+  Mending(Cut.through(halves, words) else panic("it closes"))
+}
+
+// Sews one of the open choices for each drawn number, while there are any.
+pub fn sew_picks(edit mending: Mending, picks: [u8]) {
+  for pick in picks {
+    choices = mending.open_choices()
+    if not choices.is_empty() { mending.sew(choices[Int(pick) % choices.size]) }
+  }
+}
+
+const knit_words: List<Text> = ["knit", "knobkit"]
+
+// Nine rows of KN|IT, in which any two near ones can be joined, with these picks sewn.
+pub fn knit_patch(picks: [u8], words: [Text] = knit_words) -> Mending {
+  var mending = mending_of(List.filled(9, ("kn", "it")), words)
+  sew_picks(edit mending, picks)
   mending
 }
 

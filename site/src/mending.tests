@@ -1,4 +1,5 @@
 import ./cut { Row }
+import ./helpers { sew_picks }
 
 type SomeRow = Int where 0 <= it <= 4
 type Letters = nothing | d | e | t | il | he
@@ -75,10 +76,7 @@ test "what's reported stays consistent, whatever is sewn and unpicked" (steps: L
           join(left, right, if letters == :nothing { "" } else { letters.name })
         ) catch _ {}
       }
-      :choose(number) => {
-        choices = mending.open_choices()
-        if not choices.is_empty() { mending.sew(choices[Int(number) % choices.size]) }
-      }
+      :choose(number) => sew_picks(edit mending, [number])
       :unpick(left) => mending.unpick(left)
     }
 

@@ -1,5 +1,4 @@
-import ./cut { Cut, Row }
-import ./helpers { practice }
+import ./helpers { knit_patch, practice }
 
 fn heights(places: [Place]) -> List<F64> { places.map(place => place.y) }
 fn gap(pose: Pose, left: Size, right: Size) -> F64 { pose.right[right].x - pose.left[left].x }
@@ -24,14 +23,7 @@ test "a pair that's held is level, with room for its letters" {
 }
 
 test "rows never pass or cover each other, whichever joins are sewn" (picks: List<u8>) {
-  rows = List.filled(9, Row { beginning: "kn", ending: "it" })
-  var mending = Mending(Cut.through(rows, ["knit"]) else panic("it closes"))
-  for pick in picks {
-    choices = mending.open_choices()
-    if choices.is_empty() { break }
-    mending.sew(choices[Int(pick) % choices.size])
-  }
-
+  mending = knit_patch(picks, words: ["knit"])
   pose = Pose.at_rest(mending, none)
   for side in Side.all {
     places = pose.places(side)

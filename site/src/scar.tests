@@ -1,7 +1,6 @@
 import ./cloth
 import ./course { Course }
-import ./cut { Cut, Row }
-import ./helpers { chart_of, practice }
+import ./helpers { chart_of, mending_of, practice, sew_picks }
 import ./joins { Join }
 
 fn scar_of(mending: Mending) -> List<Stitch> { stitches(mending, Pose.at_rest(mending, none)) }
@@ -86,13 +85,8 @@ test "a sewn word reads as itself, and is only pale where letters were added" (
   // With whole halves the cut is always closed, and without them four joins can't close it.
   var words: List<Text> = ["at", "ant", "aunt", "adept"]
   if is_closed { words.append(["a", "t"]) }
-  rows = List.filled(5, Row { beginning: "a", ending: "t" })
-  var mending = Mending(Cut.through(rows, words) else panic("it closes"))
-  for pick in picks {
-    choices = mending.open_choices()
-    if not choices.is_empty() { mending.sew(choices[Int(pick) % choices.size]) }
-  }
-
+  var mending = mending_of(List.filled(5, ("a", "t")), words)
+  sew_picks(edit mending, picks)
   expect mending.is_closed() == is_closed
   for join in mending.joins {
     columns = columns_of(mending, join)
