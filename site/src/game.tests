@@ -4,18 +4,13 @@ import test_tabs { BrowserTab, css, role, wait }
 import ./basket { Basket }
 import ./joins { count_letters }
 import ./helpers {
-  clock_at, finest_of, held_rows, message, open_page, open_practice, practice_finest, score,
-  sew_all, sew_word, sewn_on, sewn_words, spelling, warning,
+  choose_cut, clock_at, damaged_work, finest_of, held_rows, message, open_page, open_practice,
+  practice_finest, score, sew_all, sew_word, sewn_on, sewn_words, spelling, warning,
 }
 
 with test_tabs
 
 fn title_of(tab: BrowserTab) -> Text { tab.texts(css(".pattern")).join("") }
-
-fn choose_cut(tab: BrowserTab, item: Str) {
-  tab.click("New cut")
-  tab.click(item)
-}
 
 test "work is kept through a reload" {
   tab = open_practice()
@@ -167,10 +162,6 @@ test "a damaged link or damaged storage still gives a cut to play" {
   expect sewn_words(tab) == ["needle"]
 }
 
-const damaged_work = `{"pieces":[{"code":"practice","joins":[{"left":0,"right":0,"letters":"d"},`
-  + `{"left":-1,"right":3,"letters":"t"}]},{"code":"nick-12","joins":7},`
-  + `{"code":"2027-01-08","joins":[{"left":4,"right":5,"letters":""}]}],"has_practiced":true}`
-
 test "a damaged join or entry loses only itself, with a warning until the next save" {
   set_time_limit(120s)
   tab = open_page("/?cut=2027-01-08", basket: damaged_work)
@@ -195,22 +186,6 @@ test "saved text that can't be told apart starts afresh, with a warning until th
   expect tab.is_visible(warning)
   sew_word(tab, "NEE", "d", "LE")
   tab.visit("/?cut=practice")
-  expect sewn_words(tab) == ["needle"] and not tab.is_visible(warning)
-}
-
-test "the warning outlasts a save that fails, and ends with any that succeeds" {
-  set_time_limit(120s)
-  tab = open_page("/?cut=practice", basket: damaged_work)
-  tab.set_storage_full(true)
-  sew_word(tab, "STI", "t", "CH")
-  tab.reload()
-  expect sewn_words(tab) == ["needle"] and tab.is_visible(warning)
-
-  // This save leaves just what was read, and still has to replace the damaged text.
-  sew_word(tab, "STI", "t", "CH")
-  tab.set_storage_full(false)
-  tab.click("Unpick STITCH")
-  tab.reload()
   expect sewn_words(tab) == ["needle"] and not tab.is_visible(warning)
 }
 
@@ -291,28 +266,6 @@ test "a word that's sewn in a tab that has missed a save is added to that work" 
   expect sewn_words(tab) == ["needle", "thread", "stitch"]
   tab.visit("/?cut=practice")
   expect sewn_words(tab) == ["needle", "thread", "stitch"]
-}
-
-test "words that are sewn while the storage is full stay, and are saved once there's room" {
-  tab = open_practice()
-  tab.set_storage_full(true)
-  sew_word(tab, "NEE", "d", "LE")
-  expect sewn_words(tab) == ["needle"]
-  tab.set_storage_full(false)
-  sew_word(tab, "STI", "t", "CH")
-  tab.reload()
-  expect sewn_words(tab) == ["needle", "stitch"]
-}
-
-test "looking for a missed save doesn't drop words that couldn't be saved" {
-  set_time_limit(120s)
-  tab = open_practice()
-  sew_word(tab, "NEE", "d", "LE")
-  tab.set_storage_full(true)
-  sew_all(tab, "sti-t-ch thr-il-led")
-  choose_cut(tab, "Today's cut")
-  tab.back()
-  expect sewn_words(tab) == ["needle", "thrilled", "stitch"]
 }
 
 test "two tabs on one cut follow each other" {

@@ -226,3 +226,27 @@ pub fn shared(tab: BrowserTab) -> List<Text> {
   lines = (tab.copied() else "").lines()
   lines[lines.size - 3..].map(line => Text(line.cut('?').1 else line))
 }
+
+pub fn choose_cut(tab: BrowserTab, item: Str) {
+  tab.click("New cut")
+  tab.click(item)
+}
+
+pub const damaged_work =
+  `{"pieces":[{"code":"practice","joins":[{"left":0,"right":0,"letters":"d"},`
+    + `{"left":-1,"right":3,"letters":"t"}]},{"code":"nick-12","joins":7},`
+    + `{"code":"2027-01-08","joins":[{"left":4,"right":5,"letters":""}]}],"has_practiced":true}`
+
+// The list is then 3, 8 and 12, and 3 is on the patch.
+pub fn begin_three(tab: BrowserTab) {
+  for (number, word) in [(12, "lev-ita-te"), (8, "har-n-ess"), (3, "fa-vo-rite")] {
+    tab.visit("/?cut=nick-{number}")
+    sew_all(tab, word)
+  }
+}
+
+pub fn open_three() -> BrowserTab {
+  tab = open_practice()
+  begin_three(tab)
+  tab
+}

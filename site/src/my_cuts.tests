@@ -3,9 +3,9 @@ import test_tabs { BrowserTab, css, wait }
 import ./album { Album }
 import ./basket { Basket }
 import ./helpers {
-  best, choose_numbered, clock_at, day_summaries, eight, finest_of, listed_numbers, miss, nine,
-  numbers, open_page, open_practice, practice_finest, remove_nick, score, sew_all, sewn_on,
-  sewn_words,
+  begin_three, best, choose_numbered, clock_at, day_summaries, eight, finest_of, listed_numbers,
+  miss, nine, numbers, open_page, open_practice, open_three, practice_finest, remove_nick, score,
+  sew_all, sewn_on, sewn_words,
 }
 import ./joins { Join }
 import ./outcome { Outcome }
@@ -171,20 +171,6 @@ test "a tab that has missed a counted day doesn't undo it" {
   sew_all(tab, finest_of("2027-03-01")[0])
   tab.reload()
   expect streaks(tab) == ["1", "1"]
-}
-
-// The list is then 3, 8 and 12, and 3 is on the patch.
-fn begin_three(tab: BrowserTab) {
-  for (number, word) in [(12, "lev-ita-te"), (8, "har-n-ess"), (3, "fa-vo-rite")] {
-    tab.visit("/?cut=nick-{number}")
-    sew_all(tab, word)
-  }
-}
-
-fn open_three() -> BrowserTab {
-  tab = open_practice()
-  begin_three(tab)
-  tab
 }
 
 test "a removed cut is unpicked, and stays off the list until a word is sewn on it" {
@@ -429,35 +415,6 @@ test "on a touch screen, Remove shows in full, and no notice covers what's neede
   expect_notice_clear_of(tab, controls, width, height)
   tab.tap("Undo")
   expect sewn_words(tab) == ["favorite"]
-}
-
-test "a tab that couldn't save doesn't bring back a cut that another has removed since" {
-  set_time_limit(120s)
-  tab = open_page("/?cut=nick-12")
-  sew_all(tab, nine)
-  tab.visit("/?cut=nick-8")
-  tab.set_storage_full(true)
-  sew_all(tab, "har-n-ess")
-  tab.set_storage_full(false)
-  miss(tab, "/?cut=practice", other => remove_nick(other, 12))
-  sew_all(tab, "re-p-ack")
-  expect listed_numbers(tab) == "8"
-  expect not listed_numbers(open_page("/?cut=practice")).contains("12")
-}
-
-test "what's removed or sewn again while the storage is full is saved once there's room" {
-  set_time_limit(120s)
-  tab = open_three()
-  remove_nick(tab, 3)
-  tab.set_storage_full(true)
-  remove_nick(tab, 8)
-  sew_all(tab, "fa-vo-rite")
-  expect listed_numbers(tab) == "3 12"
-  tab.set_storage_full(false)
-  choose_numbered(tab, "Nick no. 12")
-  sew_all(tab, "hes-i-tate")
-  tab.visit("/?cut=nick-8")
-  expect sewn_words(tab).is_empty() and listed_numbers(tab) == "12 3"
 }
 
 fn saved_pieces(tab: BrowserTab) -> List<basket.Piece> {
