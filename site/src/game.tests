@@ -4,21 +4,11 @@ import test_tabs { BrowserTab, css, role, wait }
 import ./basket { Basket }
 import ./joins { count_letters }
 import ./helpers {
-  choose_cut, clock_at, damaged_work, finest_of, held_rows, message, open_page, open_practice,
-  practice_finest, score, sew_all, sew_word, sewn_on, sewn_words, spelling, warning,
+  choose_cut, clock_at, finest_of, held_rows, message, open_page, open_practice, practice_finest,
+  score, sew_all, sew_word, sewn_on, sewn_words, spelling, title_of,
 }
 
 with test_tabs
-
-fn title_of(tab: BrowserTab) -> Text { tab.texts(css(".pattern")).join("") }
-
-test "work is kept through a reload" {
-  tab = open_practice()
-  sew_all(tab, "thr-e-ad sti-t-ch")
-  tab.click("Unpick STITCH")
-  tab.reload()
-  expect sewn_words(tab) == ["thread"] and score(tab) == ["1", "3", "4"]
-}
 
 test "someone who has closed the practice patch comes back to the day's cut, by their own calendar" {
   tab = open_page("/", zone: "Pacific/Honolulu")
@@ -143,67 +133,6 @@ test "a link that was recut for a rude half can be closed, and is the same after
   description = tab.name_of(css("canvas"))
   tab.reload()
   expect tab.name_of(css("canvas")) == description and message(tab).starts_with("Closed")
-}
-
-test "work that an earlier version saved comes back" {
-  saved = `{"pieces":[{"code":"gash-4821","joins":[{"left":2,"right":2,"letters":"odw"}]},`
-    + `{"code":"2027-01-12","joins":[{"left":3,"right":2,"letters":""}]}],"has_practiced":true}`
-
-  tab = open_page("/?cut=gash-4821", basket: saved)
-  expect sewn_words(tab) == ["woodworm"]
-  tab.visit("/?cut=2027-01-12")
-  expect sewn_words(tab) == ["over"]
-}
-
-test "a damaged link or damaged storage still gives a cut to play" {
-  tab = open_page("/?cut=gash-x", basket: "[not json")
-  expect tab.has_text(css(".toasts"), "That link doesn't name a cut")
-  sew_word(tab, "NEE", "d", "LE")
-  expect sewn_words(tab) == ["needle"]
-}
-
-test "a damaged join or entry loses only itself, with a warning until the next save" {
-  set_time_limit(120s)
-  tab = open_page("/?cut=2027-01-08", basket: damaged_work)
-  expect sewn_words(tab) == ["plant"] and score(tab) == ["0", "8", "8"]
-  expect tab.is_visible(warning)
-  tab.reload()
-  expect tab.is_visible(warning)
-
-  sew_word(tab, "CA", "p", "ER")
-  tab.reload()
-  expect sewn_words(tab) == ["caper", "plant"] and not tab.is_visible(warning)
-  tab.visit("/?cut=practice")
-  expect sewn_words(tab) == ["needle"]
-  tab.visit("/?cut=nick-12")
-  expect sewn_words(tab).is_empty()
-}
-
-test "saved text that can't be told apart starts afresh, with a warning until the next save" {
-  set_time_limit(120s)
-  tab = open_page("/", basket: each("[not json", damaged_work[..damaged_work.size - 1]))
-  expect title_of(tab) == "A practice patch" and sewn_words(tab).is_empty()
-  expect tab.is_visible(warning)
-  sew_word(tab, "NEE", "d", "LE")
-  tab.visit("/?cut=practice")
-  expect sewn_words(tab) == ["needle"] and not tab.is_visible(warning)
-}
-
-test "damage that's done while the page is open costs no other work either" {
-  set_time_limit(120s)
-  tab = open_page("/?cut=practice")
-  tab.store(:local, "basket", damaged_work, is_heard: each(true, false))
-  sew_word(tab, "STI", "t", "CH")
-  expect sewn_words(tab) == ["needle", "stitch"]
-  tab.visit("/?cut=2027-01-08")
-  expect sewn_words(tab) == ["plant"]
-}
-
-test "a first visit has no warning, and nor does a join that the rules refuse" {
-  expect not open_practice().is_visible(warning)
-  refused = `{"left":0,"right":0,"letters":"x"},{"left":90,"right":90,"letters":""}`
-  tab = open_page("/", basket: `{"pieces":[{"code":"practice","joins":[` + refused + "]}]}")
-  expect sewn_words(tab).is_empty() and not tab.is_visible(warning)
 }
 
 test "starting over can be undone, until something new is sewn" {

@@ -1,4 +1,5 @@
 import clock { FakeClock }
+import json
 import test_tabs { BrowserTab, css, open_blank_tab }
 import time
 import ./album { Album }
@@ -250,3 +251,9 @@ pub fn open_three() -> BrowserTab {
   begin_three(tab)
   tab
 }
+
+pub fn stored_bests(tab: BrowserTab) -> List<Int?> {
+  json.decode<Album>(tab.stored(:local, "album") else "").outcomes.map(it => it.best?.letters())
+}
+
+pub fn title_of(tab: BrowserTab) -> Text { tab.texts(css(".pattern")).join("") }
