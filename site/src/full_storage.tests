@@ -2,12 +2,22 @@
 import random
 import test_tabs { BrowserTab, css, wait }
 import ./helpers {
-  best, choose_cut, choose_numbered, damaged_work, fill_storage, listed_numbers, make_room, miss,
-  nine, open_page, open_practice, open_three, practice_finest, remove_nick, sew_all, sew_word,
-  sewn_words, shared, warning,
+  best, choose_cut, choose_numbered, damaged_work, listed_numbers, miss, nine, open_page,
+  open_practice, open_three, practice_finest, remove_nick, sew_all, sew_word, sewn_words, shared,
+  warning,
 }
 
 with test_tabs
+
+// Takes all of the browser's storage but for `room` characters, or up to ten more. Stet keeps about
+// 100 that a test can't see.
+fn fill_storage(tab: BrowserTab, room: Int) {
+  make_room(tab)
+  used = tab.stored_keys(:local).sum(key => key.size + (tab.stored(:local, key) else "").size)
+  tab.store(:local, "pad", "x".repeat(5 * 1024 * 1024 - used - "pad".size - 110 - room))
+}
+
+fn make_room(tab: BrowserTab) { tab.store(:local, "pad", none) }
 
 fn says_unsaved(tab: BrowserTab) -> Bool { tab.has_text(css("body"), "couldn't be saved") }
 
