@@ -78,6 +78,7 @@ pub fn Album.outcome_of(self, pattern: Pattern, cut: Cut) -> Outcome {
       }
     }
 
+    // Whichever best is ahead so far came from one of this cut's outcomes.
     invariant if outcome.best is some(best) {
       any it in found { comes_from(best, it, outcome.is_helped) }
     }
@@ -210,21 +211,11 @@ pub spec fn differ_only_in_seen(now: [Outcome], was: [Outcome], pattern: Pattern
   }
 }
 
-proof fn others_stay(now: [Outcome], was: [Outcome], pattern: Pattern) {
-  require differ_only_in_seen(now, was, pattern)
-  claim others(now, pattern) == others(was, pattern)
-
-  if now.size > 0 {
-    others_stay(now[..now.size - 1], was[..was.size - 1], pattern)
-  }
-}
-
 fn Album.set_seen(edit self, pattern: Pattern, seen: Seen) {
   for edit it in @outcomes {
     if it.pattern == pattern { it.seen = seen.text() }
   }
 
-  proof others_stay(@outcomes, old @outcomes, pattern)
   @was_damaged = false
 }
 
